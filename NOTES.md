@@ -1,0 +1,15 @@
+# Notes
+
+## Open questions
+- **Which region holds "the inner half"?** Usually none holds exactly half of the items. The bag is the deepest region that holds at least half. The published bagplot interpolates between two regions instead, so its bag is somewhat smaller and it may report more outliers.
+- **How far is "far outside"?** Beyond the bag enlarged three times about the center, as in a bagplot. The caller can choose another factor.
+- **Which point is the center, when many are equally deep?** The center of gravity of the deepest region, which is the usual Tukey median.
+
+## Rules that must always hold
+1. A depth's witness half-plane contains the spot, and exactly that many items, counting duplicates.
+2. No half-plane that contains the spot holds fewer items than its depth.
+3. Stretching, shearing or shifting the data never changes any item's depth.
+4. Deeper regions always lie within shallower ones.
+5. The region of a level is exactly the spots that are at least that deep.
+6. No spot is deeper than the center, and the center doesn't depend on the units of either axis.
+7. The bag holds at least half of the items, and none of those is ever called an outlier.

@@ -1,0 +1,3 @@
+// Ranks points in the plane by Tukey depth.
+
+pub module
