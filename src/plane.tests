@@ -1,0 +1,31 @@
+test "spots at the same place are equal" {
+  expect Spot(2, -6, 4) == Spot(1, -3, 2)
+  expect Spot(6, -9, 3) == Spot.at(Point(2, -3))
+  expect Spot(0, 0, 5) == Spot(0, 0)
+  expect Spot(1, 2, 2) != Spot(1, 2)
+}
+
+test "a spot is a point only if both coordinates are Ints" {
+  expect Spot(6, -9, 3).point == Point(2, -3)
+  expect Spot(6, -8, 3).point is none
+
+  one = Integer.from_int(1)
+  expect Spot.from_big(one.shl(63), one, one).point is none
+}
+
+test "a spot prints exactly, and rounds to floats" {
+  expect "{Spot(-3, 12, 6)}" == "(-1/2, 2)"
+  expect Spot(-3, 12, 6).to_floats() == (-0.5, 2.0)
+
+  one = Integer.from_int(1)
+  expect Spot.from_big(one.shl(2000).neg(), one, one).to_floats() == (-F64.infinity(), 1.0)
+}
+
+test "a half-plane holds its boundary and what's on the left" {
+  half = HalfPlane.left_of(Spot(1, 0, 2), Vector(-4, -8))
+  expect "{half}" == "2x - 1y >= 1"
+  expect half.contains(Point(1, 1)) and half.contains(Point(1, 0))
+  expect not half.contains(Point(1, 2))
+  expect half.contains_spot(Spot(1, 0, 2))
+  expect not half.contains_spot(Spot(499, 0, 1000))
+}
