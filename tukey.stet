@@ -1,10 +1,23 @@
-// Ranks points in the plane by Tukey depth.
+// Ranks points in the plane by Tukey depth. A spot's depth is the fewest items that any closed
+// half-plane containing the spot must also contain.
+//
+// Each function takes the items as a list of points, in which duplicates count separately. All the
+// answers are exact, whatever the coordinates are.
 
 pub module
 
 import ./src/grid
 import ./src/plane
+import ./src/sweep
 
 pub type Point = grid.Point
 pub type Spot = plane.Spot
 pub type HalfPlane = plane.HalfPlane
+pub type Depth = sweep.Depth
+
+// Returns the depth of any spot, which is 0 outside the items' convex hull. It takes n log n time.
+pub fn depth_at(points: [Point], spot: Spot) -> Depth { sweep.depth_at(points, spot) }
+
+// Returns each item's depth, in the order of `points`. An item counts itself, so its depth is at
+// least 1. It takes n² log n time for n distinct points.
+pub fn depths(points: [Point]) -> List<Depth> { sweep.depths(points) }

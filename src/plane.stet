@@ -55,6 +55,29 @@ pub fn Spot.to_floats(self) -> (F64, F64) {
   (nearest_float(@x_numerator, @denominator), nearest_float(@y_numerator, @denominator))
 }
 
+// Returns the vector from this spot to a point, multiplied by the denominator to make it whole.
+internal fn Spot.offset_to(self, point: Point) -> Vector {
+  Vector {
+    x: @denominator.mul_int(point.x).sub(@x_numerator),
+    y: @denominator.mul_int(point.y).sub(@y_numerator),
+  }
+}
+
+// Looking from this spot at `first`, returns 1 if `second` is to the left, -1 if it's to the right,
+// and 0 if the three are in line.
+internal fn Spot.turn(self, first: Point, second: Point) -> Int {
+  if @point is some(pivot) {
+    grid.turn(pivot, first, pivot, second)
+  } else {
+    @big_turn(first, second)
+  }
+}
+
+// A center's numbers can have thousands of digits, so this avoids multiplying two of them together.
+fn Spot.big_turn(self, first: Point, second: Point) -> Int {
+  @offset_to(first).cross(Vector.between(first, second)).sign()
+}
+
 // The spots where a x + b y >= c, which include its boundary line.
 pub type HalfPlane { pub readonly a: Integer, pub readonly b: Integer, pub readonly c: Integer }
   where not (a.is_zero() and b.is_zero())

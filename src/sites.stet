@@ -1,0 +1,23 @@
+// Merges the items that share a position, so that duplicates cost a sweep nothing.
+
+import ./grid { Point }
+
+// A position, and the number of items that are there.
+internal data Site { point: Point, weight: Size }
+
+// Returns one site for each distinct point.
+internal fn tally(points: [Point]) -> List<Site> {
+  var sites = List<Site>()
+  for point in points.sorted_by(point => (point.x, point.y)) {
+    if sites.last()?.point == point {
+      sites[sites.size - 1].weight += 1
+    } else {
+      sites.push(Site { point, weight: 1 })
+    }
+  }
+
+  sites
+}
+
+expect tally([Point(1, 2), Point(0, 5), Point(1, 2)])
+  == [Site { point: Point(0, 5), weight: 1 }, Site { point: Point(1, 2), weight: 2 }]

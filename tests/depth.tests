@@ -1,0 +1,77 @@
+import tukey { Point, Spot }
+import ./model {
+  Cell, Distortion, Small, enlarged, huge, on_grid, plain_depth, random_scatter, scatter,
+}
+
+fn counts(points: [Point]) -> List<Int> { tukey.depths(points).map(depth => depth.count) }
+
+fn check_witnesses(points: [Point]) {
+  for at, depth in tukey.depths(points) {
+    expect depth.witness.contains(points[at])
+    expect points.count(point => depth.witness.contains(point)) == depth.count
+  }
+}
+
+test "the middle of a square is deeper than its corners" {
+  expect counts(scatter([(0, 0), (4, 0), (2, 2), (4, 4), (0, 4)])) == [1, 1, 3, 1, 1]
+}
+
+test "on a line, depth is the rank from the nearer end" {
+  (dx, dy) = each((1, 0), (0, 1), (2, -3))
+  expect counts(List.filled_by(5, at => Point(at * dx, at * dy))) == [1, 2, 3, 2, 1]
+}
+
+test "duplicates all count" {
+  expect counts(scatter([(1, 1), (1, 1), (1, 1)])) == [3, 3, 3]
+  expect counts(scatter([(0, 0), (5, 0), (0, 0), (0, 5)])) == [2, 1, 2, 1]
+}
+
+test "with no items, every spot has depth 0" {
+  expect tukey.depths([]).is_empty()
+  expect tukey.depth_at([], Spot(3, 4)).count == 0
+}
+
+test "a spot on the hull has depth, and one just outside has none" {
+  triangle = scatter([(0, 0), (1, 0), (0, 1)])
+  expect tukey.depth_at(triangle, Spot(1, 1, 2)).count == 1
+  expect tukey.depth_at(triangle, Spot(huge, huge + 1, 2 * huge)).count == 0
+}
+
+test "a spot's depth matches the model and its witness" (cells: List<Cell>, x: Small, y: Small) {
+  points = on_grid(cells)
+  for denominator in 1..=3 {
+    spot = Spot(x, y, denominator)
+    depth = tukey.depth_at(points, spot)
+    expect depth.count == plain_depth(points, x, y, denominator)
+    expect depth.witness.contains_spot(spot)
+    expect points.count(point => depth.witness.contains(point)) == depth.count
+  }
+}
+
+test "the items of larger scatters match the model and their witnesses" {
+  points = random_scatter(each(1, 2, 3), 80, each(2, 10, 1 << 60))
+  expect counts(points) == points.map(point => plain_depth(points, point.x, point.y))
+  check_witnesses(points)
+}
+
+test "stretching, shearing and shifting change no depth" (
+  cells: List<Cell>,
+  distortion: Distortion,
+) {
+  points = on_grid(cells)
+  expect counts(points.map(point => distortion.apply(point))) == counts(points)
+}
+
+test "coordinates may span the whole range of Int" (cells: List<Cell>) {
+  points = enlarged(on_grid(cells), huge)
+  expect counts(points) == counts(on_grid(cells))
+  check_witnesses(points)
+}
+
+test "one step off a diagonal is noticed between the extremes of Int" {
+  (low, high) = (Int.min_value(), Int.max_value())
+  corners = scatter([(low, low), (low, high), (high, high)])
+  expect counts(corners + [Point(0, 0)]) == [1, 1, 1, 2]
+  expect counts(corners + [Point(1, 0)]) == [1, 1, 1, 1]
+  check_witnesses(corners + [Point(1, 0)])
+}

@@ -1,0 +1,55 @@
+// A slow, plain version of depth that shares no code with the package, and scatters to try it on.
+
+import random
+import tukey { Point }
+
+// A grid this small makes duplicates and points in line common.
+pub type Small = Int where -3 <= it <= 3
+pub data Cell { x: Small, y: Small }
+
+pub fn on_grid(cells: [Cell]) -> List<Point> { cells.map(cell => Point(cell.x, cell.y)) }
+
+pub fn scatter(pairs: [(Int, Int)]) -> List<Point> { pairs.map(((x, y)) => Point(x, y)) }
+
+// Returns points whose coordinates are at most `reach` from 0.
+pub fn random_scatter(seed: u64, size: Size, reach: Int) -> List<Point> {
+  var rng = random.new(seed)
+  width = 2 * reach + 1
+  List.filled_by(size, _ => Point(rng.below(width) - reach, rng.below(width) - reach))
+}
+
+// Returns the depth of (x / denominator, y / denominator). A half-plane only loses items as its
+// boundary slides up to the spot, and then its count only changes as the boundary turns past an
+// item. So this tries the line to each item, tilted a hair each way, and counts both of its sides.
+pub fn plain_depth(points: [Point], x: Int, y: Int, denominator: Int = 1) -> Int {
+  offsets = points.map(point => (i128(point.x) * denominator - x, i128(point.y) * denominator - y))
+  var fewest = points.size
+  for (line_x, line_y) in offsets {
+    for (side, tilt) in [(1, 1), (1, -1), (-1, 1), (-1, -1)] {
+      held = offsets.count(((dx, dy)) => {
+        across = side * (line_x * dy - line_y * dx)
+        along = tilt * (line_x * dx + line_y * dy)
+        across > 0 or (across == 0 and along >= 0)
+      })
+
+      fewest = min(fewest, held)
+    }
+  }
+
+  fewest
+}
+
+// A stretch, shear, turn or reflection, and then a shift.
+pub data Distortion { xx: Small, xy: Small, yx: Small, yy: Small, shift_x: i32, shift_y: i32 }
+  where xx * yy != xy * yx
+
+pub fn Distortion.apply(self, point: Point) -> Point {
+  Point(@xx * point.x + @xy * point.y + @shift_x, @yx * point.x + @yy * point.y + @shift_y)
+}
+
+// Spreads the small grid over the whole range of Int, so that differences overflow it.
+pub const huge = Int.max_value() / 3
+
+pub fn enlarged(points: [Point], scale: Int) -> List<Point> {
+  points.map(point => Point(point.x * scale, point.y * scale))
+}
