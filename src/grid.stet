@@ -33,12 +33,22 @@ internal fn Vector.cross(self, other: Vector) -> Integer { @x.mul(other.y).sub(@
 // Compares the direction from `a` to `b` with the direction from `c` to `d`. Returns 1 if the
 // second is a left turn from the first, -1 if it's a right turn, and 0 if they're parallel.
 internal fn turn(a: Point, b: Point, c: Point, d: Point) -> Int {
-  quick_turn(a, b, c, d) else Vector.between(a, b).cross(Vector.between(c, d)).sign()
+  if quick_cross(a, b, c, d) is some(product) {
+    Int(product.sign())
+  } else {
+    cross(a, b, c, d).sign()
+  }
 }
 
-// Allocates nothing, and has an answer unless two coordinates are about 2^63 or more apart.
-fn quick_turn(a: Point, b: Point, c: Point, d: Point) -> Int? {
+// Returns the cross product of the vector from `a` to `b` and the vector from `c` to `d`.
+internal fn cross(a: Point, b: Point, c: Point, d: Point) -> Integer {
+  if quick_cross(a, b, c, d) is some(product) { return Integer.from_i128(product) }
+  Vector.between(a, b).cross(Vector.between(c, d))
+}
+
+// The same as `cross`, but it allocates nothing, and returns none if a difference overflows an Int.
+internal fn quick_cross(a: Point, b: Point, c: Point, d: Point) -> i128? {
   left = i128(try b.x.checked_sub(a.x)) * (try d.y.checked_sub(c.y))
   right = i128(try b.y.checked_sub(a.y)) * (try d.x.checked_sub(c.x))
-  Int(left > right) - Int(left < right)
+  left - right
 }

@@ -1,0 +1,74 @@
+// Half-planes whose boundaries run through two grid points. Regions are cut from these, and not
+// from HalfPlanes, because they're small and can nearly always be compared without big integers.
+
+import ./grid { Point, Vector }
+import ./plane { HalfPlane, Spot }
+
+// The line from one point through another, and all that's on its left.
+internal data Edge { from: Point, to: Point } where from != to
+
+internal fn Edge.new(from: Point, to: Point) -> Edge { Edge { from, to } }
+
+internal fn Edge.reversed(self) -> Edge { Edge { from: @to, to: @from } }
+
+internal fn Edge.contains(self, point: Point) -> Bool { grid.turn(@from, @to, @from, point) >= 0 }
+
+internal fn Edge.contains_spot(self, spot: Spot) -> Bool { spot.turn(@from, @to) >= 0 }
+
+// Orders edges by their headings, counterclockwise from due east.
+internal fn Edge.heads_before(self, other: Edge) -> Bool {
+  if @heads_up() == other.heads_up() { @turn_to(other) > 0 } else { @heads_up() }
+}
+
+fn Edge.heads_up(self) -> Bool { (@to.y, @to.x) > (@from.y, @from.x) }
+
+fn Edge.turn_to(self, other: Edge) -> Int { grid.turn(@from, @to, other.from, other.to) }
+
+// Two edges, in the order that a counterclockwise walk around a polygon would follow them.
+internal data Corner { first: Edge, second: Edge }
+
+// Whether `edge` heads between the two edges, and cuts off nothing that they both contain.
+internal fn Corner.implies(self, edge: Edge) -> Bool {
+  @first.turn_to(@second) > 0
+    and @first.turn_to(edge) >= 0
+    and edge.turn_to(@second) >= 0
+    and @is_inside(edge)
+}
+
+// Returns where the two lines meet. The second has to be a left turn from the first.
+internal fn Corner.spot(self) -> Spot {
+  // The spot is `along / scale` of the way from the first edge's `from` to its `to`.
+  scale = grid.cross(@first.from, @first.to, @second.from, @second.to)
+  along = grid.cross(@first.from, @second.from, @second.from, @second.to)
+  step = Vector.between(@first.from, @first.to)
+  x = scale.mul_int(@first.from.x).add(along.mul(step.x))
+  y = scale.mul_int(@first.from.y).add(along.mul(step.y))
+  Spot.from_big(x, y, scale)
+}
+
+// The same as `edge.contains_spot(@spot())`, without working out the spot.
+internal fn Corner.is_inside(self, edge: Edge) -> Bool {
+  @quick_is_inside(edge) else @big_is_inside(edge)
+}
+
+// The first edge's `from` is `height` inside the edge, and each step toward its `to` loses `drop`.
+fn Corner.big_is_inside(self, edge: Edge) -> Bool {
+  scale = grid.cross(@first.from, @first.to, @second.from, @second.to)
+  along = grid.cross(@first.from, @second.from, @second.from, @second.to)
+  height = grid.cross(edge.from, edge.to, edge.from, @first.from)
+  drop = grid.cross(@first.from, @first.to, edge.from, edge.to)
+  height.mul(scale).compare(along.mul(drop)) >= 0
+}
+
+// Returns none unless all four factors fit in an Int.
+fn Corner.quick_is_inside(self, edge: Edge) -> Bool? {
+  scale = try small_cross(@first.from, @first.to, @second.from, @second.to)
+  along = try small_cross(@first.from, @second.from, @second.from, @second.to)
+  height = try small_cross(edge.from, edge.to, edge.from, @first.from)
+  drop = try small_cross(@first.from, @first.to, edge.from, edge.to)
+  i128(height) * scale >= i128(along) * drop
+}
+
+fn small_cross(a: Point, b: Point, c: Point, d: Point) -> Int? {
+  Int.of(try grid.quick_cross(a, b, c, d))
+}
