@@ -8,12 +8,14 @@ pub module
 
 import ./src/grid
 import ./src/plane
+import ./src/levels
 import ./src/sweep
 
 pub type Point = grid.Point
 pub type Spot = plane.Spot
 pub type HalfPlane = plane.HalfPlane
 pub type Depth = sweep.Depth
+pub type Region = levels.Region
 
 // Returns the depth of any spot, which is 0 outside the items' convex hull. It takes n log n time.
 pub fn depth_at(points: [Point], spot: Spot) -> Depth { sweep.depth_at(points, spot) }
@@ -21,3 +23,7 @@ pub fn depth_at(points: [Point], spot: Spot) -> Depth { sweep.depth_at(points, s
 // Returns each item's depth, in the order of `points`. An item counts itself, so its depth is at
 // least 1. It takes n² log n time for n distinct points.
 pub fn depths(points: [Point]) -> List<Depth> { sweep.depths(points) }
+
+// Returns the region of each level that any spot reaches, from level 1, which is the convex hull,
+// to the deepest. It takes n² log n time for n distinct points.
+pub fn regions(points: [Point]) -> List<Region> { levels.regions(points) }

@@ -45,6 +45,15 @@ internal fn Polygon.clip(edit self, edge: Edge) -> Bool {
   true
 }
 
+// Cuts off all that's outside `other`. If that would leave nothing, it stops and returns false.
+internal fn Polygon.intersect(edit self, other: Polygon) -> Bool {
+  for edge in other.edges {
+    if not @clip(edge) { return false }
+  }
+
+  true
+}
+
 // Returns the distinct corners, counterclockwise from the leftmost of the lowest.
 internal fn Polygon.corners(self) -> List<Spot> {
   var corners = List.filled_by(@edges.size, at => @corner_before(at).spot())

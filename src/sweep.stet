@@ -5,7 +5,8 @@
 // its right, and its back crosses those below, which go the other way. The depth is the least
 // weight that either side ever has, plus the weight at the spot itself.
 
-import ./grid { Point, Vector, turn }
+import ./edges { Edge }
+import ./grid { Point, Vector }
 import ./plane { HalfPlane, Spot }
 import ./sites { Site, tally }
 
@@ -31,6 +32,32 @@ pub fn depths(points: [Point]) -> List<Depth> {
   }
 
   found
+}
+
+// Visits both sides of every line through two or more sites, each with the weight that it leaves
+// out.
+internal fn each_edge(sites: [Site], visit: fn(Edge, Int)) {
+  for pivot in sites {
+    spot = Spot.at(pivot.point)
+    rays = rays_around(sites, spot)
+    total = rays.sum(ray => ray.weight)
+    var left = weight_above(rays), right = total - left, is_lowest = true
+    for at, ray in rays {
+      left += ray.gain_on_left()
+      is_lowest = is_lowest and ray.is_above
+      if not has_gap_after(rays, spot, at) { continue }
+
+      // Every site on a line finds it, but only the lowest reports it. All the others then move
+      // from left to right, so neither the new `left` nor the old `right` includes them.
+      if is_lowest {
+        visit(Edge(pivot.point, ray.point), right)
+        visit(Edge(ray.point, pivot.point), left)
+      }
+
+      right = total - left
+      is_lowest = true
+    }
+  }
 }
 
 fn depth_among(sites: [Site], spot: Spot) -> Depth {
@@ -65,10 +92,10 @@ fn rays_around(sites: [Site], spot: Spot) -> List<Ray> {
 
 fn lightest_side(rays: [Ray], spot: Spot) -> Side {
   total = rays.sum(ray => ray.weight)
-  var left = rays.sum(ray => if ray.is_above { ray.weight } else { 0 })
+  var left = weight_above(rays)
   var lightest: Side? = none
   for at, ray in rays {
-    left += if ray.is_above { -ray.weight } else { ray.weight }
+    left += ray.gain_on_left()
     weight = min(left, total - left)
     if lightest is some(side) and side.weight <= weight { continue }
     if has_gap_after(rays, spot, at) {
@@ -77,6 +104,15 @@ fn lightest_side(rays: [Ray], spot: Spot) -> Side {
   }
 
   lightest else panic("there's a gap after the last ray")
+}
+
+// The weight that's on the line's left before it turns.
+fn weight_above(rays: [Ray]) -> Int {
+  rays.sum(ray => if ray.is_above { ray.weight } else { 0 })
+}
+
+fn Ray.gain_on_left(self) -> Int {
+  if @is_above { -@weight } else { @weight }
 }
 
 // The line can't stop between two rays that it crosses at the same moment.

@@ -53,3 +53,27 @@ pub const huge = Int.max_value() / 3
 pub fn enlarged(points: [Point], scale: Int) -> List<Point> {
   points.map(point => Point(point.x * scale, point.y * scale))
 }
+
+// The spot at (x / denominator, y / denominator), in lowest terms.
+pub data Crossing { x: Int, y: Int, denominator: Int }
+
+// Returns the items, and every spot where two lines through pairs of items cross. Depth only
+// changes across such lines, so every corner of every region is one of these.
+pub fn crossings(points: [Point]) -> Set<Crossing> {
+  var found = Set<Crossing>(), lines = Set<(Int, Int, Int)>()
+  for at, p in points {
+    found.add(Crossing { x: p.x, y: p.y, denominator: 1 })
+    for q in points[..at] { lines.add((p.y - q.y, q.x - p.x, q.x * p.y - p.x * q.y)) }
+  }
+
+  for (a, b, c) in lines {
+    for (d, e, f) in lines {
+      (x, y, denominator) = (c * e - b * f, a * f - c * d, a * e - b * d)
+      if denominator <= 0 { continue }
+      divisor = x.gcd(y).gcd(denominator)
+      found.add(Crossing { x: x / divisor, y: y / divisor, denominator: denominator / divisor })
+    }
+  }
+
+  found
+}

@@ -1,0 +1,61 @@
+// Outlines each level of depth by intersecting half-planes.
+//
+// A spot is at least k deep exactly when it's in every half-plane that leaves out fewer than k
+// items. Of those, it's enough to take the ones whose boundaries pass through two distinct items,
+// and the tightest upright box, which closes off the ends when all the items are in line.
+
+import ./grid { Point }
+import ./plane { Spot }
+import ./polygons { Polygon }
+import ./sites { tally }
+import ./sweep
+
+// The spots whose depth is at least `level`. It's convex, includes its boundary, and is never
+// empty.
+pub type Region { pub readonly level: Size, polygon: Polygon }
+
+pub fn Region.contains(self, point: Point) -> Bool { @polygon.contains(point) }
+
+pub fn Region.contains_spot(self, spot: Spot) -> Bool { @polygon.contains_spot(spot) }
+
+// Returns the outline, counterclockwise from the leftmost of its lowest corners. A region that's
+// only a segment has two corners, and one that's a single spot has one.
+pub fn Region.corners(self) -> List<Spot> { @polygon.corners() }
+
+pub fn regions(points: [Point]) -> List<Region> {
+  // The polygon at index k is cut by the edges that leave out exactly k items.
+  var cut = boxes(points)
+  sweep.each_edge(tally(points), (edge, left_out) => {
+    // Once a level is empty, so are all the deeper ones.
+    if left_out < cut.size and not cut[left_out].clip(edge) { cut.truncate(left_out) }
+  })
+
+  nest(cut)
+}
+
+// Returns the tightest boxes whose sides each leave out at most 0, 1, 2, … items.
+fn boxes(points: [Point]) -> List<Polygon> {
+  xs = points.map(point => point.x).sorted()
+  ys = points.map(point => point.y).sorted()
+  var found = List<Polygon>()
+  for low in 0..points.size {
+    high = points.size - 1 - low
+    if xs[low] > xs[high] or ys[low] > ys[high] { break }
+    found.push(Polygon.box(Point(xs[low], ys[low]), Point(xs[high], ys[high])))
+  }
+
+  found
+}
+
+// Intersects each polygon with the region before it, which adds the edges that leave out fewer
+// items.
+fn nest(take cut: List<Polygon>) -> List<Region> {
+  var nested = List<Region>()
+  for own in take cut {
+    var polygon = own
+    if nested.last() is some(outer) and not polygon.intersect(outer.polygon) { break }
+    nested.push(Region { level: nested.size + 1, polygon })
+  }
+
+  nested
+}

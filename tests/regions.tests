@@ -1,0 +1,131 @@
+import arrays
+import tukey { Point, Spot }
+import ./model {
+  Cell, Crossing, crossings, enlarged, huge, on_grid, plain_depth, random_scatter, scatter,
+}
+
+fn outlines(points: [Point]) -> List<List<Spot>> {
+  tukey.regions(points).map(region => region.corners())
+}
+
+fn crossing_at(spot: Spot) -> Crossing {
+  [x, y, denominator] = arrays.map(
+    [spot.x_numerator, spot.y_numerator, spot.denominator],
+    number => number.to_int() else panic("the scatter is small"),
+  )
+
+  Crossing { x, y, denominator }
+}
+
+// Positive if `c` is on the left of the line from `a` to `b`.
+fn side(a: Crossing, b: Crossing, c: Crossing) -> Int {
+  a.denominator * (b.x * c.y - b.y * c.x)
+    + b.denominator * (c.x * a.y - c.y * a.x)
+    + c.denominator * (a.x * b.y - a.y * b.x)
+}
+
+fn is_lower(a: Crossing, b: Crossing) -> Bool {
+  (a.y * b.denominator, a.x * b.denominator) < (b.y * a.denominator, b.x * a.denominator)
+}
+
+fn encloses(outline: [Crossing], spot: Crossing) -> Bool {
+  for at, corner in outline {
+    if side(corner, outline[(at + 1) % outline.size], spot) < 0 { return false }
+  }
+
+  not is_lower(spot, outline[0]) and not outline.all(corner => is_lower(corner, spot))
+}
+
+fn check_against_model(points: [Point]) {
+  regions = tukey.regions(points)
+  drawn = regions.map(region => region.corners().map(crossing_at))
+  for at, outline in drawn {
+    expect regions[at].level == at + 1
+    expect Set.of(outline).size == outline.size
+    for index, corner in outline {
+      expect plain_depth(points, corner.x, corner.y, corner.denominator) > at
+      if outline.size > 2 {
+        expect side(
+          corner,
+          outline[(index + 1) % outline.size],
+          outline[(index + 2) % outline.size],
+        ) > 0
+      }
+    }
+  }
+
+  for crossing in crossings(points) {
+    depth = plain_depth(points, crossing.x, crossing.y, crossing.denominator)
+    spot = Spot(crossing.x, crossing.y, crossing.denominator)
+    expect depth <= regions.size
+    for at, region in regions {
+      expect region.contains_spot(spot) == (depth > at)
+      expect encloses(drawn[at], crossing) == (depth > at)
+    }
+  }
+}
+
+test "a square's second level is where its diagonals cross" {
+  expect outlines(scatter([(0, 0), (1, 1), (1, 0), (0, 1)]))
+    == [[Spot(0, 0), Spot(1, 0), Spot(1, 1), Spot(0, 1)], [Spot(1, 1, 2)]]
+}
+
+test "items in line have segments for regions" {
+  (dx, dy) = each((1, 0), (0, 1), (-2, 3))
+  points = List.filled_by(4, at => Point(at * dx, at * dy))
+  spots = points.map(Spot.at)
+  expect outlines(points) == [[spots[0], spots[3]], [spots[1], spots[2]]]
+}
+
+test "one repeated point has a level for each copy" {
+  expect outlines(scatter([(2, 7), (2, 7)])) == [[Spot(2, 7)], [Spot(2, 7)]]
+}
+
+test "no items have no regions" { expect tukey.regions([]).is_empty() }
+
+test "regions match the model for every subset of a 3 by 3 grid" {
+  for chosen in 0..1 << 9 {
+    var points = List<Point>()
+    for cell in 0..9 {
+      if ((chosen >> cell) & 1) == 1 { points.push(Point(cell % 3, cell / 3)) }
+    }
+
+    check_against_model(points)
+  }
+}
+
+test "regions match the model on a crowded grid" (cells: List<Cell>) {
+  check_against_model(on_grid(cells.first_items(12)))
+}
+
+test "regions match the model on random scatters" {
+  (size, reach) = each((40, 1), (16, 2), (11, 50))
+  check_against_model(random_scatter(each(1, 2, 3, 4), size, reach))
+}
+
+test "a larger scatter's regions are nested, and hold the items that are deep enough" {
+  points = random_scatter(5, 100, each(4, 1000, 1 << 60))
+  regions = tukey.regions(points)
+  depths = tukey.depths(points)
+  for at, region in regions {
+    expect points.map(point => region.contains(point)) == depths.map(depth => depth.count > at)
+    for corner in region.corners() {
+      expect tukey.depth_at(points, corner).count > at
+      expect at == 0 or regions[at - 1].contains_spot(corner)
+    }
+  }
+}
+
+test "outlines scale up to the whole range of Int" (cells: List<Cell>) {
+  points = on_grid(cells)
+  scaled = outlines(points).map(
+    outline => outline.map(
+      corner => Spot.from_big(
+        corner.x_numerator.mul_int(huge),
+        corner.y_numerator.mul_int(huge),
+        corner.denominator,
+      )
+    )
+  )
+  expect outlines(enlarged(points, huge)) == scaled
+}
