@@ -4,6 +4,7 @@
 // items. Of those, it's enough to take the ones whose boundaries pass through two distinct items,
 // and the tightest upright box, which closes off the ends when all the items are in line.
 
+import ./centroid
 import ./grid { Point }
 import ./plane { Spot }
 import ./polygons { Polygon }
@@ -21,6 +22,9 @@ pub fn Region.contains_spot(self, spot: Spot) -> Bool { @polygon.contains_spot(s
 // Returns the outline, counterclockwise from the leftmost of its lowest corners. A region that's
 // only a segment has two corners, and one that's a single spot has one.
 pub fn Region.corners(self) -> List<Spot> { @polygon.corners() }
+
+// Returns the region's center of gravity, which for a segment is its midpoint.
+pub fn Region.centroid(self) -> Spot { centroid.of(@corners()) }
 
 pub fn regions(points: [Point]) -> List<Region> {
   // The polygon at index k is cut by the edges that leave out exactly k items.
