@@ -6,6 +6,7 @@
 
 pub module
 
+import ./src/bagplots
 import ./src/grid
 import ./src/plane
 import ./src/levels
@@ -16,6 +17,8 @@ pub type Spot = plane.Spot
 pub type HalfPlane = plane.HalfPlane
 pub type Depth = sweep.Depth
 pub type Region = levels.Region
+pub type Bagplot = bagplots.Bagplot
+pub type FenceFactor = bagplots.FenceFactor
 
 // Returns the depth of any spot, which is 0 outside the items' convex hull. It takes n log n time.
 pub fn depth_at(points: [Point], spot: Spot) -> Depth { sweep.depth_at(points, spot) }
@@ -31,3 +34,10 @@ pub fn regions(points: [Point]) -> List<Region> { levels.regions(points) }
 // Returns the Tukey median, which is the center of gravity of the deepest region, or none if there
 // are no items. It takes as long as `regions`.
 pub fn center(points: [Point]) -> Spot? { regions(points).last()?.centroid() }
+
+// Returns the regions and the center, along with the bag, which holds the inner half of the items,
+// and the outliers, or none if there are no items. An outlier is beyond the fence, which is the bag
+// enlarged `fence_factor` times about the center. It takes about as long as `regions`.
+pub fn bagplot(points: [Point], fence_factor: FenceFactor = 3) -> Bagplot? {
+  bagplots.bagplot(points, fence_factor)
+}

@@ -15,6 +15,10 @@ internal fn Edge.contains(self, point: Point) -> Bool { grid.turn(@from, @to, @f
 
 internal fn Edge.contains_spot(self, spot: Spot) -> Bool { spot.turn(@from, @to) >= 0 }
 
+internal fn Edge.half_plane(self) -> HalfPlane {
+  HalfPlane.left_of(Spot.at(@from), Vector.between(@from, @to))
+}
+
 // Orders edges by their headings, counterclockwise from due east.
 internal fn Edge.heads_before(self, other: Edge) -> Bool {
   if @heads_up() == other.heads_up() { @turn_to(other) > 0 } else { @heads_up() }

@@ -6,7 +6,7 @@
 
 import ./centroid
 import ./grid { Point }
-import ./plane { Spot }
+import ./plane { HalfPlane, Spot }
 import ./polygons { Polygon }
 import ./sites { tally }
 import ./sweep
@@ -25,6 +25,10 @@ pub fn Region.corners(self) -> List<Spot> { @polygon.corners() }
 
 // Returns the region's center of gravity, which for a segment is its midpoint.
 pub fn Region.centroid(self) -> Spot { centroid.of(@corners()) }
+
+internal fn Region.half_planes(self) -> List<HalfPlane> {
+  @polygon.edges.map(edge => edge.half_plane())
+}
 
 pub fn regions(points: [Point]) -> List<Region> {
   // The polygon at index k is cut by the edges that leave out exactly k items.

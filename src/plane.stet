@@ -111,6 +111,19 @@ pub fn HalfPlane.contains_spot(self, spot: Spot) -> Bool {
   @a.mul(spot.x_numerator).add(@b.mul(spot.y_numerator)).compare(@c.mul(spot.denominator)) >= 0
 }
 
+// Moves the boundary to `percent` percent of its distance from `center`. The result isn't in lowest
+// terms.
+internal fn HalfPlane.enlarged(self, center: Spot, percent: Int) -> HalfPlane {
+  at_center = @a.mul(center.x_numerator).add(@b.mul(center.y_numerator))
+  margin = at_center.sub(@c.mul(center.denominator))
+  scale = center.denominator.mul_int(100)
+  HalfPlane {
+    a: @a.mul(scale),
+    b: @b.mul(scale),
+    c: at_center.mul_int(100).sub(margin.mul_int(percent)),
+  }
+}
+
 fn point_of(x: Integer, y: Integer) -> Point? { Point(try x.to_int(), try y.to_int()) }
 
 fn common_divisor(a: Integer, b: Integer, c: Integer) -> Integer {

@@ -1,0 +1,54 @@
+// Sums up a scatter as a box plot sums up a list of numbers: by its center, the region that holds
+// its inner half, and the items that lie far outside that.
+
+import ./grid { Point }
+import ./levels { Region }
+import ./plane { Spot }
+
+// How many times the bag is enlarged to make the fence. Below 1, the fence would be inside the bag.
+pub type FenceFactor = Decimal(2) where it >= 1
+
+pub data Bagplot {
+  // Every level's region, from the convex hull inward.
+  regions: List<Region>,
+
+  // The center of gravity of the deepest region.
+  center: Spot,
+
+  // The deepest region that holds at least half of the items.
+  bag: Region,
+
+  // The indexes of the items that are beyond the fence, in rising order.
+  outliers: List<Size>,
+}
+
+pub fn bagplot(points: [Point], fence_factor: FenceFactor) -> Bagplot? {
+  if points.is_empty() { return none }
+
+  regions = levels.regions(points)
+  center = regions[regions.size - 1].centroid()
+  bag = regions[bag_index(points, regions)]
+  outliers = beyond_fence(points, bag, center, fence_factor)
+  Bagplot { regions, center, bag, outliers }
+}
+
+// The first region is the hull, which holds every item, and each after it holds no more than the
+// last.
+fn bag_index(points: [Point], regions: [Region]) -> Size {
+  regions.partition_point(region => holds_half(region, points)) - 1
+}
+
+fn holds_half(region: Region, points: [Point]) -> Bool {
+  2 * points.count(point => region.contains(point)) >= points.size
+}
+
+fn beyond_fence(points: [Point], bag: Region, center: Spot, factor: FenceFactor) -> List<Size> {
+  fence = bag.half_planes().map(side => side.enlarged(center, percent: factor.units))
+  var outliers = List<Size>()
+  for at, point in points {
+    // The bag is inside the fence, and is much quicker to test.
+    if not bag.contains(point) and not fence.all(side => side.contains(point)) { outliers.push(at) }
+  }
+
+  outliers
+}
