@@ -19,5 +19,11 @@ internal fn tally(points: [Point]) -> List<Site> {
   sites
 }
 
+// Reorders a tally so that each site is usually near the one before it. Sweeps around nearby sites
+// then reach the same parts of the same regions, which are still in the cache.
+internal fn in_strips(sites: [Site]) -> List<Site> {
+  sites.chunks(sites.size.isqrt() + 1).map(strip => strip.sorted_by(site => site.point.y)).join([])
+}
+
 expect tally([Point(1, 2), Point(0, 5), Point(1, 2)])
   == [Site { point: Point(0, 5), weight: 1 }, Site { point: Point(1, 2), weight: 2 }]

@@ -8,7 +8,7 @@
 import ./edges { Edge }
 import ./grid { Point, Vector }
 import ./plane { HalfPlane, Spot }
-import ./sites { Site, tally }
+import ./sites { Site, in_strips, tally }
 
 // A spot's depth. `witness` has the spot on its boundary and contains exactly `count` items, and no
 // half-plane that contains the spot has fewer.
@@ -37,7 +37,7 @@ pub fn depths(points: [Point]) -> List<Depth> {
 // Visits both sides of every line through two or more sites, each with the weight that it leaves
 // out.
 internal fn each_edge(sites: [Site], visit: fn(Edge, Int)) {
-  for pivot in sites {
+  for pivot in in_strips(sites) {
     spot = Spot.at(pivot.point)
     rays = rays_around(sites, spot)
     total = rays.sum(ray => ray.weight)
