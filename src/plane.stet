@@ -1,6 +1,7 @@
 // Spots with rational coordinates, and the half-planes that may contain them.
 
 import big { Integer }
+import ./exact { Pair, scaling_keeps_sign, sign }
 import ./grid { Point, Vector }
 
 // A place in the plane that needn't be on the grid, such as a region's corner. It's always in
@@ -13,6 +14,8 @@ pub type Spot {
   // The same place as a Point, if both coordinates are Ints.
   pub readonly point: Point?,
 } where denominator.sign() > 0
+  claim @denominator.value() > 0
+  claim every point: Point { (@point == point) == @offset(point).is_zero() }
 
 pub Spot is Equal
 
@@ -26,6 +29,8 @@ pub Spot is Shown {
 pub fn Spot.new(x: Int, y: Int, denominator: Int = 1) -> Spot {
   require denominator > 0
 
+  claim result.is_at(x, y, denominator)
+
   Spot.from_big(Integer.from_int(x), Integer.from_int(y), Integer.from_int(denominator))
 }
 
@@ -33,15 +38,20 @@ pub fn Spot.new(x: Int, y: Int, denominator: Int = 1) -> Spot {
 pub fn Spot.from_big(x: Integer, y: Integer, denominator: Integer) -> Spot {
   require denominator.sign() > 0
 
+  claim result.is_at(x.value(), y.value(), denominator.value())
+
   divisor = common_divisor(x, y, denominator)
   x_numerator = divide_exactly(x, divisor)
   y_numerator = divide_exactly(y, divisor)
   lowest = divide_exactly(denominator, divisor)
-  point = if lowest.to_int() == 1 { point_of(x_numerator, y_numerator) } else { none }
+  point = point_of(x_numerator, y_numerator, lowest)
   Spot { x_numerator, y_numerator, denominator: lowest, point }
 }
 
 pub fn Spot.at(point: Point) -> Spot {
+  claim result.x_numerator.value() == point.x and result.y_numerator.value() == point.y
+  claim result.denominator.value() == 1
+
   Spot {
     x_numerator: Integer.from_int(point.x),
     y_numerator: Integer.from_int(point.y),
@@ -57,6 +67,8 @@ pub fn Spot.to_floats(self) -> (F64, F64) {
 
 // Returns the vector from this spot to a point, multiplied by the denominator to make it whole.
 internal fn Spot.offset_to(self, point: Point) -> Vector {
+  claim result.value() == @offset(point)
+
   Vector {
     x: @denominator.mul_int(point.x).sub(@x_numerator),
     y: @denominator.mul_int(point.y).sub(@y_numerator),
@@ -66,7 +78,10 @@ internal fn Spot.offset_to(self, point: Point) -> Vector {
 // Looking from this spot at `first`, returns 1 if `second` is to the left, -1 if it's to the right,
 // and 0 if the three are in line.
 internal fn Spot.turn(self, first: Point, second: Point) -> Int {
+  claim result == sign(@offset(first).cross(@offset(second)))
+
   if @point is some(pivot) {
+    proof offsets_turn_alike(self, pivot, first, second)
     grid.turn(pivot, first, pivot, second)
   } else {
     @big_turn(first, second)
@@ -75,6 +90,10 @@ internal fn Spot.turn(self, first: Point, second: Point) -> Int {
 
 // A center's numbers can have thousands of digits, so this avoids multiplying two of them together.
 fn Spot.big_turn(self, first: Point, second: Point) -> Int {
+  claim result == sign(@offset(first).cross(@offset(second)))
+
+  proof scaling_keeps_sign(@offset(first).cross(first.to(second)), @denominator.value())
+
   @offset_to(first).cross(Vector.between(first, second)).sign()
 }
 
@@ -92,22 +111,51 @@ pub HalfPlane is Shown {
 
 // Returns the half-plane on the left of a line that runs through `spot` in `direction`.
 internal fn HalfPlane.left_of(spot: Spot, direction: Vector) -> HalfPlane {
+  claim result.inequality().margin_at(spot) == 0
+  claim every point: Point {
+    result.inequality().holds(point) == (direction.value().cross(spot.offset(point)) >= 0)
+  }
+
   a = direction.y.neg().mul(spot.denominator)
   b = direction.x.mul(spot.denominator)
   c = direction.x.mul(spot.y_numerator).sub(direction.y.mul(spot.x_numerator))
-  divisor = common_divisor(a, b, c)
-  HalfPlane {
-    a: divide_exactly(a, divisor),
-    b: divide_exactly(b, divisor),
-    c: divide_exactly(c, divisor),
+  prove every point: Point {
+    a.value() * point.x + b.value() * point.y - c.value()
+      == direction.value().cross(spot.offset(point))
   }
+
+  HalfPlane { a, b, c }.in_lowest_terms()
+}
+
+fn HalfPlane.in_lowest_terms(self) -> HalfPlane {
+  claim every point: Point {
+    result.inequality().holds(point) == @inequality().holds(point)
+  }
+
+  claim every spot: Spot {
+    sign(result.inequality().margin_at(spot)) == sign(@inequality().margin_at(spot))
+  }
+
+  divisor = common_divisor(@a, @b, @c)
+  lowest = HalfPlane {
+    a: divide_exactly(@a, divisor),
+    b: divide_exactly(@b, divisor),
+    c: divide_exactly(@c, divisor),
+  }
+
+  proof multiples_agree(lowest.inequality(), @inequality(), divisor.value())
+  lowest
 }
 
 pub fn HalfPlane.contains(self, point: Point) -> Bool {
+  claim result == @inequality().holds(point)
+
   @a.mul_int(point.x).add(@b.mul_int(point.y)).compare(@c) >= 0
 }
 
 pub fn HalfPlane.contains_spot(self, spot: Spot) -> Bool {
+  claim result == (@inequality().margin_at(spot) >= 0)
+
   @a.mul(spot.x_numerator).add(@b.mul(spot.y_numerator)).compare(@c.mul(spot.denominator)) >= 0
 }
 
@@ -124,13 +172,35 @@ internal fn HalfPlane.enlarged(self, center: Spot, percent: Int) -> HalfPlane {
   }
 }
 
-fn point_of(x: Integer, y: Integer) -> Point? { Point(try x.to_int(), try y.to_int()) }
+fn point_of(x: Integer, y: Integer, denominator: Integer) -> Point? {
+  proved require denominator.value() > 0
+  claim every point: Point {
+    (result == point)
+      == (denominator.value() * point.x == x.value() and denominator.value() * point.y == y.value())
+  }
+
+  Point(try whole_quotient(x, denominator), try whole_quotient(y, denominator))
+}
+
+fn whole_quotient(numerator: Integer, denominator: Integer) -> Int? {
+  proved require denominator.value() > 0
+  claim every quotient: Int {
+    (result == quotient) == (denominator.value() * quotient == numerator.value())
+  }
+
+  division = numerator.div_rem_floor(denominator) else panic("a denominator isn't zero")
+  if division.remainder.is_zero() { division.quotient.to_int() } else { none }
+}
 
 fn common_divisor(a: Integer, b: Integer, c: Integer) -> Integer {
+  claim result.value() >= 0
+
   a.magnitude.gcd(b.magnitude).gcd(c.magnitude).to_integer()
 }
 
 fn divide_exactly(number: Integer, divisor: Integer) -> Integer {
+  claim divisor.value() != 0 and result.value() * divisor.value() == number.value()
+
   division = number.div_rem_floor(divisor) else panic("a common divisor isn't zero")
   if not division.remainder.is_zero() { panic("a common divisor leaves no remainder") }
   division.quotient
@@ -144,4 +214,56 @@ fn fraction_text(numerator: Integer, denominator: Integer) -> Text {
   divisor = numerator.magnitude.gcd(denominator.magnitude).to_integer()
   top = divide_exactly(numerator, divisor)
   if divisor == denominator { "{top}" } else { "{top}/{divide_exactly(denominator, divisor)}" }
+}
+
+// The claims above are written in terms of these definitions, which are never compiled.
+
+internal spec fn Spot.is_at(self, x: Int, y: Int, denominator: Int) -> Bool {
+  @x_numerator.value() * denominator == x * @denominator.value()
+    and @y_numerator.value() * denominator == y * @denominator.value()
+}
+
+internal spec fn Spot.offset(self, point: Point) -> Pair {
+  Pair {
+    x: @denominator.value() * point.x - @x_numerator.value(),
+    y: @denominator.value() * point.y - @y_numerator.value(),
+  }
+}
+
+// a x + b y >= c, for integers of any size. It stands for any half-plane, and not just one that the
+// code could make.
+internal spec data Inequality { a: Int, b: Int, c: Int }
+
+internal spec fn Inequality.holds(self, point: Point) -> Bool { @a * point.x + @b * point.y >= @c }
+
+// This is 0 for a spot on the boundary, and negative for one outside.
+internal spec fn Inequality.margin_at(self, spot: Spot) -> Int {
+  @a * spot.x_numerator.value() + @b * spot.y_numerator.value() - @c * spot.denominator.value()
+}
+
+internal spec fn HalfPlane.inequality(self) -> Inequality {
+  Inequality { a: @a.value(), b: @b.value(), c: @c.value() }
+}
+
+proof fn offsets_turn_alike(spot: Spot, pivot: Point, first: Point, second: Point) {
+  require spot.offset(pivot).is_zero()
+  claim sign(spot.offset(first).cross(spot.offset(second)))
+    == sign(pivot.to(first).cross(pivot.to(second)))
+
+  scale = spot.denominator.value()
+  product = pivot.to(first).cross(pivot.to(second))
+  prove spot.offset(first).cross(spot.offset(second)) == product * (scale * scale)
+  scaling_keeps_sign(product, scale * scale)
+}
+
+proof fn multiples_agree(small: Inequality, large: Inequality, scale: Int) {
+  require scale > 0,
+    large == Inequality { a: small.a * scale, b: small.b * scale, c: small.c * scale }
+  claim every point: Point { small.holds(point) == large.holds(point) } by {
+    scaling_keeps_sign(small.a * point.x + small.b * point.y - small.c, scale)
+  }
+
+  claim every spot: Spot { sign(small.margin_at(spot)) == sign(large.margin_at(spot)) } by {
+    scaling_keeps_sign(small.margin_at(spot), scale)
+  }
 }

@@ -1,0 +1,24 @@
+// The vectors that claims are written in. Their numbers have no limit, and none of this is
+// compiled.
+
+internal spec data Pair { x: Int, y: Int }
+
+internal spec fn Pair.cross(self, other: Pair) -> Int { @x * other.y - @y * other.x }
+
+internal spec fn Pair.plus(self, other: Pair) -> Pair { Pair { x: @x + other.x, y: @y + other.y } }
+
+internal spec fn Pair.negated(self) -> Pair { Pair { x: -@x, y: -@y } }
+
+internal spec fn Pair.is_zero(self) -> Bool { @x == 0 and @y == 0 }
+
+// Due east counts as up, and due west doesn't.
+internal spec fn Pair.is_up(self) -> Bool { @y > 0 or (@y == 0 and @x > 0) }
+
+internal spec fn sign(number: Int) -> Int {
+  if number > 0 { 1 } else if number < 0 { -1 } else { 0 }
+}
+
+internal proof fn scaling_keeps_sign(number: Int, scale: Int) {
+  require scale > 0
+  claim sign(number * scale) == sign(number)
+}
