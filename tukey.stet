@@ -21,11 +21,20 @@ pub type Bagplot = bagplots.Bagplot
 pub type FenceFactor = bagplots.FenceFactor
 
 // Returns the depth of any spot, which is 0 outside the items' convex hull. It takes n log n time.
-pub fn depth_at(points: [Point], spot: Spot) -> Depth { sweep.depth_at(points, spot) }
+pub fn depth_at(points: [Point], spot: Spot) -> Depth {
+  claim result.is_exact(points, spot)
+
+  sweep.depth_at(points, spot)
+}
 
 // Returns each item's depth, in the order of `points`. An item counts itself, so its depth is at
 // least 1. It takes n² log n time for n distinct points.
-pub fn depths(points: [Point]) -> List<Depth> { sweep.depths(points) }
+pub fn depths(points: [Point]) -> List<Depth> {
+  claim result.size == points.size
+  claim every at, depth in result { depth.is_exact(points, Spot.at(points[at])) }
+
+  sweep.depths(points)
+}
 
 // Returns the region of each level that any spot reaches, from level 1, which is the convex hull,
 // to the deepest. It takes n² log n time for n distinct points.

@@ -22,3 +22,18 @@ internal proof fn scaling_keeps_sign(number: Int, scale: Int) {
   require scale > 0
   claim sign(number * scale) == sign(number)
 }
+
+// Whether `other` is a left turn from this vector.
+internal spec fn Pair.precedes(self, other: Pair) -> Bool {
+  opaque
+
+  @cross(other) > 0
+}
+
+// Among vectors that point up, turning left is an order, and never comes back around.
+internal proof fn headings_are_ordered(a: Pair, b: Pair, c: Pair) {
+  require a.is_up(), b.is_up(), c.is_up()
+  claim if a.precedes(c) { a.precedes(b) or b.precedes(c) }
+
+  prove a.cross(c) * b.y == a.cross(b) * c.y + b.cross(c) * a.y
+}

@@ -241,6 +241,14 @@ internal spec fn Inequality.margin_at(self, spot: Spot) -> Int {
   @a * spot.x_numerator.value() + @b * spot.y_numerator.value() - @c * spot.denominator.value()
 }
 
+// The direction along the boundary that has the half-plane on its left.
+internal spec fn Inequality.boundary(self) -> Pair { Pair { x: @b, y: -@a } }
+
+// Whether this is a half-plane that contains the spot. With `a` and `b` both 0, it wouldn't be one.
+internal spec fn Inequality.covers(self, spot: Spot) -> Bool {
+  not @boundary().is_zero() and @margin_at(spot) >= 0
+}
+
 internal spec fn HalfPlane.inequality(self) -> Inequality {
   Inequality { a: @a.value(), b: @b.value(), c: @c.value() }
 }

@@ -1,14 +1,28 @@
 // Merges the items that share a position, so that duplicates cost a sweep nothing.
 
 import ./grid { Point }
+import ./plane { Inequality }
 
 // A position, and the number of items that are there.
 internal data Site { point: Point, weight: Size }
 
+internal spec fn items_in(points: [Point], half: Inequality) -> Int {
+  points.count(point => half.holds(point))
+}
+
+internal spec fn weight_in(sites: [Site], half: Inequality) -> Int {
+  sites.sum(site => if half.holds(site.point) { site.weight } else { 0 })
+}
+
 // Returns one site for each distinct point.
 internal fn tally(points: [Point]) -> List<Site> {
+  claim every half: Inequality { weight_in(result, half) == items_in(points, half) }
+
+  sorted = points.sorted_by(point => (point.x, point.y))
   var sites = List<Site>()
-  for point in points.sorted_by(point => (point.x, point.y)) {
+  for at, point in sorted {
+    invariant every half: Inequality { weight_in(sites, half) == items_in(sorted[..at], half) }
+
     if sites.last()?.point == point {
       sites[sites.size - 1].weight += 1
     } else {

@@ -5,14 +5,26 @@
 // its right, and its back crosses those below, which go the other way. The depth is the least
 // weight that either side ever has, plus the weight at the spot itself.
 
+part sweep_proof
+
 import ./edges { Edge }
+import ./exact { Pair, headings_are_ordered }
 import ./grid { Point, Vector }
-import ./plane { HalfPlane, Spot }
-import ./sites { Site, in_strips, tally }
+import ./plane { HalfPlane, Inequality, Spot }
+import ./sites { Site, in_strips, items_in, tally, weight_in }
 
 // A spot's depth. `witness` has the spot on its boundary and contains exactly `count` items, and no
 // half-plane that contains the spot has fewer.
 pub data Depth { count: Size, witness: HalfPlane }
+
+// The definition of depth, which is what's proved of every Depth that the package returns.
+pub spec fn Depth.is_exact(self, points: [Point], spot: Spot) -> Bool {
+  @witness.inequality().margin_at(spot) == 0
+    and items_in(points, @witness.inequality()) == @count
+    and every half: Inequality {
+      if half.covers(spot) { items_in(points, half) >= @count }
+    }
+}
 
 // A site that isn't at the spot. One that's level with the spot counts as above if it's to the
 // east.
@@ -21,12 +33,23 @@ data Ray { point: Point, weight: Size, is_above: Bool }
 // One side of the line, when it has just crossed the ray at index `after`.
 data Side { after: Size, is_left: Bool, weight: Int }
 
-pub fn depth_at(points: [Point], spot: Spot) -> Depth { depth_among(tally(points), spot) }
+pub fn depth_at(points: [Point], spot: Spot) -> Depth {
+  claim result.is_exact(points, spot)
+
+  depth_among(tally(points), spot)
+}
 
 pub fn depths(points: [Point]) -> List<Depth> {
+  claim result.size == points.size
+  claim every at, depth in result { depth.is_exact(points, Spot.at(points[at])) }
+
   sites = tally(points)
   var known = Map<Point, Depth>(), found = List<Depth>()
-  for point in points {
+  for done, point in points {
+    invariant every key, depth in known { depth.is_exact(points, Spot.at(key)) }
+    invariant found.size == done
+    invariant every at, depth in found { depth.is_exact(points, Spot.at(points[at])) }
+
     if not known.has(point) { known[point] = depth_among(sites, Spot.at(point)) }
     found.push(known.get(point) else panic("it was just added"))
   }
@@ -61,22 +84,51 @@ internal fn each_edge(sites: [Site], visit: fn(Edge, Int)) {
 }
 
 fn depth_among(sites: [Site], spot: Spot) -> Depth {
+  claim result.witness.inequality().margin_at(spot) == 0
+  claim weight_in(sites, result.witness.inequality()) == result.count
+  claim every half: Inequality {
+    if half.covers(spot) { weight_in(sites, half) >= result.count }
+  } by {
+    sliding_loses_weight(sites, spot, half)
+  }
+
   at_spot = sites.sum(site => if spot.point == site.point { site.weight } else { 0 })
   rays = rays_around(sites, spot)
   if rays.is_empty() {
-    return Depth { count: at_spot, witness: HalfPlane.left_of(spot, Vector(1, 0)) }
+    witness = HalfPlane.left_of(spot, Vector(1, 0))
+    prove weight_in(sites, witness.inequality()) == held(sites, spot, Pair { x: 1, y: 0 })
+    return Depth { count: at_spot, witness }
   }
 
   side = lightest_side(rays, spot)
   heading = heading_after(rays, spot, side.after)
+  spec line = heading.value()
   witness = HalfPlane.left_of(spot, if side.is_left { heading } else { heading.negated() })
+  proof split_is_exact(rays, spot, line, side.after + 1, side.is_left)
+  prove weight_in(sites, witness.inequality()) == held(sites, spot, facing(line, side.is_left))
+  prove every other: Pair {
+    if not other.is_zero() { side.weight <= rays_held(rays, spot, other) }
+  } by {
+    no_line_is_lighter(rays, spot, side.weight, other)
+  }
+
   Depth { count: at_spot + side.weight, witness }
 }
 
 // Returns the sites that aren't at the spot, in the order that the line crosses them.
 fn rays_around(sites: [Site], spot: Spot) -> List<Ray> {
+  claim is_swept_in_order(result, spot)
+  claim every line: Pair {
+    held(sites, spot, line) == weight_at(sites, spot) + rays_held(result, spot, line)
+  }
+
   var rays = List<Ray>()
-  for site in sites {
+  for at, site in sites {
+    invariant every ray in rays { ray.bearing(spot).is_up() }
+    invariant every line: Pair {
+      held(sites[..at], spot, line) == weight_at(sites[..at], spot) + rays_held(rays, spot, line)
+    }
+
     if spot.point != site.point {
       rays.push(Ray {
         point: site.point,
@@ -86,15 +138,70 @@ fn rays_around(sites: [Site], spot: Spot) -> List<Ray> {
     }
   }
 
-  rays.sort_with((first, second) => order(spot, first, second) > 0)
+  // Floats sort faster, and are nearly always precise enough. If they weren't, the exact sort mends
+  // it.
+  if spot.point is some(pivot) { rays.sort_by(ray => rough_heading(pivot, ray.point)) }
+  if not is_in_order(rays, spot) {
+    rays.sort_with((first, second) => first.is_crossed_before(second, spot))
+    if not is_in_order(rays, spot) { panic("an exact sort leaves the rays in order") }
+  }
+
   rays
 }
 
+// Rises with the heading of the line through the two points.
+fn rough_heading(pivot: Point, point: Point) -> F64 {
+  rise = rough_difference(point.y, pivot.y)
+  if rise == 0.0 { -F64.infinity() } else { rough_difference(pivot.x, point.x) / rise }
+}
+
+// Subtracting first keeps the precision of large numbers that are close, such as timestamps.
+fn rough_difference(a: Int, b: Int) -> F64 {
+  if a.checked_sub(b) is some(difference) { F64(difference) } else { F64(a) - F64(b) }
+}
+
+fn is_in_order(rays: [Ray], spot: Spot) -> Bool {
+  proved require every ray in rays { ray.bearing(spot).is_up() }
+  claim if result { is_swept_in_order(rays, spot) }
+
+  for at in 1..rays.size {
+    invariant every j in 0..at {
+      every i in 0..j { not rays[j].bearing(spot).precedes(rays[i].bearing(spot)) }
+    }
+
+    if rays[at].is_crossed_before(rays[at - 1], spot) { return false }
+    prove every i in 0..at - 1 { not rays[at].bearing(spot).precedes(rays[i].bearing(spot)) } by {
+      headings_are_ordered(
+        rays[at].bearing(spot),
+        rays[at - 1].bearing(spot),
+        rays[i].bearing(spot),
+      )
+    }
+  }
+
+  true
+}
+
 fn lightest_side(rays: [Ray], spot: Spot) -> Side {
+  claim is_gap(rays, spot, result.after)
+  claim result.weight == side_weight(rays, result.after + 1, result.is_left)
+  claim is_lightest(rays, spot, result.weight, rays.size)
+
   total = rays.sum(ray => ray.weight)
   var left = weight_above(rays)
   var lightest: Side? = none
   for at, ray in rays {
+    invariant left == side_weight(rays, at, true)
+    invariant if lightest is some(side) {
+      is_gap(rays, spot, side.after)
+        and side.weight == side_weight(rays, side.after + 1, side.is_left)
+        and is_lightest(rays, spot, side.weight, at)
+    } else {
+      every earlier in 0..at { not is_gap(rays, spot, earlier) }
+    }
+
+    proof crossing_one_ray(rays, at)
+    proof sides_add_up(rays, at + 1)
     left += ray.gain_on_left()
     weight = min(left, total - left)
     if lightest is some(side) and side.weight <= weight { continue }
@@ -117,11 +224,18 @@ fn Ray.gain_on_left(self) -> Int {
 
 // The line can't stop between two rays that it crosses at the same moment.
 fn has_gap_after(rays: [Ray], spot: Spot, at: Size) -> Bool {
-  at + 1 == rays.size or order(spot, rays[at], rays[at + 1]) > 0
+  claim result == is_gap(rays, spot, at)
+
+  at + 1 == rays.size or rays[at].is_crossed_before(rays[at + 1], spot)
 }
 
 // Returns a heading that's strictly inside the gap after a ray, so that no ray is on the line.
 fn heading_after(rays: [Ray], spot: Spot, at: Size) -> Vector {
+  proved require is_swept_in_order(rays, spot), is_gap(rays, spot, at)
+  claim splits(rays, spot, result.value(), at + 1) by {
+    line_in_gap_splits(rays, spot, result.value(), at)
+  }
+
   crossed = rays[at].heading(spot)
   if at + 1 < rays.size { return crossed.plus(rays[at + 1].heading(spot)) }
 
@@ -131,17 +245,22 @@ fn heading_after(rays: [Ray], spot: Spot, at: Size) -> Vector {
 
 // The line's heading at the moment when it crosses this ray.
 fn Ray.heading(self, spot: Spot) -> Vector {
+  claim result.value() == @bearing(spot)
+
   offset = spot.offset_to(@point)
   if @is_above { offset } else { offset.negated() }
 }
 
-// Returns 1 if the line crosses `first` before `second`, -1 if after, and 0 if at the same moment.
-fn order(spot: Spot, first: Ray, second: Ray) -> Int {
-  side = spot.turn(first.point, second.point)
-  if first.is_above == second.is_above { side } else { -side }
+fn Ray.is_crossed_before(self, other: Ray, spot: Spot) -> Bool {
+  claim result == @bearing(spot).precedes(other.bearing(spot))
+
+  side = spot.turn(@point, other.point)
+  (if @is_above == other.is_above { side } else { -side }) > 0
 }
 
 fn is_above(point: Point, spot: Spot) -> Bool {
+  claim result == spot.offset(point).is_up()
+
   if spot.point is some(pivot) { return (point.y, point.x) > (pivot.y, pivot.x) }
   offset = spot.offset_to(point)
   (offset.y.sign(), offset.x.sign()) > (0, 0)

@@ -75,3 +75,10 @@ test "one step off a diagonal is noticed between the extremes of Int" {
   expect counts(corners + [Point(1, 0)]) == [1, 1, 1, 1]
   check_witnesses(corners + [Point(1, 0)])
 }
+
+test "a shear that leaves the headings too close for floats changes no depth" (cells: List<Cell>) {
+  points = on_grid(cells)
+  sheared = points.map(point => Point(point.x * huge / 2, point.x * huge / 2 + point.y))
+  expect counts(sheared) == counts(points)
+  check_witnesses(sheared)
+}
