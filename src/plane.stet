@@ -49,8 +49,7 @@ pub fn Spot.from_big(x: Integer, y: Integer, denominator: Integer) -> Spot {
 }
 
 pub fn Spot.at(point: Point) -> Spot {
-  claim result.x_numerator.value() == point.x and result.y_numerator.value() == point.y
-  claim result.denominator.value() == 1
+  claim result.is_point(point)
 
   Spot {
     x_numerator: Integer.from_int(point.x),
@@ -221,6 +220,10 @@ fn fraction_text(numerator: Integer, denominator: Integer) -> Text {
 internal spec fn Spot.is_at(self, x: Int, y: Int, denominator: Int) -> Bool {
   @x_numerator.value() * denominator == x * @denominator.value()
     and @y_numerator.value() * denominator == y * @denominator.value()
+}
+
+internal spec fn Spot.is_point(self, point: Point) -> Bool {
+  @x_numerator.value() == point.x and @y_numerator.value() == point.y and @denominator.value() == 1
 }
 
 internal spec fn Spot.offset(self, point: Point) -> Pair {

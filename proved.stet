@@ -1,0 +1,24 @@
+// A law that compares two calls of the package. This file is only here for its proof.
+
+import ./src/invariance { Distortion, depths_agree, exact_on_grid }
+import ./tukey { Point, Spot }
+
+// Stretching, shearing or shifting the data never changes any item's depth.
+pub fn has_same_depth(before: [Point], after: [Point], at: Size) -> Bool {
+  require at < before.size, at < after.size
+  claim every map: Distortion {
+    if map.turns(before, after) { result }
+  }
+
+  first = tukey.depths(before)[at]
+  second = tukey.depths(after)[at]
+  proof exact_on_grid(first, before, before[at], Spot.at(before[at]))
+  proof exact_on_grid(second, after, after[at], Spot.at(after[at]))
+  prove every map: Distortion {
+    if map.turns(before, after) { first.count == second.count }
+  } by {
+    depths_agree(map, before, after, at, first, second)
+  }
+
+  first.count == second.count
+}
