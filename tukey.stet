@@ -38,7 +38,11 @@ pub fn depths(points: [Point]) -> List<Depth> {
 
 // Returns the region of each level that any spot reaches, from level 1, which is the convex hull,
 // to the deepest. It takes n² log n time for n distinct points.
-pub fn regions(points: [Point]) -> List<Region> { levels.regions(points) }
+pub fn regions(points: [Point]) -> List<Region> {
+  claim levels.are_nested(result)
+
+  levels.regions(points)
+}
 
 // Returns the Tukey median, which is the center of gravity of the deepest region, or none if there
 // are no items. It takes as long as `regions`.

@@ -1,6 +1,7 @@
 // Half-planes whose boundaries run through two grid points. Regions are cut from these, and not
 // from HalfPlanes, because they're small and can nearly always be compared without big integers.
 
+import ./exact { scaling_keeps_sign }
 import ./grid { Point, Vector }
 import ./plane { HalfPlane, Spot }
 
@@ -11,9 +12,21 @@ internal fn Edge.new(from: Point, to: Point) -> Edge { Edge { from, to } }
 
 internal fn Edge.reversed(self) -> Edge { Edge { from: @to, to: @from } }
 
-internal fn Edge.contains(self, point: Point) -> Bool { grid.turn(@from, @to, @from, point) >= 0 }
+internal fn Edge.contains(self, point: Point) -> Bool {
+  claim every spot: Spot {
+    if spot.is_point(point) { result == @holds(spot) }
+  }
 
-internal fn Edge.contains_spot(self, spot: Spot) -> Bool { spot.turn(@from, @to) >= 0 }
+  grid.turn(@from, @to, @from, point) >= 0
+}
+
+internal fn Edge.contains_spot(self, spot: Spot) -> Bool {
+  claim result == @holds(spot)
+
+  proof scaling_keeps_sign(@margin_at(spot), spot.denominator.value())
+
+  spot.turn(@from, @to) >= 0
+}
 
 internal fn Edge.half_plane(self) -> HalfPlane {
   HalfPlane.left_of(Spot.at(@from), Vector.between(@from, @to))
@@ -26,13 +39,23 @@ internal fn Edge.heads_before(self, other: Edge) -> Bool {
 
 fn Edge.heads_up(self) -> Bool { (@to.y, @to.x) > (@from.y, @from.x) }
 
-fn Edge.turn_to(self, other: Edge) -> Int { grid.turn(@from, @to, other.from, other.to) }
+fn Edge.turn_to(self, other: Edge) -> Int {
+  claim result == exact.sign(@cross(other))
+
+  grid.turn(@from, @to, other.from, other.to)
+}
 
 // Two edges, in the order that a counterclockwise walk around a polygon would follow them.
 internal data Corner { first: Edge, second: Edge }
 
 // Whether `edge` heads between the two edges, and cuts off nothing that they both contain.
 internal fn Corner.implies(self, edge: Edge) -> Bool {
+  claim every spot: Spot {
+    if result and @first.holds(spot) and @second.holds(spot) { edge.holds(spot) }
+  } by {
+    wedge_is_inside(self, edge, spot)
+  }
+
   @first.turn_to(@second) > 0
     and @first.turn_to(edge) >= 0
     and edge.turn_to(@second) >= 0
@@ -52,11 +75,15 @@ internal fn Corner.spot(self) -> Spot {
 
 // The same as `edge.contains_spot(@spot())`, without working out the spot.
 internal fn Corner.is_inside(self, edge: Edge) -> Bool {
+  claim result == (@clearance(edge) >= 0)
+
   @quick_is_inside(edge) else @big_is_inside(edge)
 }
 
 // The first edge's `from` is `height` inside the edge, and each step toward its `to` loses `drop`.
 fn Corner.big_is_inside(self, edge: Edge) -> Bool {
+  claim result == (@clearance(edge) >= 0)
+
   scale = grid.cross(@first.from, @first.to, @second.from, @second.to)
   along = grid.cross(@first.from, @second.from, @second.from, @second.to)
   height = grid.cross(edge.from, edge.to, edge.from, @first.from)
@@ -66,6 +93,8 @@ fn Corner.big_is_inside(self, edge: Edge) -> Bool {
 
 // Returns none unless all four factors fit in an Int.
 fn Corner.quick_is_inside(self, edge: Edge) -> Bool? {
+  claim if result is some(answer) { answer == (@clearance(edge) >= 0) }
+
   scale = try small_cross(@first.from, @first.to, @second.from, @second.to)
   along = try small_cross(@first.from, @second.from, @second.from, @second.to)
   height = try small_cross(edge.from, edge.to, edge.from, @first.from)
@@ -75,4 +104,41 @@ fn Corner.quick_is_inside(self, edge: Edge) -> Bool? {
 
 fn small_cross(a: Point, b: Point, c: Point, d: Point) -> Int? {
   Int.of(try grid.quick_cross(a, b, c, d))
+}
+
+// The claims above are written in terms of these definitions, which are never compiled.
+
+internal spec fn Edge.holds(self, spot: Spot) -> Bool {
+  opaque
+
+  @margin_at(spot) >= 0
+}
+
+spec fn Edge.margin_at(self, spot: Spot) -> Int { spot.offset(@from).cross(@from.to(@to)) }
+
+spec fn Edge.cross(self, other: Edge) -> Int { @from.to(@to).cross(other.from.to(other.to)) }
+
+// A multiple of how far the corner is inside the edge.
+spec fn Corner.clearance(self, edge: Edge) -> Int {
+  along = @first.from.to(@second.from).cross(@second.from.to(@second.to))
+  height = edge.from.to(edge.to).cross(edge.from.to(@first.from))
+  height * @first.cross(@second) - along * @first.cross(edge)
+}
+
+// A spot's margin inside the edge is a sum of three terms, and none of them is negative.
+proof fn wedge_is_inside(corner: Corner, edge: Edge, spot: Spot) {
+  require corner.first.cross(corner.second) > 0, corner.clearance(edge) >= 0
+  require corner.first.cross(edge) >= 0, edge.cross(corner.second) >= 0
+  require corner.first.holds(spot), corner.second.holds(spot)
+  claim edge.holds(spot)
+
+  Corner { first, second } = corner
+  prove edge.margin_at(spot) * first.cross(second)
+    == first.margin_at(spot) * edge.cross(second)
+      + second.margin_at(spot) * first.cross(edge)
+      + corner.clearance(edge) * spot.denominator.value()
+  mul_nonnegative(first.margin_at(spot), edge.cross(second))
+  mul_nonnegative(second.margin_at(spot), first.cross(edge))
+  mul_nonnegative(corner.clearance(edge), spot.denominator.value())
+  scaling_keeps_sign(edge.margin_at(spot), first.cross(second))
 }

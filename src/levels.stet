@@ -15,9 +15,33 @@ import ./sweep
 // empty.
 pub type Region { pub readonly level: Size, polygon: Polygon }
 
-pub fn Region.contains(self, point: Point) -> Bool { @polygon.contains(point) }
+// What `contains_spot` returns, for claims to use.
+pub spec fn Region.holds(self, spot: Spot) -> Bool { @polygon.holds(spot) }
 
-pub fn Region.contains_spot(self, spot: Spot) -> Bool { @polygon.contains_spot(spot) }
+// Whether the regions' levels count up from 1, and each lies within all those before it.
+pub spec fn are_nested(regions: [Region]) -> Bool {
+  (every at, region in regions { region.level == at + 1 }) and every deeper in 0..regions.size {
+    every shallower in 0..deeper {
+      every spot: Spot {
+        if regions[deeper].holds(spot) { regions[shallower].holds(spot) }
+      }
+    }
+  }
+}
+
+pub fn Region.contains(self, point: Point) -> Bool {
+  claim every spot: Spot {
+    if spot.is_point(point) { result == @holds(spot) }
+  }
+
+  @polygon.contains(point)
+}
+
+pub fn Region.contains_spot(self, spot: Spot) -> Bool {
+  claim result == @holds(spot)
+
+  @polygon.contains_spot(spot)
+}
 
 // Returns the outline, counterclockwise from the leftmost of its lowest corners. A region that's
 // only a segment has two corners, and one that's a single spot has one.
@@ -31,6 +55,8 @@ internal fn Region.half_planes(self) -> List<HalfPlane> {
 }
 
 pub fn regions(points: [Point]) -> List<Region> {
+  claim are_nested(result)
+
   // The polygon at index k is cut by the edges that leave out exactly k items.
   var cut = boxes(points)
   sweep.each_edge(tally(points), (edge, left_out) => {
@@ -58,8 +84,12 @@ fn boxes(points: [Point]) -> List<Polygon> {
 // Intersects each polygon with the region before it, which adds the edges that leave out fewer
 // items.
 fn nest(take cut: List<Polygon>) -> List<Region> {
+  claim are_nested(result)
+
   var nested = List<Region>()
   for own in take cut {
+    invariant are_nested(nested)
+
     var polygon = own
     if nested.last() is some(outer) and not polygon.intersect(outer.polygon) { break }
     nested.push(Region { level: nested.size + 1, polygon })

@@ -10,6 +10,10 @@ import ./plane { Spot }
 // polygon. An edge may touch it at only one spot, as those that close off a segment's ends do.
 internal type Polygon { internal readonly edges: List<Edge> }
 
+internal spec fn Polygon.holds(self, spot: Spot) -> Bool {
+  every edge in @edges { edge.holds(spot) }
+}
+
 // Returns the upright rectangle with these corners.
 internal fn Polygon.box(low: Point, high: Point) -> Polygon {
   require low.x <= high.x, low.y <= high.y
@@ -25,15 +29,27 @@ internal fn Polygon.box(low: Point, high: Point) -> Polygon {
 }
 
 internal fn Polygon.contains(self, point: Point) -> Bool {
+  claim every spot: Spot {
+    if spot.is_point(point) { result == @holds(spot) }
+  }
+
   @edges.all(edge => edge.contains(point))
 }
 
 internal fn Polygon.contains_spot(self, spot: Spot) -> Bool {
+  claim result == @holds(spot)
+
   @edges.all(edge => edge.contains_spot(spot))
 }
 
 // Cuts off all that's outside `edge`. If that would leave nothing, it returns false instead.
 internal fn Polygon.clip(edit self, edge: Edge) -> Bool {
+  claim if result {
+    every spot: Spot {
+      @holds(spot) == ((old self).holds(spot) and edge.holds(spot))
+    }
+  }
+
   // The corner at which an edge's heading belongs is the first that it would cut off, and the
   // corner for the opposite heading is the last.
   at = @place_for(edge)
@@ -47,7 +63,18 @@ internal fn Polygon.clip(edit self, edge: Edge) -> Bool {
 
 // Cuts off all that's outside `other`. If that would leave nothing, it stops and returns false.
 internal fn Polygon.intersect(edit self, other: Polygon) -> Bool {
-  for edge in other.edges {
+  claim if result {
+    every spot: Spot {
+      @holds(spot) == ((old self).holds(spot) and other.holds(spot))
+    }
+  }
+
+  for at, edge in other.edges {
+    invariant every spot: Spot {
+      @holds(spot)
+        == ((old self).holds(spot) and every done in other.edges[..at] { done.holds(spot) })
+    }
+
     if not @clip(edge) { return false }
   }
 
@@ -68,9 +95,15 @@ fn Polygon.place_for(self, edge: Edge) -> Int {
 
 // Removes the neighbors of a new edge, on both sides, for as long as it has cut them off.
 fn Polygon.remove_needless_around(edit self, added: Int) {
+  claim every spot: Spot { @holds(spot) == (old self).holds(spot) }
+
   var at = added
   for step in [1, -1] {
+    invariant every spot: Spot { @holds(spot) == (old self).holds(spot) }
+
     while @is_needless(@wrapped(at + step)) {
+      invariant every spot: Spot { @holds(spot) == (old self).holds(spot) }
+
       neighbor = @wrapped(at + step)
       _ = @edges.remove(neighbor)
       if neighbor < at { at -= 1 }
@@ -79,6 +112,12 @@ fn Polygon.remove_needless_around(edit self, added: Int) {
 }
 
 fn Polygon.is_needless(self, at: Int) -> Bool {
+  claim if result {
+    every spot: Spot {
+      @holds(spot) == every edge in @edges.without(at) { edge.holds(spot) }
+    }
+  }
+
   Corner { first: @edges[@wrapped(at - 1)], second: @edges[@wrapped(at + 1)] }.implies(@edges[at])
 }
 
