@@ -52,5 +52,8 @@ pub fn center(points: [Point]) -> Spot? { regions(points).last()?.centroid() }
 // and the outliers, or none if there are no items. An outlier is beyond the fence, which is the bag
 // enlarged `fence_factor` times about the center. It takes about as long as `regions`.
 pub fn bagplot(points: [Point], fence_factor: FenceFactor = 3) -> Bagplot? {
+  claim (result is none) == points.is_empty()
+  claim if result is some(plot) { plot.is_sound(points) }
+
   bagplots.bagplot(points, fence_factor)
 }

@@ -22,7 +22,29 @@ pub data Bagplot {
   outliers: List<Size>,
 }
 
+// What's proved of every Bagplot that the package returns.
+pub spec fn Bagplot.is_sound(self, points: [Point]) -> Bool {
+  levels.are_nested(@regions)
+    and 1 <= @bag.level <= @regions.size
+    and identical(@bag, @regions[@bag.level - 1])
+    and 2 * items_within(@bag, points) >= points.size
+    and (@bag.level == @regions.size
+      or 2 * items_within(@regions[@bag.level], points) < points.size)
+    and are_outside(@outliers, @bag, points)
+}
+
+spec fn items_within(region: Region, points: [Point]) -> Int {
+  points.count(point => region.holds_point(point))
+}
+
+spec fn are_outside(indexes: [Size], region: Region, points: [Point]) -> Bool {
+  every at in indexes { at < points.size and not region.holds_point(points[at]) }
+}
+
 pub fn bagplot(points: [Point], fence_factor: FenceFactor) -> Bagplot? {
+  claim (result is none) == points.is_empty()
+  claim if result is some(plot) { plot.is_sound(points) }
+
   if points.is_empty() { return none }
 
   regions = levels.regions(points)
@@ -35,14 +57,21 @@ pub fn bagplot(points: [Point], fence_factor: FenceFactor) -> Bagplot? {
 // The first region is the hull, which holds every item, and each after it holds no more than the
 // last.
 fn bag_index(points: [Point], regions: [Region]) -> Size {
+  claim result < regions.size and 2 * items_within(regions[result], points) >= points.size
+  claim result + 1 == regions.size or 2 * items_within(regions[result + 1], points) < points.size
+
   regions.partition_point(region => holds_half(region, points)) - 1
 }
 
 fn holds_half(region: Region, points: [Point]) -> Bool {
+  claim result == (2 * items_within(region, points) >= points.size)
+
   2 * points.count(point => region.contains(point)) >= points.size
 }
 
 fn beyond_fence(points: [Point], bag: Region, center: Spot, factor: FenceFactor) -> List<Size> {
+  claim are_outside(result, bag, points)
+
   fence = bag.half_planes().map(side => side.enlarged(center, percent: factor.units))
   var outliers = List<Size>()
   for at, point in points {

@@ -13,6 +13,7 @@ internal fn Edge.new(from: Point, to: Point) -> Edge { Edge { from, to } }
 internal fn Edge.reversed(self) -> Edge { Edge { from: @to, to: @from } }
 
 internal fn Edge.contains(self, point: Point) -> Bool {
+  claim result == @holds_point(point)
   claim every spot: Spot {
     if spot.is_point(point) { result == @holds(spot) }
   }
@@ -112,6 +113,12 @@ internal spec fn Edge.holds(self, spot: Spot) -> Bool {
   opaque
 
   @margin_at(spot) >= 0
+}
+
+internal spec fn Edge.holds_point(self, point: Point) -> Bool {
+  opaque
+
+  @from.to(@to).cross(@from.to(point)) >= 0
 }
 
 spec fn Edge.margin_at(self, spot: Spot) -> Int { spot.offset(@from).cross(@from.to(@to)) }

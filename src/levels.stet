@@ -15,7 +15,8 @@ import ./sweep
 // empty.
 pub type Region { pub readonly level: Size, polygon: Polygon }
 
-// What `contains_spot` returns, for claims to use.
+// What `contains` and `contains_spot` return, for claims to use.
+pub spec fn Region.holds_point(self, point: Point) -> Bool { @polygon.holds_point(point) }
 pub spec fn Region.holds(self, spot: Spot) -> Bool { @polygon.holds(spot) }
 
 // Whether the regions' levels count up from 1, and each lies within all those before it.
@@ -30,6 +31,7 @@ pub spec fn are_nested(regions: [Region]) -> Bool {
 }
 
 pub fn Region.contains(self, point: Point) -> Bool {
+  claim result == @holds_point(point)
   claim every spot: Spot {
     if spot.is_point(point) { result == @holds(spot) }
   }

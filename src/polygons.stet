@@ -14,6 +14,10 @@ internal spec fn Polygon.holds(self, spot: Spot) -> Bool {
   every edge in @edges { edge.holds(spot) }
 }
 
+internal spec fn Polygon.holds_point(self, point: Point) -> Bool {
+  every edge in @edges { edge.holds_point(point) }
+}
+
 // Returns the upright rectangle with these corners.
 internal fn Polygon.box(low: Point, high: Point) -> Polygon {
   require low.x <= high.x, low.y <= high.y
@@ -29,6 +33,7 @@ internal fn Polygon.box(low: Point, high: Point) -> Polygon {
 }
 
 internal fn Polygon.contains(self, point: Point) -> Bool {
+  claim result == @holds_point(point)
   claim every spot: Spot {
     if spot.is_point(point) { result == @holds(spot) }
   }
