@@ -1,4 +1,4 @@
-import arrays
+import big
 import tukey { Point, Spot }
 import ./model {
   Cell, Crossing, crossings, enlarged, huge, on_grid, plain_depth, random_scatter, scatter,
@@ -9,13 +9,14 @@ fn outlines(points: [Point]) -> List<List<Spot>> {
 }
 
 fn crossing_at(spot: Spot) -> Crossing {
-  [x, y, denominator] = arrays.map(
-    [spot.x_numerator, spot.y_numerator, spot.denominator],
-    number => number.to_int() else panic("the scatter is small"),
-  )
-
-  Crossing { x, y, denominator }
+  Crossing {
+    x: small(spot.x_numerator),
+    y: small(spot.y_numerator),
+    denominator: small(spot.denominator),
+  }
 }
+
+fn small(number: big.Integer) -> Int { number.to_int() else panic("the scatter is small") }
 
 // Positive if `c` is on the left of the line from `a` to `b`.
 fn side(a: Crossing, b: Crossing, c: Crossing) -> Int {
@@ -101,6 +102,10 @@ test "regions match the model on a crowded grid" (cells: List<Cell>) {
 test "regions match the model on random scatters" {
   (size, reach) = each((40, 1), (16, 2), (11, 50))
   check_against_model(random_scatter(each(1, 2, 3, 4), size, reach))
+}
+
+test "regions match the model when every item is a corner of the hull" {
+  check_against_model(List.filled_by(each(5, 8, 11), x => Point(x, x * x)))
 }
 
 test "a larger scatter's regions are nested, and hold the items that are deep enough" {
