@@ -13,3 +13,12 @@
 5. The region of a level is exactly the spots that are at least that deep.
 6. No spot is deeper than the center, and the center doesn't depend on the units of either axis.
 7. The bag holds at least half of the items, and none of those is ever called an outlier.
+
+## Other rules
+- Half-planes and regions include their boundaries. So an item counts itself and is at least 1 deep, and an item exactly on the fence isn't an outlier.
+- A spot outside the convex hull has depth 0, as does every spot when there are no items. Level 0 has no region.
+- Many half-planes could be a depth's witness. The one returned has no item on its boundary, apart from any at the spot.
+- A region's corners run counterclockwise, from the leftmost of the lowest.
+- If more than half of the items have depth 1, as is common in a very small scatter, the bag is the hull and there are no outliers.
+- If the bag is a segment or a single spot, so is the fence, and every item off it is an outlier.
+- A fence factor is at least 1, and has up to two decimal places.

@@ -8,8 +8,8 @@ pub module
 
 import ./src/bagplots
 import ./src/grid
-import ./src/plane
 import ./src/levels
+import ./src/plane
 import ./src/sweep
 
 pub type Point = grid.Point
@@ -37,7 +37,8 @@ pub fn depths(points: [Point]) -> List<Depth> {
 }
 
 // Returns the region of each level that any spot reaches, from level 1, which is the convex hull,
-// to the deepest. It takes n² log n time for n distinct points.
+// to the deepest. It usually takes n² log n time for n distinct points, and longer if the regions
+// have thousands of corners each.
 pub fn regions(points: [Point]) -> List<Region> {
   claim levels.are_nested(result)
 
