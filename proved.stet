@@ -13,6 +13,8 @@ pub fn has_same_depth(before: [Point], after: [Point], at: Size) -> Bool {
   first = tukey.depths(before)[at]
   second = tukey.depths(after)[at]
   proof exact_on_grid(first, before, before[at], Spot.at(before[at]))
+
+  // Both depths are exact, so each one's witness limits the other.
   proof exact_on_grid(second, after, after[at], Spot.at(after[at]))
   prove every map: Distortion {
     if map.turns(before, after) { first.count == second.count }

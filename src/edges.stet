@@ -146,6 +146,8 @@ proof fn wedge_is_inside(corner: Corner, edge: Edge, spot: Spot) {
       + corner.clearance(edge) * spot.denominator.value()
   mul_nonnegative(first.margin_at(spot), edge.cross(second))
   mul_nonnegative(second.margin_at(spot), first.cross(edge))
+
+  // The third term is the margin of the corner itself.
   mul_nonnegative(corner.clearance(edge), spot.denominator.value())
   scaling_keeps_sign(edge.margin_at(spot), first.cross(second))
 }

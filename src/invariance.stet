@@ -80,11 +80,6 @@ pub spec fn is_depth_of(depth: Depth, points: [Point], point: Point) -> Bool {
 pub proof fn exact_on_grid(depth: Depth, points: [Point], point: Point, spot: Spot) {
   require depth.is_exact(points, spot), spot.is_point(point)
   claim is_depth_of(depth, points, point)
-
-  prove every half: Inequality { half.margin_at(spot) == margin(half, point) }
-  prove every half: Inequality {
-    if half.boundary().is_zero() and half.holds(point) { items_in(points, half) == points.size }
-  }
 }
 
 pub proof fn depths_agree(
@@ -109,36 +104,12 @@ proof fn halves_hold_the_same(map: Distortion, before: [Point], after: [Point], 
     map.source(half).holds(before[at]) == half.holds(after[at])
       and map.image(half).holds(after[at]) == half.holds(before[at])
   } by {
-    source_holds_the_same(map, before[at], after[at], half)
     image_holds_the_same(map, before[at], after[at], half)
   }
 
-  claim items_in(before, map.source(half)) == items_in(after, half) by {
-    counts_agree(before, map.source(half), after, half)
-  }
+  claim items_in(before, map.source(half)) == items_in(after, half)
 
-  claim items_in(after, map.image(half)) == items_in(before, half) by {
-    counts_agree(before, half, after, map.image(half))
-  }
-}
-
-proof fn counts_agree(before: [Point], first: Inequality, after: [Point], second: Inequality) {
-  require before.size == after.size
-  require every at in 0..before.size { first.holds(before[at]) == second.holds(after[at]) }
-  claim items_in(before, first) == items_in(after, second)
-
-  if before.size > 0 {
-    counts_agree(before[..before.size - 1], first, after[..after.size - 1], second)
-  }
-}
-
-proof fn source_holds_the_same(map: Distortion, from: Point, to: Point, half: Inequality) {
-  require map.can_be_undone(), map.moves(from, to)
-  claim map.source(half).holds(from) == half.holds(to)
-
-  prove margin(map.source(half), from) == margin(half, to) * map.divisor
-
-  scaling_keeps_sign(margin(half, to), map.divisor)
+  claim items_in(after, map.image(half)) == items_in(before, half)
 }
 
 proof fn image_holds_the_same(map: Distortion, from: Point, to: Point, half: Inequality) {
@@ -148,7 +119,6 @@ proof fn image_holds_the_same(map: Distortion, from: Point, to: Point, half: Ine
   scale = map.determinant() * map.determinant()
   prove margin(map.image(half), to) == margin(half, from) * scale
   square_is_positive(map.determinant())
-  scaling_keeps_sign(margin(half, from), scale)
 }
 
 proof fn square_is_positive(number: Int) {

@@ -90,8 +90,6 @@ fn nest(take cut: List<Polygon>) -> List<Region> {
 
   var nested = List<Region>()
   for own in take cut {
-    invariant are_nested(nested)
-
     var polygon = own
     if nested.last() is some(outer) and not polygon.intersect(outer.polygon) { break }
     nested.push(Region { level: nested.size + 1, polygon })

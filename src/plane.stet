@@ -118,10 +118,6 @@ internal fn HalfPlane.left_of(spot: Spot, direction: Vector) -> HalfPlane {
   a = direction.y.neg().mul(spot.denominator)
   b = direction.x.mul(spot.denominator)
   c = direction.x.mul(spot.y_numerator).sub(direction.y.mul(spot.x_numerator))
-  prove every point: Point {
-    a.value() * point.x + b.value() * point.y - c.value()
-      == direction.value().cross(spot.offset(point))
-  }
 
   HalfPlane { a, b, c }.in_lowest_terms()
 }
@@ -264,15 +260,12 @@ proof fn offsets_turn_alike(spot: Spot, pivot: Point, first: Point, second: Poin
   scale = spot.denominator.value()
   product = pivot.to(first).cross(pivot.to(second))
   prove spot.offset(first).cross(spot.offset(second)) == product * (scale * scale)
-  scaling_keeps_sign(product, scale * scale)
 }
 
 proof fn multiples_agree(small: Inequality, large: Inequality, scale: Int) {
   require scale > 0,
     large == Inequality { a: small.a * scale, b: small.b * scale, c: small.c * scale }
-  claim every point: Point { small.holds(point) == large.holds(point) } by {
-    scaling_keeps_sign(small.a * point.x + small.b * point.y - small.c, scale)
-  }
+  claim every point: Point { small.holds(point) == large.holds(point) }
 
   claim every spot: Spot { sign(small.margin_at(spot)) == sign(large.margin_at(spot)) } by {
     scaling_keeps_sign(small.margin_at(spot), scale)

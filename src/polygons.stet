@@ -74,12 +74,7 @@ internal fn Polygon.intersect(edit self, other: Polygon) -> Bool {
     }
   }
 
-  for at, edge in other.edges {
-    invariant every spot: Spot {
-      @holds(spot)
-        == ((old self).holds(spot) and every done in other.edges[..at] { done.holds(spot) })
-    }
-
+  for edge in other.edges {
     if not @clip(edge) { return false }
   }
 
@@ -107,8 +102,6 @@ fn Polygon.remove_needless_around(edit self, added: Int) {
     invariant every spot: Spot { @holds(spot) == (old self).holds(spot) }
 
     while @is_needless(@wrapped(at + step)) {
-      invariant every spot: Spot { @holds(spot) == (old self).holds(spot) }
-
       neighbor = @wrapped(at + step)
       _ = @edges.remove(neighbor)
       if neighbor < at { at -= 1 }

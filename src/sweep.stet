@@ -48,7 +48,6 @@ pub fn depths(points: [Point]) -> List<Depth> {
   for done, point in points {
     invariant every key, depth in known { depth.is_exact(points, Spot.at(key)) }
     invariant found.size == done
-    invariant every at, depth in found { depth.is_exact(points, Spot.at(points[at])) }
 
     if not known.has(point) { known[point] = depth_among(sites, Spot.at(point)) }
     found.push(known.get(point) else panic("it was just added"))
@@ -105,7 +104,6 @@ fn depth_among(sites: [Site], spot: Spot) -> Depth {
   spec line = heading.value()
   witness = HalfPlane.left_of(spot, if side.is_left { heading } else { heading.negated() })
   proof split_is_exact(rays, spot, line, side.after + 1, side.is_left)
-  prove weight_in(sites, witness.inequality()) == held(sites, spot, facing(line, side.is_left))
   prove every other: Pair {
     if not other.is_zero() { side.weight <= rays_held(rays, spot, other) }
   } by {

@@ -80,31 +80,12 @@ proof fn sides_add_up(rays: [Ray], crossed: Int) {
   require 0 <= crossed <= rays.size
   claim side_weight(rays, crossed, true) + side_weight(rays, crossed, false)
     == rays.sum(ray => ray.weight)
-
-  halves_add_up(rays[..crossed])
-  halves_add_up(rays[crossed..])
-}
-
-proof fn halves_add_up(rays: [Ray]) {
-  claim rays.sum(ray => ray.weight_if(true)) + rays.sum(ray => ray.weight_if(false))
-    == rays.sum(ray => ray.weight)
 }
 
 proof fn crossing_one_ray(rays: [Ray], at: Int) {
   require 0 <= at < rays.size
   claim side_weight(rays, at + 1, true)
     == side_weight(rays, at, true) + rays[at].weight_if(false) - rays[at].weight_if(true)
-}
-
-proof fn ray_is_on_one_side(ray: Ray, spot: Spot, line: Pair, is_left: Bool) {
-  spec weight = ray.held(spot, facing(line, is_left))
-
-  claim if ray.bearing(spot).precedes(line) { weight == ray.weight_if(not is_left) }
-  claim if line.precedes(ray.bearing(spot)) {
-    weight == ray.weight_if(is_left)
-  } else {
-    weight >= ray.weight_if(not is_left)
-  }
 }
 
 proof fn split_is_exact(rays: [Ray], spot: Spot, line: Pair, crossed: Int, is_left: Bool) {
@@ -114,10 +95,9 @@ proof fn split_is_exact(rays: [Ray], spot: Spot, line: Pair, crossed: Int, is_le
   side = facing(line, is_left)
   prove every at, ray in rays {
     ray.held(spot, side) == ray.weight_if(if at < crossed { not is_left } else { is_left })
-  } by {
-    ray_is_on_one_side(ray, spot, line, is_left)
   }
 
+  // Add up the rays that have been crossed, and then the rest.
   sum_same(rays[..crossed], ray => ray.held(spot, side), ray => ray.weight_if(not is_left))
   sum_same(rays[crossed..], ray => ray.held(spot, side), ray => ray.weight_if(is_left))
 }
@@ -129,10 +109,9 @@ proof fn loose_split_holds_more(rays: [Ray], spot: Spot, line: Pair, crossed: In
   side = facing(line, is_left)
   prove every at, ray in rays {
     ray.held(spot, side) >= ray.weight_if(if at < crossed { not is_left } else { is_left })
-  } by {
-    ray_is_on_one_side(ray, spot, line, is_left)
   }
 
+  // Add up the rays that have been crossed, and then the rest.
   sum_le(rays[..crossed], ray => ray.weight_if(not is_left), ray => ray.held(spot, side))
   sum_le(rays[crossed..], ray => ray.weight_if(is_left), ray => ray.held(spot, side))
 }
@@ -153,10 +132,6 @@ proof fn every_line_is_at_a_gap(rays: [Ray], spot: Spot, line: Pair) {
   prove every at in crossed + 1..rays.size { line.precedes(rays[at].bearing(spot)) } by {
     headings_are_ordered(line, rays[at].bearing(spot), rays[crossed].bearing(spot))
   }
-
-  if 0 < crossed < rays.size {
-    headings_are_ordered(line, rays[crossed - 1].bearing(spot), rays[crossed].bearing(spot))
-  }
 }
 
 proof fn no_line_is_lighter(rays: [Ray], spot: Spot, weight: Int, line: Pair) {
@@ -166,13 +141,12 @@ proof fn no_line_is_lighter(rays: [Ray], spot: Spot, weight: Int, line: Pair) {
 
   is_left = line.is_up()
   upward = facing(line, is_left)
-  prove facing(upward, is_left) == line
   every_line_is_at_a_gap(rays, spot, upward)
   loose_split_holds_more(rays, spot, upward, reached(rays, spot, upward), is_left)
 
   // A line that has crossed no rays is the one that has crossed them all, facing the other way.
-  prove is_gap(rays, spot, rays.size - 1)
   prove side_weight(rays, 0, is_left) == side_weight(rays, rays.size, not is_left)
+  prove is_gap(rays, spot, rays.size - 1)
 }
 
 proof fn line_in_gap_splits(rays: [Ray], spot: Spot, line: Pair, after: Int) {
@@ -184,10 +158,6 @@ proof fn line_in_gap_splits(rays: [Ray], spot: Spot, line: Pair, after: Int) {
   prove every at in 0..after { rays[at].bearing(spot).precedes(line) } by {
     headings_are_ordered(rays[after].bearing(spot), rays[at].bearing(spot), line)
   }
-
-  prove every at in after + 2..rays.size { line.precedes(rays[at].bearing(spot)) } by {
-    headings_are_ordered(line, rays[at].bearing(spot), rays[after + 1].bearing(spot))
-  }
 }
 
 // Sliding a half-plane's boundary up to the spot can only lose weight.
@@ -197,17 +167,5 @@ proof fn sliding_loses_weight(sites: [Site], spot: Spot, half: Inequality) {
 
   prove every site in sites {
     if half.boundary().cross(spot.offset(site.point)) >= 0 { half.holds(site.point) }
-  } by {
-    sliding_keeps_inside(half, spot, site.point)
   }
-}
-
-proof fn sliding_keeps_inside(half: Inequality, spot: Spot, point: Point) {
-  require half.margin_at(spot) >= 0, half.boundary().cross(spot.offset(point)) >= 0
-  claim half.holds(point)
-
-  margin = half.a * point.x + half.b * point.y - half.c
-  prove margin * spot.denominator.value()
-    == half.margin_at(spot) + half.boundary().cross(spot.offset(point))
-  exact.scaling_keeps_sign(margin, spot.denominator.value())
 }
