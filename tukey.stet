@@ -23,6 +23,7 @@ pub type FenceFactor = bagplots.FenceFactor
 // Returns the depth of any spot, which is 0 outside the items' convex hull. It takes n log n time.
 pub fn depth_at(points: [Point], spot: Spot) -> Depth {
   claim result.is_exact(points, spot)
+  claim result.has_clear_boundary(points, spot)
 
   sweep.depth_at(points, spot)
 }
@@ -32,6 +33,7 @@ pub fn depth_at(points: [Point], spot: Spot) -> Depth {
 pub fn depths(points: [Point]) -> List<Depth> {
   claim result.size == points.size
   claim every at, depth in result { depth.is_exact(points, Spot.at(points[at])) }
+  claim every at, depth in result { depth.has_clear_boundary(points, Spot.at(points[at])) }
 
   sweep.depths(points)
 }

@@ -115,6 +115,10 @@ internal fn HalfPlane.left_of(spot: Spot, direction: Vector) -> HalfPlane {
     result.inequality().holds(point) == (direction.value().cross(spot.offset(point)) >= 0)
   }
 
+  claim every point: Point {
+    result.inequality().touches(point) == (direction.value().cross(spot.offset(point)) == 0)
+  }
+
   a = direction.y.neg().mul(spot.denominator)
   b = direction.x.mul(spot.denominator)
   c = direction.x.mul(spot.y_numerator).sub(direction.y.mul(spot.x_numerator))
@@ -125,6 +129,7 @@ internal fn HalfPlane.left_of(spot: Spot, direction: Vector) -> HalfPlane {
 fn HalfPlane.in_lowest_terms(self) -> HalfPlane {
   claim every point: Point {
     result.inequality().holds(point) == @inequality().holds(point)
+      and result.inequality().touches(point) == @inequality().touches(point)
   }
 
   claim every spot: Spot {
@@ -235,6 +240,10 @@ internal spec data Inequality { a: Int, b: Int, c: Int }
 
 internal spec fn Inequality.holds(self, point: Point) -> Bool { @a * point.x + @b * point.y >= @c }
 
+internal spec fn Inequality.touches(self, point: Point) -> Bool {
+  @a * point.x + @b * point.y == @c
+}
+
 // This is 0 for a spot on the boundary, and negative for one outside.
 internal spec fn Inequality.margin_at(self, spot: Spot) -> Int {
   @a * spot.x_numerator.value() + @b * spot.y_numerator.value() - @c * spot.denominator.value()
@@ -266,6 +275,7 @@ proof fn multiples_agree(small: Inequality, large: Inequality, scale: Int) {
   require scale > 0,
     large == Inequality { a: small.a * scale, b: small.b * scale, c: small.c * scale }
   claim every point: Point { small.holds(point) == large.holds(point) }
+  claim every point: Point { small.touches(point) == large.touches(point) }
 
   claim every spot: Spot { sign(small.margin_at(spot)) == sign(large.margin_at(spot)) } by {
     scaling_keeps_sign(small.margin_at(spot), scale)

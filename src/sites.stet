@@ -17,6 +17,9 @@ internal spec fn weight_in(sites: [Site], half: Inequality) -> Int {
 // Returns one site for each distinct point.
 internal fn tally(points: [Point]) -> List<Site> {
   claim every half: Inequality { weight_in(result, half) == items_in(points, half) }
+  claim every point in points {
+    any site in result { site.point == point }
+  }
 
   sorted = points.sorted_by(point => (point.x, point.y))
   var sites = List<Site>()

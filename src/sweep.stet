@@ -26,6 +26,13 @@ pub spec fn Depth.is_exact(self, points: [Point], spot: Spot) -> Bool {
     }
 }
 
+// Whether the only items on the witness's boundary are those at the spot.
+pub spec fn Depth.has_clear_boundary(self, points: [Point], spot: Spot) -> Bool {
+  every point in points {
+    if @witness.inequality().touches(point) { spot.offset(point).is_zero() }
+  }
+}
+
 // A site that isn't at the spot. One that's level with the spot counts as above if it's to the
 // east.
 data Ray { point: Point, weight: Size, is_above: Bool }
@@ -35,6 +42,7 @@ data Side { after: Size, is_left: Bool, weight: Int }
 
 pub fn depth_at(points: [Point], spot: Spot) -> Depth {
   claim result.is_exact(points, spot)
+  claim result.has_clear_boundary(points, spot)
 
   depth_among(tally(points), spot)
 }
@@ -42,11 +50,13 @@ pub fn depth_at(points: [Point], spot: Spot) -> Depth {
 pub fn depths(points: [Point]) -> List<Depth> {
   claim result.size == points.size
   claim every at, depth in result { depth.is_exact(points, Spot.at(points[at])) }
+  claim every at, depth in result { depth.has_clear_boundary(points, Spot.at(points[at])) }
 
   sites = tally(points)
   var known = Map<Point, Depth>(), found = List<Depth>()
   for done, point in points {
     invariant every key, depth in known { depth.is_exact(points, Spot.at(key)) }
+    invariant every key, depth in known { depth.has_clear_boundary(points, Spot.at(key)) }
     invariant found.size == done
 
     if not known.has(point) { known[point] = depth_among(sites, Spot.at(point)) }
@@ -91,6 +101,10 @@ fn depth_among(sites: [Site], spot: Spot) -> Depth {
     sliding_loses_weight(sites, spot, half)
   }
 
+  claim every site in sites {
+    if result.witness.inequality().touches(site.point) { spot.point == site.point }
+  }
+
   at_spot = sites.sum(site => if spot.point == site.point { site.weight } else { 0 })
   rays = rays_around(sites, spot)
   if rays.is_empty() {
@@ -116,6 +130,10 @@ fn depth_among(sites: [Site], spot: Spot) -> Depth {
 // Returns the sites that aren't at the spot, in the order that the line crosses them.
 fn rays_around(sites: [Site], spot: Spot) -> List<Ray> {
   claim is_swept_in_order(result, spot)
+  claim every site in sites {
+    spot.point == site.point or any ray in result { ray.point == site.point }
+  }
+
   claim every line: Pair {
     held(sites, spot, line) == weight_at(sites, spot) + rays_held(result, spot, line)
   }

@@ -1,15 +1,22 @@
-import tukey { Point, Spot }
+import tukey { Depth, Point, Spot }
 import ./model {
   Cell, Distortion, Small, enlarged, huge, on_grid, plain_depth, random_scatter, scatter,
 }
 
 fn counts(points: [Point]) -> List<Int> { tukey.depths(points).map(depth => depth.count) }
 
-fn check_witnesses(points: [Point]) {
-  for at, depth in tukey.depths(points) {
-    expect depth.witness.contains(points[at])
-    expect points.count(point => depth.witness.contains(point)) == depth.count
+fn check_witness(depth: Depth, points: [Point], spot: Spot) {
+  witness = depth.witness
+  expect witness.contains_spot(spot)
+  expect points.count(point => witness.contains(point)) == depth.count
+  for point in points {
+    is_on_boundary = witness.a.mul_int(point.x).add(witness.b.mul_int(point.y)) == witness.c
+    expect is_on_boundary == (Spot.at(point) == spot)
   }
+}
+
+fn check_witnesses(points: [Point]) {
+  for at, depth in tukey.depths(points) { check_witness(depth, points, Spot.at(points[at])) }
 }
 
 test "the middle of a square is deeper than its corners" {
@@ -43,8 +50,7 @@ test "a spot's depth matches the model and its witness" (cells: List<Cell>, x: S
     spot = Spot(x, y, denominator)
     depth = tukey.depth_at(points, spot)
     expect depth.count == plain_depth(points, x, y, denominator)
-    expect depth.witness.contains_spot(spot)
-    expect points.count(point => depth.witness.contains(point)) == depth.count
+    check_witness(depth, points, spot)
   }
 }
 
