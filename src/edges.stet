@@ -1,9 +1,10 @@
 // Half-planes whose boundaries run through two grid points. Regions are cut from these, and not
 // from HalfPlanes, because they're small and can nearly always be compared without big integers.
 
-import ./exact { scaling_keeps_sign }
+import ./exact { Place, scaling_keeps_sign }
 import ./grid { Point, Vector }
-import ./plane { HalfPlane, Spot }
+import ./plane { HalfPlane, Inequality, Spot }
+import ./wedges { clearance, turn, wedge_is_inside }
 
 // The line from one point through another, and all that's on its left.
 internal data Edge { from: Point, to: Point } where from != to
@@ -13,18 +14,19 @@ internal fn Edge.new(from: Point, to: Point) -> Edge { Edge { from, to } }
 internal fn Edge.reversed(self) -> Edge { Edge { from: @to, to: @from } }
 
 internal fn Edge.contains(self, point: Point) -> Bool {
-  claim result == @holds_point(point)
-  claim every spot: Spot {
-    if spot.is_point(point) { result == @holds(spot) }
-  }
+  claim result == @holds(point.place())
+
+  prove @line().margin(point.place()) == @from.to(@to).cross(@from.to(point))
 
   grid.turn(@from, @to, @from, point) >= 0
 }
 
 internal fn Edge.contains_spot(self, spot: Spot) -> Bool {
-  claim result == @holds(spot)
+  claim result == @holds(spot.place())
 
-  proof scaling_keeps_sign(@margin_at(spot), spot.denominator.value())
+  spec margin = @line().margin(spot.place())
+  prove spot.offset(@from).cross(spot.offset(@to)) == margin * spot.denominator.value()
+  proof scaling_keeps_sign(margin, spot.denominator.value())
 
   spot.turn(@from, @to) >= 0
 }
@@ -41,7 +43,9 @@ internal fn Edge.heads_before(self, other: Edge) -> Bool {
 fn Edge.heads_up(self) -> Bool { (@to.y, @to.x) > (@from.y, @from.x) }
 
 fn Edge.turn_to(self, other: Edge) -> Int {
-  claim result == exact.sign(@cross(other))
+  claim result == exact.sign(turn(@line(), other.line()))
+
+  prove turn(@line(), other.line()) == @cross(other)
 
   grid.turn(@from, @to, other.from, other.to)
 }
@@ -51,10 +55,10 @@ internal data Corner { first: Edge, second: Edge }
 
 // Whether `edge` heads between the two edges, and cuts off nothing that they both contain.
 internal fn Corner.implies(self, edge: Edge) -> Bool {
-  claim every spot: Spot {
-    if result and @first.holds(spot) and @second.holds(spot) { edge.holds(spot) }
+  claim every place: Place {
+    if result and @first.holds(place) and @second.holds(place) { edge.holds(place) }
   } by {
-    wedge_is_inside(self, edge, spot)
+    wedge_is_inside(@first.line(), @second.line(), edge.line(), place)
   }
 
   @first.turn_to(@second) > 0
@@ -76,7 +80,9 @@ internal fn Corner.spot(self) -> Spot {
 
 // The same as `edge.contains_spot(@spot())`, without working out the spot.
 internal fn Corner.is_inside(self, edge: Edge) -> Bool {
-  claim result == (@clearance(edge) >= 0)
+  claim result == (clearance(@first.line(), @second.line(), edge.line()) >= 0)
+
+  prove clearance(@first.line(), @second.line(), edge.line()) == @clearance(edge)
 
   @quick_is_inside(edge) else @big_is_inside(edge)
 }
@@ -109,19 +115,13 @@ fn small_cross(a: Point, b: Point, c: Point, d: Point) -> Int? {
 
 // The claims above are written in terms of these definitions, which are never compiled.
 
-internal spec fn Edge.holds(self, spot: Spot) -> Bool {
+internal spec fn Edge.line(self) -> Inequality {
   opaque
 
-  @margin_at(spot) >= 0
+  Inequality { a: @from.y - @to.y, b: @to.x - @from.x, c: @from.y * @to.x - @from.x * @to.y }
 }
 
-internal spec fn Edge.holds_point(self, point: Point) -> Bool {
-  opaque
-
-  @from.to(@to).cross(@from.to(point)) >= 0
-}
-
-spec fn Edge.margin_at(self, spot: Spot) -> Int { spot.offset(@from).cross(@from.to(@to)) }
+internal spec fn Edge.holds(self, place: Place) -> Bool { @line().includes(place) }
 
 spec fn Edge.cross(self, other: Edge) -> Int { @from.to(@to).cross(other.from.to(other.to)) }
 
@@ -130,24 +130,4 @@ spec fn Corner.clearance(self, edge: Edge) -> Int {
   along = @first.from.to(@second.from).cross(@second.from.to(@second.to))
   height = edge.from.to(edge.to).cross(edge.from.to(@first.from))
   height * @first.cross(@second) - along * @first.cross(edge)
-}
-
-// A spot's margin inside the edge is a sum of three terms, and none of them is negative.
-proof fn wedge_is_inside(corner: Corner, edge: Edge, spot: Spot) {
-  require corner.first.cross(corner.second) > 0, corner.clearance(edge) >= 0
-  require corner.first.cross(edge) >= 0, edge.cross(corner.second) >= 0
-  require corner.first.holds(spot), corner.second.holds(spot)
-  claim edge.holds(spot)
-
-  Corner { first, second } = corner
-  prove edge.margin_at(spot) * first.cross(second)
-    == first.margin_at(spot) * edge.cross(second)
-      + second.margin_at(spot) * first.cross(edge)
-      + corner.clearance(edge) * spot.denominator.value()
-  mul_nonnegative(first.margin_at(spot), edge.cross(second))
-  mul_nonnegative(second.margin_at(spot), first.cross(edge))
-
-  // The third term is the margin of the corner itself.
-  mul_nonnegative(corner.clearance(edge), spot.denominator.value())
-  scaling_keeps_sign(edge.margin_at(spot), first.cross(second))
 }

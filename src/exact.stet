@@ -14,6 +14,10 @@ internal spec fn Pair.is_zero(self) -> Bool { @x == 0 and @y == 0 }
 // Due east counts as up, and due west doesn't.
 internal spec fn Pair.is_up(self) -> Bool { @y > 0 or (@y == 0 and @x > 0) }
 
+// The spot at (x / scale, y / scale). It stands for any spot with rational coordinates, and not
+// just one that the code could make.
+internal spec data Place { x: Int, y: Int, scale: Int } where scale > 0
+
 internal spec fn sign(number: Int) -> Int {
   if number > 0 { 1 } else if number < 0 { -1 } else { 0 }
 }

@@ -1,7 +1,7 @@
 // Points with integer coordinates, and exact arithmetic on the vectors between them.
 
 import big { Integer }
-import ./exact { Pair, sign }
+import ./exact { Pair, Place, sign }
 
 // An item's position. Each coordinate may be any Int.
 pub data Point { x: Int, y: Int }
@@ -13,6 +13,8 @@ pub Point is Shown {
 pub fn Point.new(x: Int, y: Int) -> Point { Point { x, y } }
 
 internal spec fn Point.to(self, other: Point) -> Pair { Pair { x: other.x - @x, y: other.y - @y } }
+
+internal spec fn Point.place(self) -> Place { Place { x: @x, y: @y, scale: 1 } }
 
 // Even the difference of two Ints may not fit in an Int, so a vector's parts have no limit.
 internal data Vector { x: Integer, y: Integer }

@@ -16,8 +16,8 @@ import ./sweep
 pub type Region { pub readonly level: Size, polygon: Polygon }
 
 // What `contains` and `contains_spot` return, for claims to use.
-pub spec fn Region.holds_point(self, point: Point) -> Bool { @polygon.holds_point(point) }
-pub spec fn Region.holds(self, spot: Spot) -> Bool { @polygon.holds(spot) }
+pub spec fn Region.holds_point(self, point: Point) -> Bool { @polygon.holds(point.place()) }
+pub spec fn Region.holds(self, spot: Spot) -> Bool { @polygon.holds(spot.place()) }
 
 // Whether the regions' levels count up from 1, and each lies within all those before it.
 pub spec fn are_nested(regions: [Region]) -> Bool {

@@ -1,7 +1,7 @@
 // Spots with rational coordinates, and the half-planes that may contain them.
 
 import big { Integer }
-import ./exact { Pair, scaling_keeps_sign, sign }
+import ./exact { Pair, Place, scaling_keeps_sign, sign }
 import ./grid { Point, Vector }
 
 // A place in the plane that needn't be on the grid, such as a region's corner. It's always in
@@ -227,6 +227,10 @@ internal spec fn Spot.is_point(self, point: Point) -> Bool {
   @x_numerator.value() == point.x and @y_numerator.value() == point.y and @denominator.value() == 1
 }
 
+internal spec fn Spot.place(self) -> Place {
+  Place { x: @x_numerator.value(), y: @y_numerator.value(), scale: @denominator.value() }
+}
+
 internal spec fn Spot.offset(self, point: Point) -> Pair {
   Pair {
     x: @denominator.value() * point.x - @x_numerator.value(),
@@ -248,6 +252,14 @@ internal spec fn Inequality.touches(self, point: Point) -> Bool {
 internal spec fn Inequality.margin_at(self, spot: Spot) -> Int {
   @a * spot.x_numerator.value() + @b * spot.y_numerator.value() - @c * spot.denominator.value()
 }
+
+internal spec fn Inequality.margin(self, place: Place) -> Int {
+  opaque
+
+  @a * place.x + @b * place.y - @c * place.scale
+}
+
+internal spec fn Inequality.includes(self, place: Place) -> Bool { @margin(place) >= 0 }
 
 // The direction along the boundary that has the half-plane on its left.
 internal spec fn Inequality.boundary(self) -> Pair { Pair { x: @b, y: -@a } }

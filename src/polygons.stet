@@ -1,6 +1,7 @@
 // Convex polygons that are cut down by one half-plane at a time.
 
 import ./edges { Corner, Edge }
+import ./exact { Place }
 import ./grid { Point }
 import ./plane { Spot }
 
@@ -10,12 +11,8 @@ import ./plane { Spot }
 // polygon. An edge may touch it at only one spot, as those that close off a segment's ends do.
 internal type Polygon { internal readonly edges: List<Edge> }
 
-internal spec fn Polygon.holds(self, spot: Spot) -> Bool {
-  every edge in @edges { edge.holds(spot) }
-}
-
-internal spec fn Polygon.holds_point(self, point: Point) -> Bool {
-  every edge in @edges { edge.holds_point(point) }
+internal spec fn Polygon.holds(self, place: Place) -> Bool {
+  every edge in @edges { edge.holds(place) }
 }
 
 // Returns the upright rectangle with these corners.
@@ -33,16 +30,13 @@ internal fn Polygon.box(low: Point, high: Point) -> Polygon {
 }
 
 internal fn Polygon.contains(self, point: Point) -> Bool {
-  claim result == @holds_point(point)
-  claim every spot: Spot {
-    if spot.is_point(point) { result == @holds(spot) }
-  }
+  claim result == @holds(point.place())
 
   @edges.all(edge => edge.contains(point))
 }
 
 internal fn Polygon.contains_spot(self, spot: Spot) -> Bool {
-  claim result == @holds(spot)
+  claim result == @holds(spot.place())
 
   @edges.all(edge => edge.contains_spot(spot))
 }
@@ -50,8 +44,8 @@ internal fn Polygon.contains_spot(self, spot: Spot) -> Bool {
 // Cuts off all that's outside `edge`. If that would leave nothing, it returns false instead.
 internal fn Polygon.clip(edit self, edge: Edge) -> Bool {
   claim if result {
-    every spot: Spot {
-      @holds(spot) == ((old self).holds(spot) and edge.holds(spot))
+    every place: Place {
+      @holds(place) == ((old self).holds(place) and edge.holds(place))
     }
   }
 
@@ -69,8 +63,8 @@ internal fn Polygon.clip(edit self, edge: Edge) -> Bool {
 // Cuts off all that's outside `other`. If that would leave nothing, it stops and returns false.
 internal fn Polygon.intersect(edit self, other: Polygon) -> Bool {
   claim if result {
-    every spot: Spot {
-      @holds(spot) == ((old self).holds(spot) and other.holds(spot))
+    every place: Place {
+      @holds(place) == ((old self).holds(place) and other.holds(place))
     }
   }
 
@@ -95,11 +89,11 @@ fn Polygon.place_for(self, edge: Edge) -> Int {
 
 // Removes the neighbors of a new edge, on both sides, for as long as it has cut them off.
 fn Polygon.remove_needless_around(edit self, added: Int) {
-  claim every spot: Spot { @holds(spot) == (old self).holds(spot) }
+  claim every place: Place { @holds(place) == (old self).holds(place) }
 
   var at = added
   for step in [1, -1] {
-    invariant every spot: Spot { @holds(spot) == (old self).holds(spot) }
+    invariant every place: Place { @holds(place) == (old self).holds(place) }
 
     while @is_needless(@wrapped(at + step)) {
       neighbor = @wrapped(at + step)
@@ -111,8 +105,8 @@ fn Polygon.remove_needless_around(edit self, added: Int) {
 
 fn Polygon.is_needless(self, at: Int) -> Bool {
   claim if result {
-    every spot: Spot {
-      @holds(spot) == every edge in @edges.without(at) { edge.holds(spot) }
+    every place: Place {
+      @holds(place) == every edge in @edges.without(at) { edge.holds(place) }
     }
   }
 
