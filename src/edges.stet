@@ -4,14 +4,18 @@
 import ./exact { Place, scaling_keeps_sign }
 import ./grid { Point, Vector }
 import ./plane { HalfPlane, Inequality, Spot }
-import ./wedges { clearance, turn, wedge_is_inside }
+import ./wedges { clearance, implies, turn, wedge_is_inside }
 
 // The line from one point through another, and all that's on its left.
 internal data Edge { from: Point, to: Point } where from != to
 
 internal fn Edge.new(from: Point, to: Point) -> Edge { Edge { from, to } }
 
-internal fn Edge.reversed(self) -> Edge { Edge { from: @to, to: @from } }
+internal fn Edge.reversed(self) -> Edge {
+  claim result.line() == @line().flipped()
+
+  Edge { from: @to, to: @from }
+}
 
 internal fn Edge.contains(self, point: Point) -> Bool {
   claim result == @holds(point.place())
@@ -37,10 +41,16 @@ internal fn Edge.half_plane(self) -> HalfPlane {
 
 // Orders edges by their headings, counterclockwise from due east.
 internal fn Edge.heads_before(self, other: Edge) -> Bool {
+  claim result == wedges.heads_before(@line(), other.line())
+
   if @heads_up() == other.heads_up() { @turn_to(other) > 0 } else { @heads_up() }
 }
 
-fn Edge.heads_up(self) -> Bool { (@to.y, @to.x) > (@from.y, @from.x) }
+fn Edge.heads_up(self) -> Bool {
+  claim result == wedges.heads_up(@line())
+
+  (@to.y, @to.x) > (@from.y, @from.x)
+}
 
 fn Edge.turn_to(self, other: Edge) -> Int {
   claim result == exact.sign(turn(@line(), other.line()))
@@ -55,6 +65,7 @@ internal data Corner { first: Edge, second: Edge }
 
 // Whether `edge` heads between the two edges, and cuts off nothing that they both contain.
 internal fn Corner.implies(self, edge: Edge) -> Bool {
+  claim result == implies(@first.line(), @second.line(), edge.line())
   claim every place: Place {
     if result and @first.holds(place) and @second.holds(place) { edge.holds(place) }
   } by {
@@ -117,6 +128,8 @@ fn small_cross(a: Point, b: Point, c: Point, d: Point) -> Int? {
 
 internal spec fn Edge.line(self) -> Inequality {
   opaque
+
+  claim result.is_half_plane()
 
   Inequality { a: @from.y - @to.y, b: @to.x - @from.x, c: @from.y * @to.x - @from.x * @to.y }
 }

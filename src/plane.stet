@@ -264,9 +264,14 @@ internal spec fn Inequality.includes(self, place: Place) -> Bool { @margin(place
 // The direction along the boundary that has the half-plane on its left.
 internal spec fn Inequality.boundary(self) -> Pair { Pair { x: @b, y: -@a } }
 
-// Whether this is a half-plane that contains the spot. With `a` and `b` both 0, it wouldn't be one.
+internal spec fn Inequality.is_half_plane(self) -> Bool { not @boundary().is_zero() }
+
+// The other side of the same boundary.
+internal spec fn Inequality.flipped(self) -> Inequality { Inequality { a: -@a, b: -@b, c: -@c } }
+
+// Whether this is a half-plane that contains the spot.
 internal spec fn Inequality.covers(self, spot: Spot) -> Bool {
-  not @boundary().is_zero() and @margin_at(spot) >= 0
+  @is_half_plane() and @margin_at(spot) >= 0
 }
 
 internal spec fn HalfPlane.inequality(self) -> Inequality {
