@@ -1,32 +1,48 @@
 // Convex polygons that are cut down by one half-plane at a time.
 
+part polygons_proof
+
 import ./edges { Corner, Edge }
-import ./exact { Place }
+import ./exact { Place, scaling_keeps_sign }
 import ./grid { Point }
-import ./plane { Spot }
+import ./plane { Inequality, Spot }
+import ./rings {
+  corner, corner_is_inside, fits_at, fitting_heads_between, is_convex, is_inside, is_linked, length,
+  next, previous, touches, wrap,
+}
+import ./wedges {
+  clearance, clearance_has_symmetry, heads_up, implies, margin_at_tip, margins_add_up, passes_east,
+  triangle_has_its_corners, turn, turns_agree, wedge_is_inside,
+}
 
 // The spots that are inside every edge. It's never empty, but it may be just a segment or one spot.
 //
 // The edges are in order of heading, each turns left from the one before, and each touches the
 // polygon. An edge may touch it at only one spot, as those that close off a segment's ends do.
 internal type Polygon { internal readonly edges: List<Edge> }
+  claim is_convex(@edges)
 
-internal spec fn Polygon.holds(self, place: Place) -> Bool {
-  every edge in @edges { edge.holds(place) }
-}
+internal spec fn Polygon.holds(self, place: Place) -> Bool { is_inside(@edges, place) }
 
 // Returns the upright rectangle with these corners.
 internal fn Polygon.box(low: Point, high: Point) -> Polygon {
   require low.x <= high.x, low.y <= high.y
 
-  Polygon {
-    edges: [
-      Edge(Point(0, low.y), Point(1, low.y)),
-      Edge(Point(high.x, 0), Point(high.x, 1)),
-      Edge(Point(1, high.y), Point(0, high.y)),
-      Edge(Point(low.x, 1), Point(low.x, 0)),
-    ],
-  }
+  edges: List<Edge> = [
+    Edge(Point(0, low.y), Point(1, low.y)),
+    Edge(Point(high.x, 0), Point(high.x, 1)),
+    Edge(Point(1, high.y), Point(0, high.y)),
+    Edge(Point(low.x, 1), Point(low.x, 0)),
+  ]
+  prove edges[0].line() == Inequality { a: 0, b: 1, c: low.y }
+  prove edges[1].line() == Inequality { a: -1, b: 0, c: -high.x }
+  prove edges[2].line() == Inequality { a: 0, b: -1, c: -high.y }
+  prove edges[3].line() == Inequality { a: 1, b: 0, c: low.x }
+  prove is_linked(edges, 0) and touches(edges, 0)
+  prove is_linked(edges, 1) and touches(edges, 1)
+  prove is_linked(edges, 2) and touches(edges, 2)
+  prove is_linked(edges, 3) and touches(edges, 3)
+  Polygon { edges }
 }
 
 internal fn Polygon.contains(self, point: Point) -> Bool {
@@ -49,14 +65,27 @@ internal fn Polygon.clip(edit self, edge: Edge) -> Bool {
     }
   }
 
+  claim if not result {
+    every place: Place { not ((old self).holds(place) and edge.holds(place)) }
+  }
+
   // The corner at which an edge's heading belongs is the first that it would cut off, and the
   // corner for the opposite heading is the last.
-  at = @place_for(edge)
-  if @corner_before(at).implies(edge) { return true }
-  if not @corner_before(@place_for(edge.reversed())).is_inside(edge) { return false }
+  at = place_for(@edges, edge)
+  if corner_before(@edges, at).implies(edge) { return true }
 
+  opposite = place_for(@edges, edge.reversed())
+  proof last_corner_decides(@edges, opposite, edge)
+  if not corner_before(@edges, opposite).is_inside(edge) { return false }
+
+  spec cut = Cut {
+    kept: corner(@edges, wrap(@edges, opposite)),
+    lost: corner(@edges, wrap(@edges, at)),
+  }
+
+  proof adding_an_edge(@edges, at, edge, cut)
   @edges.insert(at, edge)
-  @remove_needless_around(at)
+  remove_needless_around(edit @edges, at, proof_only(cut))
   true
 }
 
@@ -68,6 +97,10 @@ internal fn Polygon.intersect(edit self, other: Polygon) -> Bool {
     }
   }
 
+  claim if not result {
+    every place: Place { not ((old self).holds(place) and other.holds(place)) }
+  }
+
   for edge in other.edges {
     if not @clip(edge) { return false }
   }
@@ -77,47 +110,67 @@ internal fn Polygon.intersect(edit self, other: Polygon) -> Bool {
 
 // Returns the distinct corners, counterclockwise from the leftmost of the lowest.
 internal fn Polygon.corners(self) -> List<Spot> {
-  var corners = List.filled_by(@edges.size, at => @corner_before(at).spot())
+  var corners = List.filled_by(@edges.size, at => corner_before(@edges, at).spot())
   corners.dedup()
   if corners.size > 1 and corners.first() == corners.last() { _ = corners.pop() }
   corners
 }
 
-fn Polygon.place_for(self, edge: Edge) -> Int {
-  @edges.partition_point(other => other.heads_before(edge))
+fn place_for(edges: [Edge], edge: Edge) -> Int {
+  claim fits_at(edges, result, edge.line())
+
+  edges.partition_point(other => other.heads_before(edge))
 }
 
 // Removes the neighbors of a new edge, on both sides, for as long as it has cut them off.
-fn Polygon.remove_needless_around(edit self, added: Int) {
-  claim every place: Place { @holds(place) == (old self).holds(place) }
+fn remove_needless_around(edit edges: List<Edge>, added: Int, cut: ProofOnly<Cut>) {
+  proved require is_mending(edges, added, cut)
+  claim is_convex(edges)
+  claim every place: Place { is_inside(edges, place) == is_inside(old edges, place) }
 
   var at = added
-  for step in [1, -1] {
-    invariant every place: Place { @holds(place) == (old self).holds(place) }
+  for pass, step in [1, -1] {
+    invariant every place: Place { is_inside(edges, place) == is_inside(old edges, place) }
+    invariant is_mending(edges, at, cut)
+    invariant if pass > 0 { is_mended(edges, next(edges, at)) }
+    invariant if pass > 1 { is_mended(edges, previous(edges, at)) }
 
-    while @is_needless(@wrapped(at + step)) {
-      neighbor = @wrapped(at + step)
-      _ = @edges.remove(neighbor)
+    while is_needless(edges, wrapped(edges, at + step)) {
+      invariant every place: Place { is_inside(edges, place) == is_inside(old edges, place) }
+      invariant is_mending(edges, at, cut)
+      invariant if pass > 0 { is_mended(edges, next(edges, at)) }
+
+      neighbor = wrapped(edges, at + step)
+      proof removing_a_neighbor(edges, at, neighbor, cut)
+      _ = edges.remove(neighbor)
       if neighbor < at { at -= 1 }
     }
+
+    proof needed_edge_is_mended(edges, at, wrap(edges, at + step), cut)
   }
+
+  proof mending_is_done(edges, at, cut)
 }
 
-fn Polygon.is_needless(self, at: Int) -> Bool {
+fn is_needless(edges: [Edge], at: Int) -> Bool {
+  proved require 0 <= at < edges.size, edges.size >= 3
+  claim result == is_implied(edges, at)
   claim if result {
     every place: Place {
-      @holds(place) == every edge in @edges.without(at) { edge.holds(place) }
+      is_inside(edges, place) == is_inside(edges.without(at), place)
     }
   }
 
-  Corner { first: @edges[@wrapped(at - 1)], second: @edges[@wrapped(at + 1)] }.implies(@edges[at])
+  Corner { first: edges[wrapped(edges, at - 1)], second: edges[wrapped(edges, at + 1)] }.implies(
+    edges[at]
+  )
 }
 
-fn Polygon.corner_before(self, at: Int) -> Corner {
-  Corner { first: @edges[@wrapped(at - 1)], second: @edges[@wrapped(at)] }
+fn corner_before(edges: [Edge], at: Int) -> Corner {
+  Corner { first: edges[wrapped(edges, at - 1)], second: edges[wrapped(edges, at)] }
 }
 
 // The edges form a ring, so one step past either end of the list is the other end.
-fn Polygon.wrapped(self, at: Int) -> Int {
-  if at == -1 { @edges.size - 1 } else if at == @edges.size { 0 } else { at }
+fn wrapped(edges: [Edge], at: Int) -> Int {
+  if at == -1 { edges.size - 1 } else if at == edges.size { 0 } else { at }
 }

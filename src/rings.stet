@@ -3,8 +3,10 @@
 
 import ./edges { Edge }
 import ./exact { Place }
+import ./plane { Inequality }
 import ./wedges {
-  clearance, heads_before, margin_at_tip, passes_east, tip, turn, turns_agree, walking_along,
+  clearance, heads_before, heads_up, margin_at_tip, passes_east, tip, turn, turns_agree,
+  walking_along,
 }
 
 // The edges go once around, from due east, and each turns left and touches the polygon.
@@ -22,6 +24,10 @@ internal spec fn previous(edges: [Edge], at: Int) -> Int {
 
 internal spec fn next(edges: [Edge], at: Int) -> Int {
   if at == edges.size - 1 { 0 } else { at + 1 }
+}
+
+internal spec fn wrap(edges: [Edge], at: Int) -> Int {
+  if at == -1 { edges.size - 1 } else if at == edges.size { 0 } else { at }
 }
 
 // Whether an edge turns left from the one before it, and passes due east only if it's the first.
@@ -133,4 +139,25 @@ internal proof fn corner_is_inside(edges: [Edge], at: Int) {
       no_edge_heads_into_corner(edges, at, other)
     }
   }
+}
+
+// Whether a new edge with this heading would be in order, if it were inserted at this index.
+internal spec fn fits_at(edges: [Edge], at: Int, half: Inequality) -> Bool {
+  0 <= at <= edges.size
+    and (at == 0 or heads_before(edges[at - 1].line(), half))
+    and (at == edges.size or not heads_before(edges[at].line(), half))
+}
+
+internal proof fn fitting_heads_between(edges: [Edge], at: Int, half: Inequality) {
+  require is_convex(edges), half.is_half_plane(), fits_at(edges, at, half)
+
+  spec before = edges[wrap(edges, at - 1)].line()
+  spec after = edges[wrap(edges, at)].line()
+
+  claim turn(before, after) > 0 and turn(before, half) > 0 and turn(half, after) >= 0
+  claim passes_east(before, half) == (at == 0) and passes_east(half, after) == (at == edges.size)
+  claim if turn(half, after) == 0 { heads_up(half) == heads_up(after) }
+
+  prove is_linked(edges, wrap(edges, at))
+  turns_agree(before, half, after)
 }
