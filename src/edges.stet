@@ -126,13 +126,15 @@ fn small_cross(a: Point, b: Point, c: Point, d: Point) -> Int? {
 
 // The claims above are written in terms of these definitions, which are never compiled.
 
-internal spec fn Edge.line(self) -> Inequality {
+internal spec fn line_through(from: Point, to: Point) -> Inequality {
   opaque
 
-  claim result.is_half_plane()
+  claim result.is_half_plane() == (from != to)
 
-  Inequality { a: @from.y - @to.y, b: @to.x - @from.x, c: @from.y * @to.x - @from.x * @to.y }
+  Inequality { a: from.y - to.y, b: to.x - from.x, c: from.y * to.x - from.x * to.y }
 }
+
+internal spec fn Edge.line(self) -> Inequality { line_through(@from, @to) }
 
 internal spec fn Edge.holds(self, place: Place) -> Bool { @line().includes(place) }
 

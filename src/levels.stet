@@ -5,10 +5,11 @@
 // and the tightest upright box, which closes off the ends when all the items are in line.
 
 import ./centroid
+import ./edges { Edge }
 import ./grid { Point }
 import ./plane { HalfPlane, Spot }
 import ./polygons { Polygon }
-import ./sites { tally }
+import ./sites { in_strips, tally }
 import ./sweep
 
 // The spots whose depth is at least `level`. It's convex, includes its boundary, and is never
@@ -61,12 +62,20 @@ pub fn regions(points: [Point]) -> List<Region> {
 
   // The polygon at index k is cut by the edges that leave out exactly k items.
   var cut = boxes(points)
-  sweep.each_edge(tally(points), (edge, left_out) => {
-    // Once a level is empty, so are all the deeper ones.
-    if left_out < cut.size and not cut[left_out].clip(edge) { cut.truncate(left_out) }
-  })
+  sites = tally(points)
+  for pivot in in_strips(sites) {
+    for divider in sweep.dividers(sites, pivot.point) {
+      clip_level(edit cut, divider.edge, divider.on_right)
+      clip_level(edit cut, divider.edge.reversed(), divider.on_left)
+    }
+  }
 
   nest(cut)
+}
+
+fn clip_level(edit cut: List<Polygon>, edge: Edge, left_out: Int) {
+  // Once a level is empty, so are all the deeper ones.
+  if left_out < cut.size and not cut[left_out].clip(edge) { cut.truncate(left_out) }
 }
 
 // Returns the tightest boxes whose sides each leave out at most 0, 1, 2, … items.

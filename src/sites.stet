@@ -14,9 +14,19 @@ internal spec fn weight_in(sites: [Site], half: Inequality) -> Int {
   sites.sum(site => if half.holds(site.point) { site.weight } else { 0 })
 }
 
+internal spec fn items_outside(points: [Point], half: Inequality) -> Int {
+  points.count(point => not half.holds(point))
+}
+
+internal spec fn weight_outside(sites: [Site], half: Inequality) -> Int {
+  sites.sum(site => if half.holds(site.point) { 0 } else { site.weight })
+}
+
 // Returns one site for each distinct point.
 internal fn tally(points: [Point]) -> List<Site> {
   claim every half: Inequality { weight_in(result, half) == items_in(points, half) }
+  claim every half: Inequality { weight_outside(result, half) == items_outside(points, half) }
+  claim every site in result { points.has(site.point) }
   claim every point in points {
     any site in result { site.point == point }
   }
@@ -25,6 +35,9 @@ internal fn tally(points: [Point]) -> List<Site> {
   var sites = List<Site>()
   for at, point in sorted {
     invariant every half: Inequality { weight_in(sites, half) == items_in(sorted[..at], half) }
+    invariant every half: Inequality {
+      weight_outside(sites, half) == items_outside(sorted[..at], half)
+    }
 
     if sites.last()?.point == point {
       sites[sites.size - 1].weight += 1
@@ -39,7 +52,19 @@ internal fn tally(points: [Point]) -> List<Site> {
 // Reorders a tally so that each site is usually near the one before it. Sweeps around nearby sites
 // then reach the same parts of the same regions, which are still in the cache.
 internal fn in_strips(sites: [Site]) -> List<Site> {
-  sites.chunks(sites.size.isqrt() + 1).map(strip => strip.sorted_by(site => site.point.y)).join([])
+  claim every site in sites { result.has(site) }
+
+  width = sites.size.isqrt() + 1
+  var ordered = List<Site>()
+  while ordered.size < sites.size {
+    invariant ordered.size <= sites.size
+      and every site in sites[..ordered.size] { ordered.has(site) }
+
+    strip = sites[ordered.size..].first_items(width)
+    ordered.append(strip.sorted_by(site => site.point.y))
+  }
+
+  ordered
 }
 
 expect tally([Point(1, 2), Point(0, 5), Point(1, 2)])

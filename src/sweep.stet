@@ -5,13 +5,13 @@
 // its right, and its back crosses those below, which go the other way. The depth is the least
 // weight that either side ever has, plus the weight at the spot itself.
 
-part sweep_proof
+part dividers_proof, sweep_proof
 
-import ./edges { Edge }
+import ./edges { Edge, line_through }
 import ./exact { Pair, headings_are_ordered }
 import ./grid { Point, Vector }
 import ./plane { HalfPlane, Inequality, Spot }
-import ./sites { Site, in_strips, items_in, tally, weight_in }
+import ./sites { Site, items_in, tally, weight_in, weight_outside }
 
 // A spot's depth. `witness` has the spot on its boundary and contains exactly `count` items, and no
 // half-plane that contains the spot has fewer.
@@ -30,6 +30,30 @@ pub spec fn Depth.is_exact(self, points: [Point], spot: Spot) -> Bool {
 pub spec fn Depth.has_clear_boundary(self, points: [Point], spot: Spot) -> Bool {
   every point in points {
     if @witness.inequality().touches(point) { spot.offset(point).is_zero() }
+  }
+}
+
+// A line through two or more sites, and the weight that's strictly on each side of it.
+internal data Divider { edge: Edge, on_left: Int, on_right: Int }
+
+internal spec fn Divider.is_exact(self, sites: [Site]) -> Bool {
+  @on_right == weight_outside(sites, @edge.line())
+    and @on_left == weight_outside(sites, @edge.line().flipped())
+}
+
+// Whether `other` is above `pivot`, and no site that's in line with the two is below it.
+internal spec fn is_lowest_in_line(sites: [Site], pivot: Point, other: Point) -> Bool {
+  pivot.to(other).is_up() and every site in sites {
+    if pivot.to(other).cross(pivot.to(site.point)) == 0 { not site.point.to(pivot).is_up() }
+  }
+}
+
+// Whether one of the dividers runs up from `pivot` through `other`.
+internal spec fn has_divider(dividers: [Divider], pivot: Point, other: Point) -> Bool {
+  any divider in dividers {
+    divider.edge.from == pivot
+      and pivot.to(divider.edge.to).is_up()
+      and pivot.to(divider.edge.to).cross(pivot.to(other)) == 0
   }
 }
 
@@ -66,30 +90,51 @@ pub fn depths(points: [Point]) -> List<Depth> {
   found
 }
 
-// Visits both sides of every line through two or more sites, each with the weight that it leaves
-// out.
-internal fn each_edge(sites: [Site], visit: fn(Edge, Int)) {
-  for pivot in in_strips(sites) {
-    spot = Spot.at(pivot.point)
-    rays = rays_around(sites, spot)
-    total = rays.sum(ray => ray.weight)
-    var left = weight_above(rays), right = total - left, is_lowest = true
-    for at, ray in rays {
-      left += ray.gain_on_left()
-      is_lowest = is_lowest and ray.is_above
-      if not has_gap_after(rays, spot, at) { continue }
-
-      // Every site on a line finds it, but only the lowest reports it. All the others then move
-      // from left to right, so neither the new `left` nor the old `right` includes them.
-      if is_lowest {
-        visit(Edge(pivot.point, ray.point), right)
-        visit(Edge(ray.point, pivot.point), left)
-      }
-
-      right = total - left
-      is_lowest = true
-    }
+// Returns each line through `pivot` and another site, if `pivot` is the lowest site on it.
+internal fn dividers(sites: [Site], pivot: Point) -> List<Divider> {
+  claim every divider in result { divider.is_exact(sites) }
+  claim every site in sites {
+    if is_lowest_in_line(sites, pivot, site.point) { has_divider(result, pivot, site.point) }
   }
+
+  spot = Spot.at(pivot)
+  rays = rays_around(sites, spot)
+  total = rays.sum(ray => ray.weight)
+  var left = weight_above(rays), right = total - left, is_lowest = true
+  var found = List<Divider>()
+
+  // The first of the rays that the line is crossing now.
+  spec var start = 0
+  proof sides_add_up(rays, 0)
+  for at, ray in rays {
+    invariant starts_group(rays, spot, start, at)
+    invariant left == side_weight(rays, at, true) and right == side_weight(rays, start, false)
+    invariant is_lowest == every i in start..at { rays[i].is_above }
+    invariant every divider in found { divider.is_exact(sites) }
+    invariant every i in 0..start {
+      if is_lowest_in_line(sites, pivot, rays[i].point) { has_divider(found, pivot, rays[i].point) }
+    }
+
+    proof crossing_one_ray(rays, at)
+    proof sides_add_up(rays, at + 1)
+    left += ray.gain_on_left()
+    is_lowest = is_lowest and ray.is_above
+    if not has_gap_after(rays, spot, at) { continue }
+
+    // If the pivot is the lowest, all the other sites on the line have moved from left to right, so
+    // neither the new `left` nor the old `right` includes them.
+    proof group_has_one_heading(sites, rays, spot, pivot, start, at)
+    if is_lowest {
+      proof group_divides(sites, rays, spot, pivot, start, at)
+      found.push(Divider { edge: Edge(pivot, ray.point), on_left: left, on_right: right })
+    }
+
+    right = total - left
+    is_lowest = true
+    spec start = at + 1
+  }
+
+  found
 }
 
 fn depth_among(sites: [Site], spot: Spot) -> Depth {
@@ -130,6 +175,10 @@ fn depth_among(sites: [Site], spot: Spot) -> Depth {
 // Returns the sites that aren't at the spot, in the order that the line crosses them.
 fn rays_around(sites: [Site], spot: Spot) -> List<Ray> {
   claim is_swept_in_order(result, spot)
+  claim every ray in result {
+    any site in sites { ray.point == site.point }
+  }
+
   claim every site in sites {
     spot.point == site.point or any ray in result { ray.point == site.point }
   }
