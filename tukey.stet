@@ -43,6 +43,7 @@ pub fn depths(points: [Point]) -> List<Depth> {
 // have thousands of corners each.
 pub fn regions(points: [Point]) -> List<Region> {
   claim levels.are_nested(result)
+  claim levels.are_exact(result, points)
 
   levels.regions(points)
 }

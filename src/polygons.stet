@@ -28,6 +28,12 @@ internal spec fn Polygon.holds(self, place: Place) -> Bool { is_inside(@edges, p
 internal fn Polygon.box(low: Point, high: Point) -> Polygon {
   require low.x <= high.x, low.y <= high.y
 
+  claim every place: Place {
+    result.holds(place)
+      == (low.x * place.scale <= place.x <= high.x * place.scale
+        and low.y * place.scale <= place.y <= high.y * place.scale)
+  }
+
   edges: List<Edge> = [
     Edge(Point(0, low.y), Point(1, low.y)),
     Edge(Point(high.x, 0), Point(high.x, 1)),
