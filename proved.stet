@@ -1,6 +1,7 @@
-// A law that compares two calls of the package. This file is only here for its proof.
+// Laws that compare calls of the package. This file is only here for its proofs.
 
 import ./src/invariance { Distortion, depths_agree, exact_on_grid }
+import ./src/levels { regions_agree_with_depth }
 import ./tukey { Point, Spot }
 
 // Stretching, shearing or shifting the data never changes any item's depth.
@@ -23,4 +24,16 @@ pub fn has_same_depth(before: [Point], after: [Point], at: Size) -> Bool {
   }
 
   first.count == second.count
+}
+
+// A spot is in the regions up to its depth, and in no others.
+pub fn regions_match_depth(points: [Point], spot: Spot) -> Bool {
+  claim result
+
+  regions = tukey.regions(points)
+  depth = tukey.depth_at(points, spot)
+  proof regions_agree_with_depth(regions, depth, points, spot)
+
+  depth.count <= regions.size
+    and regions.all(region => region.contains_spot(spot) == (region.level <= depth.count))
 }

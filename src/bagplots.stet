@@ -25,6 +25,7 @@ pub data Bagplot {
 // What's proved of every Bagplot that the package returns.
 pub spec fn Bagplot.is_sound(self, points: [Point]) -> Bool {
   levels.are_nested(@regions)
+    and levels.are_exact(@regions, points)
     and 1 <= @bag.level <= @regions.size
     and identical(@bag, @regions[@bag.level - 1])
     and 2 * items_within(@bag, points) >= points.size

@@ -3,8 +3,9 @@
 
 import ./exact { Place, scaling_keeps_sign }
 import ./grid { Point }
-import ./plane { Inequality }
+import ./plane { Inequality, Spot }
 import ./sites { items_in, items_outside }
+import ./sweep { Depth }
 
 // The definition of a level: each half-plane that contains the place holds that many items or more.
 internal spec fn is_deep(points: [Point], place: Place, level: Int) -> Bool {
@@ -13,6 +14,14 @@ internal spec fn is_deep(points: [Point], place: Place, level: Int) -> Bool {
   every half: Inequality {
     if half.is_half_plane() and half.includes(place) { items_in(points, half) >= level }
   }
+}
+
+internal proof fn depth_decides_levels(depth: Depth, points: [Point], spot: Spot, level: Int) {
+  require depth.is_exact(points, spot)
+  claim is_deep(points, spot.place(), level) == (depth.count >= level)
+
+  prove every half: Inequality { half.margin(spot.place()) == half.margin_at(spot) }
+  prove depth.witness.inequality().covers(spot)
 }
 
 // The half-plane that has the place on its boundary, and lies in the direction (x, y) from it.

@@ -5,16 +5,21 @@
 // and the tightest upright box, which closes off the ends when all the items are in line.
 
 import ./centroid
+
+part levels_proof
+
 import ./deep {
-  are_sorted_coordinates, box_is_between_ranks, deep_is_boxed, deep_is_inside, is_boxed, is_deep,
+  are_sorted_coordinates, box_is_between_ranks, deep_is_boxed, deep_is_inside, depth_decides_levels,
+  is_boxed, is_deep,
 }
-import ./edges { Edge }
-import ./exact { Place }
+import ./edges { Edge, line_through }
+import ./exact { Place, scaling_keeps_sign }
 import ./grid { Point }
-import ./plane { HalfPlane, Spot }
+import ./plane { HalfPlane, Inequality, Spot }
 import ./polygons { Polygon }
-import ./sites { in_strips, items_outside, tally }
-import ./sweep
+import ./separation { innermost, is_within_lines, seen, within_lines_is_deep }
+import ./sites { Site, in_strips, items_outside, tally, weight_outside }
+import ./sweep { Depth, Divider, has_divider, is_lowest_in_line }
 
 // The spots whose depth is at least `level`. It's convex, includes its boundary, and is never
 // empty.
@@ -35,24 +40,14 @@ pub spec fn are_nested(regions: [Region]) -> Bool {
   }
 }
 
-// Whether each region includes every spot that's as deep as its level, and no level is missing.
+// Whether each region is exactly the spots that are as deep as its level, and no level is missing.
 pub spec fn are_exact(regions: [Region], points: [Point]) -> Bool {
-  (every at, region in regions {
-    every place: Place {
-      if is_deep(points, place, at + 1) { region.polygon.holds(place) }
-    }
-  }) and every place: Place { not is_deep(points, place, regions.size + 1) }
+  (every region in regions { region.is_exact(points) })
+    and every place: Place { not is_deep(points, place, regions.size + 1) }
 }
 
-// Whether no cut so far has lost a place that's deep enough for its level.
-spec fn keeps_deep_places(cut: [Polygon], points: [Point]) -> Bool {
-  opaque
-
-  every place: Place {
-    not is_deep(points, place, cut.size + 1) and every at, polygon in cut {
-      if is_deep(points, place, at + 1) { polygon.holds(place) }
-    }
-  }
+pub spec fn Region.is_exact(self, points: [Point]) -> Bool {
+  every place: Place { @polygon.holds(place) == is_deep(points, place, @level) }
 }
 
 pub fn Region.contains(self, point: Point) -> Bool {
@@ -87,34 +82,48 @@ pub fn regions(points: [Point]) -> List<Region> {
 
   // The polygon at index k is cut by the edges that leave out exactly k items.
   var cut = boxes(points)
-  prove keeps_deep_places(cut, points) by {
-    prove every place: Place {
-      every at in 0..cut.size + 1 {
-        if is_deep(points, place, at + 1) { is_boxed(points, place, at + 1) }
-      }
-    } by {
-      deep_is_boxed(points, place, at + 1)
-    }
-  }
-
+  proof boxes_are_bounds(cut, points)
   sites = tally(points)
-  for pivot in in_strips(sites) {
-    invariant keeps_deep_places(cut, points)
+  pivots = in_strips(sites)
+  for done, pivot in pivots {
+    invariant are_bounds(cut, points)
+    invariant every earlier in pivots[..done] { is_swept_from(cut, points, sites, earlier.point) }
 
-    for divider in sweep.dividers(sites, pivot.point) {
-      invariant keeps_deep_places(cut, points)
-
-      clip_level(edit cut, divider.edge, divider.on_right, proof_only(points))
-      clip_level(edit cut, divider.edge.reversed(), divider.on_left, proof_only(points))
-    }
+    cut_around(edit cut, sites, pivot.point, proof_only(points))
   }
 
-  nest(cut)
+  spec finished = cut
+  nested = nest(cut)
+  proof intersections_are_exact(nested, finished, points, sites)
+  nested
+}
+
+// Cuts the polygons by both sides of each line on which `pivot` is the lowest site.
+fn cut_around(edit cut: List<Polygon>, sites: [Site], pivot: Point, points: ProofOnly<[Point]>) {
+  proved require are_bounds(cut, points)
+  proved require every half: Inequality {
+    weight_outside(sites, half) == items_outside(points, half)
+  }
+
+  claim are_bounds(cut, points) and is_swept_from(cut, points, sites, pivot)
+  claim is_cut_from(cut, old cut, points)
+
+  dividers = sweep.dividers(sites, pivot)
+  for done, divider in dividers {
+    invariant are_bounds(cut, points) and is_cut_from(cut, old cut, points)
+    invariant every earlier in dividers[..done] { obeys_line(cut, points, earlier.edge.line()) }
+
+    clip_level(edit cut, divider.edge, divider.on_right, points)
+    clip_level(edit cut, divider.edge.reversed(), divider.on_left, points)
+  }
+
+  proof dividers_are_enough(cut, points, sites, pivot, dividers)
 }
 
 fn clip_level(edit cut: List<Polygon>, edge: Edge, left_out: Int, points: ProofOnly<[Point]>) {
-  proved require left_out == items_outside(points, edge.line()), keeps_deep_places(cut, points)
-  claim keeps_deep_places(cut, points)
+  proved require left_out == items_outside(points, edge.line()), are_bounds(cut, points)
+  claim are_bounds(cut, points) and obeys(cut, points, edge.line())
+  claim is_cut_from(cut, old cut, points)
 
   prove every place: Place {
     if is_deep(points, place, left_out + 1) { edge.holds(place) }
@@ -178,17 +187,4 @@ fn nest(take cut: List<Polygon>) -> List<Region> {
   }
 
   nested
-}
-
-// Whether each polygon up to index `last` holds the place.
-spec fn are_all_around(cut: [Polygon], last: Int, place: Place) -> Bool {
-  last < cut.size and every at in 0..last + 1 { cut[at].holds(place) }
-}
-
-spec fn are_intersections(regions: [Region], cut: [Polygon]) -> Bool {
-  regions.size <= cut.size and every at, region in regions {
-    every place: Place {
-      region.polygon.holds(place) == are_all_around(cut, at, place)
-    }
-  }
 }

@@ -48,12 +48,10 @@ internal spec fn is_lowest_in_line(sites: [Site], pivot: Point, other: Point) ->
   }
 }
 
-// Whether one of the dividers runs up from `pivot` through `other`.
+// Whether one of the dividers runs from `pivot` through `other`.
 internal spec fn has_divider(dividers: [Divider], pivot: Point, other: Point) -> Bool {
   any divider in dividers {
-    divider.edge.from == pivot
-      and pivot.to(divider.edge.to).is_up()
-      and pivot.to(divider.edge.to).cross(pivot.to(other)) == 0
+    divider.edge.from == pivot and pivot.to(divider.edge.to).cross(pivot.to(other)) == 0
   }
 }
 

@@ -1,0 +1,299 @@
+// Why each region is exactly the spots that are that deep.
+//
+// No cut loses a place that's deep enough. In the end, every line through two items has had its
+// cut, and separation.stet shows that no shallow place survives those.
+
+part of levels
+
+// Whether each polygon is within its box, and no place is missing from a level that it's deep
+// enough for.
+spec fn are_bounds(cut: [Polygon], points: [Point]) -> Bool {
+  opaque
+
+  every place: Place {
+    not is_deep(points, place, cut.size + 1) and every at, polygon in cut {
+      if polygon.holds(place) {
+        is_boxed(points, place, at + 1)
+      } else {
+        not is_deep(points, place, at + 1)
+      }
+    }
+  }
+}
+
+// Whether the half-plane includes all of the polygon that it's meant to cut, if that's still there.
+spec fn obeys(cut: [Polygon], points: [Point], half: Inequality) -> Bool {
+  opaque
+
+  left_out = items_outside(points, half)
+  left_out >= cut.size or every place: Place {
+    if cut[left_out].holds(place) { half.includes(place) }
+  }
+}
+
+spec fn obeys_line(cut: [Polygon], points: [Point], half: Inequality) -> Bool {
+  obeys(cut, points, half) and obeys(cut, points, half.flipped())
+}
+
+// Whether every cut that had been made before still has.
+spec fn is_cut_from(cut: [Polygon], before: [Polygon], points: [Point]) -> Bool {
+  every half: Inequality {
+    if obeys(before, points, half) { obeys(cut, points, half) }
+  }
+}
+
+spec fn is_swept_from(cut: [Polygon], points: [Point], sites: [Site], pivot: Point) -> Bool {
+  every site in sites {
+    if is_lowest_in_line(sites, pivot, site.point) {
+      obeys_line(cut, points, line_through(pivot, site.point))
+    }
+  }
+}
+
+// Whether each polygon up to index `last` holds the place.
+spec fn are_all_around(cut: [Polygon], last: Int, place: Place) -> Bool {
+  last < cut.size and every at in 0..last + 1 { cut[at].holds(place) }
+}
+
+spec fn are_intersections(regions: [Region], cut: [Polygon]) -> Bool {
+  regions.size <= cut.size and every at, region in regions {
+    every place: Place {
+      region.polygon.holds(place) == are_all_around(cut, at, place)
+    }
+  }
+}
+
+proof fn boxes_are_bounds(cut: [Polygon], points: [Point]) {
+  require every at, box in cut {
+    every place: Place { box.holds(place) == is_boxed(points, place, at + 1) }
+  }
+
+  require every place: Place { not is_boxed(points, place, cut.size + 1) }
+  claim are_bounds(cut, points)
+
+  prove every place: Place {
+    every at in 0..cut.size + 1 {
+      if is_deep(points, place, at + 1) { is_boxed(points, place, at + 1) }
+    }
+  } by {
+    deep_is_boxed(points, place, at + 1)
+  }
+}
+
+proof fn same_half_is_obeyed(
+  cut: [Polygon],
+  points: [Point],
+  first: Inequality,
+  second: Inequality,
+) {
+  require every place: Place { first.includes(place) == second.includes(place) }
+  claim obeys(cut, points, first) == obeys(cut, points, second)
+
+  prove every point in points { first.holds(point) == second.holds(point) } by {
+    prove first.includes(point.place()) == second.includes(point.place())
+  }
+
+  prove items_outside(points, first) == items_outside(points, second)
+}
+
+// It doesn't matter which two of a line's points it's drawn through.
+proof fn same_line_is_obeyed(
+  cut: [Polygon],
+  points: [Point],
+  origin: Point,
+  first: Point,
+  second: Point,
+) {
+  require first != origin, second != origin, origin.to(first).cross(origin.to(second)) == 0
+  claim obeys_line(cut, points, line_through(origin, first))
+    == obeys_line(cut, points, line_through(origin, second))
+
+  (u, v) = (origin.to(first), origin.to(second))
+  (u_size, v_size) = if u.x != 0 { (u.x, v.x) } else { (u.y, v.y) }
+  prove u_size != 0 and v_size != 0
+  own = line_through(origin, first)
+  other = line_through(origin, second)
+  prove own.a * v_size == other.a * u_size and own.b * v_size == other.b * u_size
+  prove own.c == own.a * origin.x + own.b * origin.y
+    and other.c == other.a * origin.x + other.b * origin.y
+  prove own.c * v_size == other.c * u_size
+  alike = if (u_size > 0) == (v_size > 0) { other } else { other.flipped() }
+  multiples_are_obeyed(cut, points, own, alike, max(v_size, -v_size), max(u_size, -u_size))
+  multiples_are_obeyed(
+    cut,
+    points,
+    own.flipped(),
+    alike.flipped(),
+    max(v_size, -v_size),
+    max(u_size, -u_size),
+  )
+}
+
+proof fn multiples_are_obeyed(
+  cut: [Polygon],
+  points: [Point],
+  first: Inequality,
+  second: Inequality,
+  m: Int,
+  n: Int,
+) {
+  require m > 0, n > 0
+  require first.a * m == second.a * n, first.b * m == second.b * n, first.c * m == second.c * n
+  claim obeys(cut, points, first) == obeys(cut, points, second)
+
+  prove every place: Place { first.includes(place) == second.includes(place) } by {
+    prove first.margin(place) * m == second.margin(place) * n
+    scaling_keeps_sign(first.margin(place), m)
+    scaling_keeps_sign(second.margin(place), n)
+  }
+
+  same_half_is_obeyed(cut, points, first, second)
+}
+
+proof fn dividers_are_enough(
+  cut: [Polygon],
+  points: [Point],
+  sites: [Site],
+  pivot: Point,
+  dividers: [Divider],
+) {
+  require every divider in dividers { obeys_line(cut, points, divider.edge.line()) }
+  require every site in sites {
+    if is_lowest_in_line(sites, pivot, site.point) { has_divider(dividers, pivot, site.point) }
+  }
+
+  claim is_swept_from(cut, points, sites, pivot)
+
+  prove every site in sites {
+    every divider in dividers {
+      if divider.edge.from == pivot
+          and site.point != pivot
+          and pivot.to(divider.edge.to).cross(pivot.to(site.point)) == 0 {
+        obeys_line(cut, points, line_through(pivot, site.point))
+      }
+    }
+  } by {
+    same_line_is_obeyed(cut, points, pivot, divider.edge.to, site.point)
+  }
+}
+
+spec fn is_all_swept(cut: [Polygon], points: [Point], sites: [Site]) -> Bool {
+  (every point in points {
+    any site in sites { site.point == point }
+  })
+    and (every site in sites { points.has(site.point) })
+    and every site in sites { is_swept_from(cut, points, sites, site.point) }
+}
+
+// The line through any two items was found from the lowest item on it.
+proof fn every_line_is_obeyed(
+  cut: [Polygon],
+  points: [Point],
+  sites: [Site],
+  from: Point,
+  to: Point,
+) {
+  require is_all_swept(cut, points, sites), points.has(from), points.has(to), from != to
+  claim obeys_line(cut, points, line_through(from, to))
+
+  in_line = points.filter(point => from.to(to).cross(from.to(point)) == 0)
+  prove in_line.has(from) and in_line.has(to)
+  downward = Inequality { a: 0, b: -1, c: 0 }
+  lowest = innermost(in_line, downward)
+  prove every point in in_line { point == lowest or lowest.to(point).is_up() } by {
+    prove seen(downward, lowest.to(point)) == lowest.to(point)
+  }
+
+  other = if lowest == from { to } else { from }
+  prove points.has(lowest) and from.to(to).cross(from.to(lowest)) == 0
+  prove every point in points {
+    if lowest.to(other).cross(lowest.to(point)) == 0 { in_line.has(point) }
+  } by {
+    staying_in_line(from, to, lowest, other, point)
+  }
+
+  prove is_lowest_in_line(sites, lowest, other)
+  prove is_swept_from(cut, points, sites, lowest)
+  prove obeys_line(cut, points, line_through(lowest, other))
+  if lowest != from {
+    prove line_through(from, lowest) == line_through(lowest, from).flipped()
+    same_line_is_obeyed(cut, points, from, to, lowest)
+  }
+}
+
+proof fn staying_in_line(from: Point, to: Point, lowest: Point, other: Point, point: Point) {
+  require from.to(to).cross(from.to(lowest)) == 0, lowest.to(other).cross(lowest.to(point)) == 0
+  require other == if lowest == from { to } else { from }
+  claim from.to(to).cross(from.to(point)) == 0
+
+  if lowest != from {
+    (u, v, w) = (from.to(to), from.to(lowest), from.to(point))
+    prove v.cross(w) == 0
+    prove u.cross(w) * v.x == u.cross(v) * w.x + v.cross(w) * u.x
+    prove u.cross(w) * v.y == u.cross(v) * w.y + v.cross(w) * u.y
+  }
+}
+
+proof fn all_around_is_deep(
+  cut: [Polygon],
+  points: [Point],
+  sites: [Site],
+  last: Int,
+  place: Place,
+) {
+  require are_bounds(cut, points), is_all_swept(cut, points, sites), 0 <= last < cut.size
+  claim are_all_around(cut, last, place) == is_deep(points, place, last + 1)
+
+  if are_all_around(cut, last, place) {
+    prove cut[last].holds(place)
+    prove every from in points {
+      every to in points {
+        if from != to and items_outside(points, line_through(from, to)) <= last {
+          line_through(from, to).includes(place)
+        }
+      }
+    } by {
+      every_line_is_obeyed(cut, points, sites, from, to)
+      prove cut[items_outside(points, line_through(from, to))].holds(place)
+    }
+
+    prove is_within_lines(points, place, last + 1)
+    within_lines_is_deep(points, place, last + 1)
+  }
+}
+
+proof fn intersections_are_exact(
+  regions: [Region],
+  cut: [Polygon],
+  points: [Point],
+  sites: [Site],
+) {
+  require are_bounds(cut, points), is_all_swept(cut, points, sites)
+  require are_intersections(regions, cut), every at, region in regions { region.level == at + 1 }
+  require regions.size == cut.size
+    or every place: Place { not are_all_around(cut, regions.size, place) }
+  claim are_exact(regions, points)
+
+  prove every last in 0..cut.size {
+    every place: Place {
+      are_all_around(cut, last, place) == is_deep(points, place, last + 1)
+    }
+  } by {
+    all_around_is_deep(cut, points, sites, last, place)
+  }
+}
+
+pub proof fn regions_agree_with_depth(
+  regions: [Region],
+  depth: Depth,
+  points: [Point],
+  spot: Spot,
+) {
+  require are_exact(regions, points), depth.is_exact(points, spot)
+  claim depth.count <= regions.size
+  claim every region in regions { region.holds(spot) == (region.level <= depth.count) } by {
+    depth_decides_levels(depth, points, spot, region.level)
+  }
+
+  depth_decides_levels(depth, points, spot, regions.size + 1)
+}
