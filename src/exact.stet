@@ -18,6 +18,33 @@ internal spec fn Pair.is_up(self) -> Bool { @y > 0 or (@y == 0 and @x > 0) }
 // just one that the code could make.
 internal spec data Place { x: Int, y: Int, scale: Int } where scale > 0
 
+// A multiple of the vector from this place to the other.
+internal spec fn Place.to(self, other: Place) -> Pair {
+  Pair { x: other.x * @scale - @x * other.scale, y: other.y * @scale - @y * other.scale }
+}
+
+internal spec fn Place.is_at(self, other: Place) -> Bool {
+  opaque
+
+  @to(other).is_zero()
+}
+
+// Whether this place is lower than the other, or level with it and to the left.
+internal spec fn Place.is_below(self, other: Place) -> Bool {
+  opaque
+
+  @to(other).is_up()
+}
+
+// A multiple of the triangle's area, which is negative if its corners run clockwise.
+internal spec fn area(a: Place, b: Place, c: Place) -> Int {
+  opaque
+
+  a.scale * (b.x * c.y - b.y * c.x)
+    + b.scale * (c.x * a.y - c.y * a.x)
+    + c.scale * (a.x * b.y - a.y * b.x)
+}
+
 internal spec fn sign(number: Int) -> Int {
   if number > 0 { 1 } else if number < 0 { -1 } else { 0 }
 }
