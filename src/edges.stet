@@ -4,7 +4,7 @@
 import ./exact { Place, scaling_keeps_sign }
 import ./grid { Point, Vector }
 import ./plane { HalfPlane, Inequality, Spot }
-import ./wedges { clearance, implies, turn, wedge_is_inside }
+import ./wedges { clearance, implies, same_place_same_side, turn, wedge_is_inside }
 
 // The line from one point through another, and all that's on its left.
 internal data Edge { from: Point, to: Point } where from != to
@@ -80,13 +80,20 @@ internal fn Corner.implies(self, edge: Edge) -> Bool {
 
 // Returns where the two lines meet. The second has to be a left turn from the first.
 internal fn Corner.spot(self) -> Spot {
+  claim @first.line().margin(result.place()) == 0 and @second.line().margin(result.place()) == 0
+
   // The spot is `along / scale` of the way from the first edge's `from` to its `to`.
   scale = grid.cross(@first.from, @first.to, @second.from, @second.to)
   along = grid.cross(@first.from, @second.from, @second.from, @second.to)
   step = Vector.between(@first.from, @first.to)
   x = scale.mul_int(@first.from.x).add(along.mul(step.x))
   y = scale.mul_int(@first.from.y).add(along.mul(step.y))
-  Spot.from_big(x, y, scale)
+  spot = Spot.from_big(x, y, scale)
+  spec meeting = Place { x: x.value(), y: y.value(), scale: scale.value() }
+  prove @first.line().margin(meeting) == 0 and @second.line().margin(meeting) == 0
+  proof same_place_same_side(@first.line(), spot.place(), meeting)
+  proof same_place_same_side(@second.line(), spot.place(), meeting)
+  spot
 }
 
 // The same as `edge.contains_spot(@spot())`, without working out the spot.

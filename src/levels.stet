@@ -15,6 +15,7 @@ import ./deep {
 import ./edges { Edge, line_through }
 import ./exact { Place, scaling_keeps_sign }
 import ./grid { Point }
+import ./outlines { is_outline }
 import ./plane { HalfPlane, Inequality, Spot }
 import ./polygons { Polygon }
 import ./separation { innermost, is_within_lines, seen, within_lines_is_deep }
@@ -28,6 +29,11 @@ pub type Region { pub readonly level: Size, polygon: Polygon }
 // What `contains` and `contains_spot` return, for claims to use.
 pub spec fn Region.holds_point(self, point: Point) -> Bool { @polygon.holds(point.place()) }
 pub spec fn Region.holds(self, spot: Spot) -> Bool { @polygon.holds(spot.place()) }
+
+// Whether the region is exactly the convex hull of these corners, and they're in order.
+pub spec fn Region.has_outline(self, corners: [Spot]) -> Bool {
+  is_outline(corners, @polygon.edges)
+}
 
 // Whether the regions' levels count up from 1, and each lies within all those before it.
 pub spec fn are_nested(regions: [Region]) -> Bool {
@@ -67,7 +73,11 @@ pub fn Region.contains_spot(self, spot: Spot) -> Bool {
 
 // Returns the outline, counterclockwise from the leftmost of its lowest corners. A region that's
 // only a segment has two corners, and one that's a single spot has one.
-pub fn Region.corners(self) -> List<Spot> { @polygon.corners() }
+pub fn Region.corners(self) -> List<Spot> {
+  claim @has_outline(result)
+
+  @polygon.corners()
+}
 
 // Returns the region's center of gravity, which for a segment is its midpoint.
 pub fn Region.centroid(self) -> Spot { centroid.of(@corners()) }

@@ -1,6 +1,6 @@
 // What it means for a list of corners to outline a polygon. None of this is compiled.
 
-part outlines_proof
+part listing_proof, outlines_proof
 
 import ./edges { Edge }
 import ./exact { Pair, Place, area, scaling_keeps_sign, sign }
@@ -10,8 +10,8 @@ import ./rings {
   next, no_edge_heads_into_corner, previous, wrap,
 }
 import ./wedges {
-  clearance, clearance_has_symmetry, heads_before, margin_at_tip, margins_add_up, turn,
-  wedge_is_inside,
+  clearance, clearance_has_symmetry, heads_before, margin_at_tip, margins_add_up,
+  same_place_same_side, turn, wedge_is_inside,
 }
 
 // Whether the polygon is exactly the convex hull of these corners, and they're listed once each,

@@ -11,7 +11,7 @@ internal spec fn starts_at(edges: [Edge], at: Int, place: Place) -> Bool {
     and edges[at].line().margin(place) == 0
 }
 
-internal proof fn margin_at_start(edges: [Edge], at: Int, start: Place, half: Inequality) {
+proof fn margin_at_start(edges: [Edge], at: Int, start: Place, half: Inequality) {
   require is_convex(edges), 0 <= at < edges.size, starts_at(edges, at, start)
 
   spec before = edges[previous(edges, at)].line()
@@ -25,7 +25,7 @@ internal proof fn margin_at_start(edges: [Edge], at: Int, start: Place, half: In
 }
 
 // The polygon's corners are where its edges start, so they're inside it.
-internal proof fn start_is_extreme(edges: [Edge], at: Int, start: Place) {
+proof fn start_is_extreme(edges: [Edge], at: Int, start: Place) {
   require is_convex(edges), 0 <= at < edges.size, starts_at(edges, at, start)
   claim is_extreme(edges, start) and is_inside(edges, start)
 
@@ -99,7 +99,7 @@ proof fn step_between_boundaries(first: Inequality, second: Inequality, place: P
 }
 
 // The first edge starts where the headings go from down to up.
-internal proof fn first_start_is_lowest(edges: [Edge], start: Place) {
+proof fn first_start_is_lowest(edges: [Edge], start: Place) {
   require is_convex(edges), starts_at(edges, 0, start)
   claim is_lowest(edges, start)
 
@@ -133,7 +133,7 @@ proof fn multiple_is_not_up(vector: Pair, scale: Int) {
 }
 
 // The side from an edge's start to the next one's has the same things on its left as the edge.
-internal proof fn side_is_on_edge(edges: [Edge], at: Int, start: Place, end: Place) {
+proof fn side_is_on_edge(edges: [Edge], at: Int, start: Place, end: Place) {
   require is_convex(edges), 0 <= at < edges.size
   require starts_at(edges, at, start), starts_at(edges, next(edges, at), end)
   claim is_on_left(edges, start, end)
@@ -166,7 +166,7 @@ spec fn in_margins(first: Inequality, second: Inequality, place: Place) -> Place
 
 // A half-plane's heading belongs at some corner, and if it includes that one, it includes the
 // polygon.
-internal proof fn starts_span_polygon(edges: [Edge], corners: [Spot]) {
+proof fn starts_span_polygon(edges: [Edge], corners: [Spot]) {
   require is_convex(edges)
   require every at in 0..edges.size {
     any corner in corners { starts_at(edges, at, corner.place()) }
@@ -199,7 +199,7 @@ internal proof fn starts_span_polygon(edges: [Edge], corners: [Spot]) {
 }
 
 // An edge with no length ends where it starts.
-internal proof fn short_edge_stays(edges: [Edge], at: Int, place: Place) {
+proof fn short_edge_stays(edges: [Edge], at: Int, place: Place) {
   require is_convex(edges), 0 <= at < edges.size, length(edges, at) <= 0
   claim starts_at(edges, at, place) == starts_at(edges, next(edges, at), place)
 
@@ -214,7 +214,7 @@ internal proof fn short_edge_stays(edges: [Edge], at: Int, place: Place) {
 
 // Two edges that left the same corner would both have to head into the polygon, and so the same
 // way.
-internal proof fn long_edges_start_apart(
+proof fn long_edges_start_apart(
   edges: [Edge],
   first: Int,
   second: Int,
@@ -237,16 +237,6 @@ internal proof fn long_edges_start_apart(
     prove is_linked(edges, second)
     no_edge_heads_into_corner(edges, second, first)
   }
-}
-
-internal proof fn same_place_same_side(half: Inequality, place: Place, other: Place) {
-  require place.is_at(other)
-  claim sign(half.margin(place)) == sign(half.margin(other))
-
-  prove half.margin(place) * other.scale == half.margin(other) * place.scale
-
-  scaling_keeps_sign(half.margin(place), other.scale)
-  scaling_keeps_sign(half.margin(other), place.scale)
 }
 
 proof fn long_edge_heads_inward(edges: [Edge], at: Int, start: Place, other: Int) {

@@ -5,6 +5,7 @@ part polygons_proof
 import ./edges { Corner, Edge }
 import ./exact { Place, scaling_keeps_sign }
 import ./grid { Point }
+import ./outlines { is_listing, is_outline, listing_is_outline, one_spot_is_outline, starts_at }
 import ./plane { Inequality, Spot }
 import ./rings {
   corner, corner_is_inside, fits_at, fitting_heads_between, is_convex, is_inside, is_linked, length,
@@ -116,10 +117,44 @@ internal fn Polygon.intersect(edit self, other: Polygon) -> Bool {
 
 // Returns the distinct corners, counterclockwise from the leftmost of the lowest.
 internal fn Polygon.corners(self) -> List<Spot> {
-  var corners = List.filled_by(@edges.size, at => corner_before(@edges, at).spot())
-  corners.dedup()
-  if corners.size > 1 and corners.first() == corners.last() { _ = corners.pop() }
+  claim is_outline(result, @edges)
+
+  var corners = List<Spot>()
+  spec var sides = List<Int>()
+  for at in 0..@edges.size {
+    invariant is_listing(@edges, at, sides, corners)
+
+    if has_length(@edges, at) {
+      corners.push(start_of(@edges, at))
+      spec sides = sides + [at]
+    }
+  }
+
+  if corners.is_empty() {
+    corners.push(start_of(@edges, 0))
+    proof one_spot_is_outline(@edges, corners)
+  } else {
+    proof listing_is_outline(@edges, sides, corners)
+  }
+
   corners
+}
+
+fn start_of(edges: [Edge], at: Int) -> Spot {
+  proved require is_convex(edges), 0 <= at < edges.size
+  claim starts_at(edges, at, result.place())
+
+  prove is_linked(edges, at)
+
+  corner_before(edges, at).spot()
+}
+
+// An edge that touches the polygon at only one spot starts on the next edge's line.
+fn has_length(edges: [Edge], at: Int) -> Bool {
+  proved require 0 <= at < edges.size
+  claim result == (length(edges, at) > 0)
+
+  not corner_before(edges, at).is_inside(edges[wrapped(edges, at + 1)].reversed())
 }
 
 fn place_for(edges: [Edge], edge: Edge) -> Int {

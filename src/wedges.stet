@@ -1,7 +1,7 @@
 // What three half-planes say about each other. A wedge is the intersection of two, the second of
 // which turns left from the first. None of this is compiled.
 
-import ./exact { Pair, Place, headings_are_ordered, scaling_keeps_sign }
+import ./exact { Pair, Place, headings_are_ordered, scaling_keeps_sign, sign }
 import ./plane { Inequality }
 
 // This is positive if the second boundary turns left from the first.
@@ -186,4 +186,14 @@ internal proof fn walking_along(
   scaling_keeps_sign(end, turn(before, side))
   scaling_keeps_sign(start, turn(side, after))
   if length > 0 { scaling_keeps_sign(turn(half, side), length) }
+}
+
+internal proof fn same_place_same_side(half: Inequality, place: Place, other: Place) {
+  require place.is_at(other)
+  claim sign(half.margin(place)) == sign(half.margin(other))
+
+  prove half.margin(place) * other.scale == half.margin(other) * place.scale
+
+  scaling_keeps_sign(half.margin(place), other.scale)
+  scaling_keeps_sign(half.margin(other), place.scale)
 }
