@@ -1,31 +1,68 @@
 // The exact center of gravity of a convex outline. It moves with the outline under any stretch,
 // shear or shift, which is why it doesn't depend on the axes' units.
 
+part centroid_proof
+
 import big { Integer }
-import ./plane { Spot }
+import ./balance {
+  Ratio, balances_at, distance, equals_is_transitive, equals_share_sign, fan_moment, moment,
+  sums_are_equal, triangle_moment,
+}
+import ./exact { Place, area, sign }
+import ./plane { Inequality, Spot }
+import ./wedges { same_place_same_side }
 
 // A mass of `mass / denominator`, at (x / mass, y / mass). Masses in this form add up like
 // fractions.
-data Mass { x: Integer, y: Integer, mass: Integer, denominator: Integer }
+type Mass { x: Integer, y: Integer, mass: Integer, denominator: Integer }
+  claim @denominator.value() > 0
 
 // The corners have to be distinct, and run counterclockwise.
 internal fn of(corners: [Spot]) -> Spot {
   require corners.size > 0
 
-  if corners is [only] { return only }
-  if corners is [start, end] {
-    (x, y, denominator) = sum(start, end)
-    return Spot.from_big(x, y, denominator.mul_int(2))
+  claim balances_at(corners, result.place())
+
+  if corners.size <= 2 { return midpoint(corners) }
+
+  var total = triangle(corners[0], corners[1])
+  proof fan_starts_empty(corners, total)
+  for at in 2..corners.size {
+    invariant is_fan_and_spoke(total, corners, at)
+
+    added = triangle(corners[at - 1], corners[at])
+    spec before = total
+    total = total.plus(added)
+    proof fan_grows(corners, at, before, added, total)
   }
 
-  var total = triangle(corners[corners.size - 1], corners[0])
-  for at in 1..corners.size { total = total.plus(triangle(corners[at - 1], corners[at])) }
-  Spot.from_big(total.x, total.y, total.mass)
+  closing = triangle(corners[corners.size - 1], corners[0])
+  whole = total.plus(closing)
+  center = Spot.from_big(whole.x, whole.y, whole.mass)
+  proof closed_fan_balances(corners, total, closing, whole, center)
+  center
+}
+
+fn midpoint(ends: [Spot]) -> Spot {
+  proved require 1 <= ends.size <= 2
+  claim balances_at(ends, result.place())
+
+  (x, y, denominator) = sum(ends[0], ends[ends.size - 1])
+  middle = Spot.from_big(x, y, denominator.mul_int(2))
+  proof midpoint_balances(ends, middle.place(), Place {
+    x: x.value(),
+    y: y.value(),
+    scale: 2 * denominator.value(),
+  })
+
+  middle
 }
 
 // The triangle between the origin and one side. Its mass is six times its area, and is negative if
 // the side runs clockwise, so that all that's outside the outline cancels.
 fn triangle(start: Spot, end: Spot) -> Mass {
+  claim result.is_spoke(start.place(), end.place())
+
   (x, y, denominator) = sum(start, end)
   cross = start.x_numerator.mul(end.y_numerator).sub(start.y_numerator.mul(end.x_numerator))
   Mass {
@@ -44,6 +81,8 @@ fn sum(a: Spot, b: Spot) -> (Integer, Integer, Integer) {
 }
 
 fn Mass.plus(self, other: Mass) -> Mass {
+  claim result.is_sum_of(self, other)
+
   Mass {
     x: @x.mul(other.denominator).add(other.x.mul(@denominator)),
     y: @y.mul(other.denominator).add(other.y.mul(@denominator)),

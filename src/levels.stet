@@ -4,6 +4,7 @@
 // items. Of those, it's enough to take the ones whose boundaries pass through two distinct items,
 // and the tightest upright box, which closes off the ends when all the items are in line.
 
+import ./balance { balances_at, center_is_inside }
 import ./centroid
 
 part levels_proof
@@ -33,6 +34,11 @@ pub spec fn Region.holds(self, spot: Spot) -> Bool { @polygon.holds(spot.place()
 // Whether the region is exactly the convex hull of these corners, and they're in order.
 pub spec fn Region.has_outline(self, corners: [Spot]) -> Bool {
   is_outline(corners, @polygon.edges)
+}
+
+// Whether the spot is the region's center of gravity.
+pub spec fn Region.has_center(self, spot: Spot) -> Bool {
+  any corners: List<Spot> { @has_outline(corners) and balances_at(corners, spot.place()) }
 }
 
 // Whether the regions' levels count up from 1, and each lies within all those before it.
@@ -80,7 +86,14 @@ pub fn Region.corners(self) -> List<Spot> {
 }
 
 // Returns the region's center of gravity, which for a segment is its midpoint.
-pub fn Region.centroid(self) -> Spot { centroid.of(@corners()) }
+pub fn Region.centroid(self) -> Spot {
+  claim @has_center(result) and @holds(result)
+
+  corners = @corners()
+  center = centroid.of(corners)
+  proof center_is_inside(corners, @polygon.edges, center.place())
+  center
+}
 
 internal fn Region.half_planes(self) -> List<HalfPlane> {
   @polygon.edges.map(edge => edge.half_plane())
