@@ -1,7 +1,7 @@
 // Laws that compare calls of the package. This file is only here for its proofs.
 
 import ./src/invariance { Distortion, depths_agree, exact_on_grid }
-import ./src/levels { regions_agree_with_depth }
+import ./src/levels { center_is_deepest, regions_agree_with_depth }
 import ./tukey { Point, Spot }
 
 // Stretching, shearing or shifting the data never changes any item's depth.
@@ -36,4 +36,16 @@ pub fn regions_match_depth(points: [Point], spot: Spot) -> Bool {
 
   depth.count <= regions.size
     and regions.all(region => region.contains_spot(spot) == (region.level <= depth.count))
+}
+
+// No spot is deeper than the center.
+pub fn is_no_deeper_than_center(points: [Point], spot: Spot) -> Bool {
+  claim result
+
+  center = tukey.center(points) else return points.is_empty()
+  deepest = tukey.depth_at(points, center)
+  depth = tukey.depth_at(points, spot)
+  proof center_is_deepest(center, points, deepest, spot, depth)
+
+  depth.count <= deepest.count
 }

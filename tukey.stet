@@ -44,13 +44,19 @@ pub fn depths(points: [Point]) -> List<Depth> {
 pub fn regions(points: [Point]) -> List<Region> {
   claim levels.are_nested(result)
   claim levels.are_exact(result, points)
+  claim result.is_empty() == points.is_empty()
 
   levels.regions(points)
 }
 
 // Returns the Tukey median, which is the center of gravity of the deepest region, or none if there
 // are no items. It takes as long as `regions`.
-pub fn center(points: [Point]) -> Spot? { regions(points).last()?.centroid() }
+pub fn center(points: [Point]) -> Spot? {
+  claim (result is none) == points.is_empty()
+  claim if result is some(spot) { levels.is_center(spot, points) }
+
+  regions(points).last()?.centroid()
+}
 
 // Returns the regions and the center, along with the bag, which holds the inner half of the items,
 // and the outliers, or none if there are no items. An outlier is beyond the fence, which is the bag

@@ -26,6 +26,7 @@ pub data Bagplot {
 pub spec fn Bagplot.is_sound(self, points: [Point]) -> Bool {
   levels.are_nested(@regions)
     and levels.are_exact(@regions, points)
+    and levels.is_center(@center, points)
     and 1 <= @bag.level <= @regions.size
     and identical(@bag, @regions[@bag.level - 1])
     and 2 * items_within(@bag, points) >= points.size

@@ -16,6 +16,13 @@ internal spec fn is_deep(points: [Point], place: Place, level: Int) -> Bool {
   }
 }
 
+internal proof fn item_is_deep(points: [Point], point: Point) {
+  require points.has(point)
+  claim is_deep(points, point.place(), 1)
+
+  prove every half: Inequality { half.includes(point.place()) == half.holds(point) }
+}
+
 internal proof fn depth_decides_levels(depth: Depth, points: [Point], spot: Spot, level: Int) {
   require depth.is_exact(points, spot)
   claim is_deep(points, spot.place(), level) == (depth.count >= level)

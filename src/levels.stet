@@ -11,7 +11,7 @@ part levels_proof
 
 import ./deep {
   are_sorted_coordinates, box_is_between_ranks, deep_is_boxed, deep_is_inside, depth_decides_levels,
-  is_boxed, is_deep,
+  is_boxed, is_deep, item_is_deep,
 }
 import ./edges { Edge, line_through }
 import ./exact { Place, scaling_keeps_sign }
@@ -19,6 +19,7 @@ import ./grid { Point }
 import ./outlines { is_outline }
 import ./plane { HalfPlane, Inequality, Spot }
 import ./polygons { Polygon }
+import ./rings
 import ./separation { innermost, is_within_lines, seen, within_lines_is_deep }
 import ./sites { Site, in_strips, items_outside, tally, weight_outside }
 import ./sweep { Depth, Divider, has_divider, is_lowest_in_line }
@@ -62,6 +63,17 @@ pub spec fn Region.is_exact(self, points: [Point]) -> Bool {
   every place: Place { @polygon.holds(place) == is_deep(points, place, @level) }
 }
 
+// Whether the spot is in the deepest region, at its center of gravity.
+pub spec fn is_center(spot: Spot, points: [Point]) -> Bool {
+  any region: Region {
+    region.is_deepest(points) and region.holds(spot) and region.has_center(spot)
+  }
+}
+
+internal spec fn Region.is_deepest(self, points: [Point]) -> Bool {
+  @is_exact(points) and every place: Place { not is_deep(points, place, @level + 1) }
+}
+
 pub fn Region.contains(self, point: Point) -> Bool {
   claim result == @holds_point(point)
   claim every spot: Spot {
@@ -102,6 +114,7 @@ internal fn Region.half_planes(self) -> List<HalfPlane> {
 pub fn regions(points: [Point]) -> List<Region> {
   claim are_nested(result)
   claim are_exact(result, points)
+  claim result.is_empty() == points.is_empty() by { any_item_makes_a_region(result, points) }
 
   // The polygon at index k is cut by the edges that leave out exactly k items.
   var cut = boxes(points)

@@ -297,3 +297,33 @@ pub proof fn regions_agree_with_depth(
 
   depth_decides_levels(depth, points, spot, regions.size + 1)
 }
+
+proof fn any_item_makes_a_region(regions: [Region], points: [Point]) {
+  require are_exact(regions, points), are_nested(regions)
+  claim regions.is_empty() == points.is_empty()
+
+  if points.size > 0 { item_is_deep(points, points[0]) }
+  if regions.size > 0 {
+    edges = regions[0].polygon.edges
+    rings.corner_is_inside(edges, 0)
+    deep_is_boxed(points, rings.corner(edges, 0), 1)
+  }
+}
+
+pub proof fn center_is_deepest(
+  center: Spot,
+  points: [Point],
+  own: Depth,
+  spot: Spot,
+  other: Depth,
+) {
+  require is_center(center, points), own.is_exact(points, center), other.is_exact(points, spot)
+  claim other.count <= own.count
+
+  prove every region: Region {
+    if region.is_deepest(points) and region.holds(center) { other.count <= own.count }
+  } by {
+    depth_decides_levels(own, points, center, region.level)
+    depth_decides_levels(other, points, spot, region.level + 1)
+  }
+}
