@@ -64,6 +64,7 @@ pub fn center(points: [Point]) -> Spot? {
 pub fn bagplot(points: [Point], fence_factor: FenceFactor = 3) -> Bagplot? {
   claim (result is none) == points.is_empty()
   claim if result is some(plot) { plot.is_sound(points) }
+  claim if result is some(plot) { plot.has_exact_outliers(points, fence_factor) }
 
   bagplots.bagplot(points, fence_factor)
 }

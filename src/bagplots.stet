@@ -3,7 +3,7 @@
 
 import ./grid { Point }
 import ./levels { Region }
-import ./plane { Spot }
+import ./plane { Spot, pulling_stays_inside }
 
 // How many times the bag is enlarged to make the fence. Below 1, the fence would be inside the bag.
 pub type FenceFactor = Decimal(2) where it >= 1
@@ -35,6 +35,25 @@ pub spec fn Bagplot.is_sound(self, points: [Point]) -> Bool {
     and are_outside(@outliers, @bag, points)
 }
 
+// Whether the outliers are exactly the items beyond the fence, in rising order.
+pub spec fn Bagplot.has_exact_outliers(self, points: [Point], factor: FenceFactor) -> Bool {
+  are_beyond_fence(@outliers, @bag, @center, factor, points)
+}
+
+spec fn are_beyond_fence(
+  indexes: [Size],
+  bag: Region,
+  center: Spot,
+  factor: FenceFactor,
+  points: [Point],
+) -> Bool {
+  (every at in indexes { at < points.size })
+    and (every at in 1..indexes.size { indexes[at - 1] < indexes[at] })
+    and every at, point in points {
+      indexes.has(at) == not bag.includes(center.pull(point, factor.units))
+    }
+}
+
 spec fn items_within(region: Region, points: [Point]) -> Int {
   points.count(point => region.holds_point(point))
 }
@@ -46,6 +65,7 @@ spec fn are_outside(indexes: [Size], region: Region, points: [Point]) -> Bool {
 pub fn bagplot(points: [Point], fence_factor: FenceFactor) -> Bagplot? {
   claim (result is none) == points.is_empty()
   claim if result is some(plot) { plot.is_sound(points) }
+  claim if result is some(plot) { plot.has_exact_outliers(points, fence_factor) }
 
   if points.is_empty() { return none }
 
@@ -72,11 +92,25 @@ fn holds_half(region: Region, points: [Point]) -> Bool {
 }
 
 fn beyond_fence(points: [Point], bag: Region, center: Spot, factor: FenceFactor) -> List<Size> {
+  proved require bag.holds(center)
   claim are_outside(result, bag, points)
+  claim are_beyond_fence(result, bag, center, factor, points)
 
-  fence = bag.half_planes().map(side => side.enlarged(center, percent: factor.units))
+  sides = bag.half_planes()
+  fence = sides.map(side => side.enlarged(center, percent: factor.units))
   var outliers = List<Size>()
   for at, point in points {
+    invariant are_beyond_fence(outliers, bag, center, factor, points[..at])
+
+    spec pulled = center.pull(point, factor.units)
+    prove every side in sides {
+      if bag.holds_point(point) { side.inequality().includes(pulled) }
+    } by {
+      pulling_stays_inside(side.inequality(), center, point, factor.units)
+    }
+
+    prove bag.includes(pulled) == every side in fence { side.inequality().holds(point) }
+
     // The bag is inside the fence, and is much quicker to test.
     if not bag.contains(point) and not fence.all(side => side.contains(point)) { outliers.push(at) }
   }

@@ -36,6 +36,12 @@ internal fn Edge.contains_spot(self, spot: Spot) -> Bool {
 }
 
 internal fn Edge.half_plane(self) -> HalfPlane {
+  claim every place: Place { result.inequality().includes(place) == @holds(place) }
+
+  prove every place: Place {
+    @line().margin(place) == @from.to(@to).cross(@from.place().to(place))
+  }
+
   HalfPlane.left_of(Spot.at(@from), Vector.between(@from, @to))
 }
 

@@ -32,6 +32,8 @@ pub type Region { pub readonly level: Size, polygon: Polygon }
 pub spec fn Region.holds_point(self, point: Point) -> Bool { @polygon.holds(point.place()) }
 pub spec fn Region.holds(self, spot: Spot) -> Bool { @polygon.holds(spot.place()) }
 
+internal spec fn Region.includes(self, place: Place) -> Bool { @polygon.holds(place) }
+
 // Whether the region is exactly the convex hull of these corners, and they're in order.
 pub spec fn Region.has_outline(self, corners: [Spot]) -> Bool {
   is_outline(corners, @polygon.edges)
@@ -108,6 +110,10 @@ pub fn Region.centroid(self) -> Spot {
 }
 
 internal fn Region.half_planes(self) -> List<HalfPlane> {
+  claim every place: Place {
+    @includes(place) == every side in result { side.inequality().includes(place) }
+  }
+
   @polygon.edges.map(edge => edge.half_plane())
 }
 

@@ -119,11 +119,20 @@ internal fn HalfPlane.left_of(spot: Spot, direction: Vector) -> HalfPlane {
     result.inequality().touches(point) == (direction.value().cross(spot.offset(point)) == 0)
   }
 
+  claim every place: Place {
+    result.inequality().includes(place) == (direction.value().cross(spot.place().to(place)) >= 0)
+  }
+
   a = direction.y.neg().mul(spot.denominator)
   b = direction.x.mul(spot.denominator)
   c = direction.x.mul(spot.y_numerator).sub(direction.y.mul(spot.x_numerator))
 
-  HalfPlane { a, b, c }.in_lowest_terms()
+  half = HalfPlane { a, b, c }
+  prove every place: Place {
+    half.inequality().margin(place) == direction.value().cross(spot.place().to(place))
+  }
+
+  half.in_lowest_terms()
 }
 
 fn HalfPlane.in_lowest_terms(self) -> HalfPlane {
@@ -134,6 +143,10 @@ fn HalfPlane.in_lowest_terms(self) -> HalfPlane {
 
   claim every spot: Spot {
     sign(result.inequality().margin_at(spot)) == sign(@inequality().margin_at(spot))
+  }
+
+  claim every place: Place {
+    result.inequality().includes(place) == @inequality().includes(place)
   }
 
   divisor = common_divisor(@a, @b, @c)
@@ -162,6 +175,11 @@ pub fn HalfPlane.contains_spot(self, spot: Spot) -> Bool {
 // Moves the boundary to `percent` percent of its distance from `center`. The result isn't in lowest
 // terms.
 internal fn HalfPlane.enlarged(self, center: Spot, percent: Int) -> HalfPlane {
+  proved require percent > 0
+  claim every point: Point {
+    result.inequality().holds(point) == @inequality().includes(center.pull(point, percent))
+  }
+
   at_center = @a.mul(center.x_numerator).add(@b.mul(center.y_numerator))
   margin = at_center.sub(@c.mul(center.denominator))
   scale = center.denominator.mul_int(100)
@@ -231,6 +249,17 @@ internal spec fn Spot.place(self) -> Place {
   Place { x: @x_numerator.value(), y: @y_numerator.value(), scale: @denominator.value() }
 }
 
+// The place that enlarging to `percent` percent about this spot would move to `point`.
+internal spec fn Spot.pull(self, point: Point, percent: Int) -> Place {
+  require percent > 0
+
+  Place {
+    x: percent * @x_numerator.value() + 100 * @offset(point).x,
+    y: percent * @y_numerator.value() + 100 * @offset(point).y,
+    scale: percent * @denominator.value(),
+  }
+}
+
 internal spec fn Spot.offset(self, point: Point) -> Pair {
   Pair {
     x: @denominator.value() * point.x - @x_numerator.value(),
@@ -297,4 +326,17 @@ proof fn multiples_agree(small: Inequality, large: Inequality, scale: Int) {
   claim every spot: Spot { sign(small.margin_at(spot)) == sign(large.margin_at(spot)) } by {
     scaling_keeps_sign(small.margin_at(spot), scale)
   }
+
+  claim every place: Place { small.includes(place) == large.includes(place) } by {
+    prove large.margin(place) == small.margin(place) * scale
+  }
+}
+
+internal proof fn pulling_stays_inside(half: Inequality, center: Spot, point: Point, percent: Int) {
+  require half.includes(center.place()), half.includes(point.place()), percent >= 100
+  claim half.includes(center.pull(point, percent))
+
+  prove half.margin(center.pull(point, percent))
+    == (percent - 100) * half.margin(center.place())
+      + 100 * center.denominator.value() * half.margin(point.place())
 }
