@@ -1,6 +1,6 @@
 // Laws that compare calls of the package. This file is only here for its proofs.
 
-import ./src/invariance { Distortion, depths_agree, exact_on_grid }
+import ./src/invariance { Distortion, depths_agree, exact_on_grid, spot_depths_agree }
 import ./src/levels { center_is_deepest, regions_agree_with_depth }
 import ./tukey { Point, Spot }
 
@@ -21,6 +21,23 @@ pub fn has_same_depth(before: [Point], after: [Point], at: Size) -> Bool {
     if map.turns(before, after) { first.count == second.count }
   } by {
     depths_agree(map, before, after, at, first, second)
+  }
+
+  first.count == second.count
+}
+
+// Nor does it change the depth of a spot that moves with the data, so the regions move with it too.
+pub fn has_same_depth_at(before: [Point], from: Spot, after: [Point], to: Spot) -> Bool {
+  claim every map: Distortion {
+    if map.turns(before, after) and map.takes(from, to) { result }
+  }
+
+  first = tukey.depth_at(before, from)
+  second = tukey.depth_at(after, to)
+  prove every map: Distortion {
+    if map.turns(before, after) and map.takes(from, to) { first.count == second.count }
+  } by {
+    spot_depths_agree(map, before, after, from, to, first, second)
   }
 
   first.count == second.count

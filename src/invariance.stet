@@ -1,11 +1,13 @@
 // Why an exact depth doesn't change when the data is distorted: a half-plane is still a half-plane
 // afterward, and it holds the same items. None of this is compiled.
 
-import ./exact { scaling_keeps_sign }
+import ./deep { depth_decides_levels, is_deep }
+import ./exact { Place, scaling_keeps_sign }
 import ./grid { Point }
 import ./plane { Inequality, Spot }
 import ./sites { items_in }
 import ./sweep { Depth }
+import ./wedges { same_place_same_side }
 
 // Any mix of stretches, shears, reflections and shifts. Each number is divided by `divisor`.
 pub spec data Distortion {
@@ -41,8 +43,31 @@ spec fn Distortion.moves(self, from: Point, to: Point) -> Bool {
     and @divisor * to.y == @yx * from.x + @yy * from.y + @shift_y
 }
 
+// Whether the one spot is distorted into the other.
+pub spec fn Distortion.takes(self, from: Spot, to: Spot) -> Bool {
+  @carries(from.place(), to.place())
+}
+
+internal spec fn Distortion.carries(self, from: Place, to: Place) -> Bool {
+  opaque
+
+  @divisor > 0 and @forward(from).is_at(to)
+}
+
+internal spec fn Distortion.forward(self, place: Place) -> Place {
+  opaque
+
+  require @divisor > 0
+
+  Place {
+    x: @xx * place.x + @xy * place.y + @shift_x * place.scale,
+    y: @yx * place.x + @yy * place.y + @shift_y * place.scale,
+    scale: @divisor * place.scale,
+  }
+}
+
 // The half-plane that's distorted into `half`.
-spec fn Distortion.source(self, half: Inequality) -> Inequality {
+internal spec fn Distortion.source(self, half: Inequality) -> Inequality {
   opaque
 
   Inequality {
@@ -96,6 +121,94 @@ pub proof fn depths_agree(
 
   halves_hold_the_same(map, before, after, first.witness.inequality())
   halves_hold_the_same(map, before, after, second.witness.inequality())
+}
+
+// A spot's depth doesn't change either, wherever it is.
+pub proof fn spot_depths_agree(
+  map: Distortion,
+  before: [Point],
+  after: [Point],
+  from: Spot,
+  to: Spot,
+  first: Depth,
+  second: Depth,
+) {
+  require map.turns(before, after), map.takes(from, to)
+  require first.is_exact(before, from), second.is_exact(after, to)
+  claim first.count == second.count
+
+  level = max(first.count, second.count)
+  deep_places_move(map, before, after, from.place(), to.place(), level)
+  depth_decides_levels(first, before, from, level)
+  depth_decides_levels(second, after, to, level)
+}
+
+internal proof fn deep_places_move(
+  map: Distortion,
+  before: [Point],
+  after: [Point],
+  from: Place,
+  to: Place,
+  level: Int,
+) {
+  require map.turns(before, after), map.carries(from, to)
+  claim is_deep(before, from, level) == is_deep(after, to, level)
+
+  prove every half: Inequality {
+    if half.is_half_plane() and half.includes(to) and is_deep(before, from, level) {
+      items_in(after, half) >= level
+    }
+  } by {
+    halves_hold_the_same(map, before, after, half)
+    halves_stay_halves(map, half)
+    source_has_same_margin(map, half, from)
+    same_place_same_side(half, map.forward(from), to)
+    prove map.source(half).includes(from)
+  }
+
+  prove every half: Inequality {
+    if half.is_half_plane() and half.includes(from) and is_deep(after, to, level) {
+      items_in(before, half) >= level
+    }
+  } by {
+    halves_hold_the_same(map, before, after, half)
+    halves_stay_halves(map, half)
+    image_includes_the_same(map, half, from)
+    same_place_same_side(map.image(half), map.forward(from), to)
+    prove map.image(half).includes(to)
+  }
+}
+
+internal proof fn source_has_same_margin(map: Distortion, half: Inequality, place: Place) {
+  require map.divisor > 0
+  claim map.source(half).margin(place) == half.margin(map.forward(place))
+}
+
+proof fn image_includes_the_same(map: Distortion, half: Inequality, place: Place) {
+  require map.can_be_undone(), half.includes(place)
+  claim map.image(half).includes(map.forward(place))
+
+  scale = map.determinant() * map.determinant() * map.divisor
+  square_is_positive(map.determinant())
+  prove scale > 0
+  prove map.image(half).margin(map.forward(place)) == half.margin(place) * scale
+  mul_nonnegative(half.margin(place), scale)
+}
+
+proof fn halves_stay_halves(map: Distortion, half: Inequality) {
+  require map.can_be_undone(), half.is_half_plane()
+  claim map.source(half).is_half_plane() and map.image(half).is_half_plane()
+
+  (source, image) = (map.source(half), map.image(half))
+  prove half.a * map.determinant() == source.a * map.yy - source.b * map.yx
+  prove half.b * map.determinant() == source.b * map.xx - source.a * map.xy
+  scale = map.determinant() * map.determinant() * map.divisor
+  square_is_positive(map.determinant())
+  prove scale > 0
+  prove half.a * scale == image.a * map.xx + image.b * map.yx
+  prove half.b * scale == image.a * map.xy + image.b * map.yy
+  scaling_keeps_sign(half.a, scale)
+  scaling_keeps_sign(half.b, scale)
 }
 
 proof fn halves_hold_the_same(map: Distortion, before: [Point], after: [Point], half: Inequality) {
