@@ -28,6 +28,11 @@ pub spec fn Distortion.turns(self, before: [Point], after: [Point]) -> Bool {
     and every at in 0..before.size { @moves(before[at], after[at]) }
 }
 
+// Whether this only changes each axis's unit and its zero, as from Celsius to Fahrenheit.
+pub spec fn Distortion.changes_units(self) -> Bool {
+  @xx > 0 and @yy > 0 and @xy == 0 and @yx == 0 and @divisor > 0
+}
+
 spec fn Distortion.can_be_undone(self) -> Bool {
   opaque
 
