@@ -1,7 +1,7 @@
 // Laws that compare calls of the package. This file is only here for its proofs.
 
 import ./src/invariance { Distortion, depths_agree, exact_on_grid, spot_depths_agree }
-import ./src/levels { center_is_deepest, regions_agree_with_depth }
+import ./src/levels { center_is_deepest, centers_agree, regions_agree_with_depth }
 import ./tukey { Point, Spot }
 
 // Stretching, shearing or shifting the data never changes any item's depth.
@@ -65,4 +65,24 @@ pub fn is_no_deeper_than_center(points: [Point], spot: Spot) -> Bool {
   proof center_is_deepest(center, points, deepest, spot, depth)
 
   depth.count <= deepest.count
+}
+
+// The center doesn't depend on the units of either axis.
+pub fn both_centers(before: [Point], after: [Point]) -> (Spot, Spot)? {
+  claim (result is none) == (before.is_empty() or after.is_empty())
+  claim every map: Distortion {
+    if result is some((first, second)) and map.changes_units() and map.turns(before, after) {
+      map.takes(first, second)
+    }
+  }
+
+  center = try tukey.center(before)
+  moved = try tukey.center(after)
+  prove every map: Distortion {
+    if map.changes_units() and map.turns(before, after) { map.takes(center, moved) }
+  } by {
+    centers_agree(map, before, after, center, moved)
+  }
+
+  (center, moved)
 }

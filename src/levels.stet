@@ -16,6 +16,7 @@ import ./deep {
 import ./edges { Edge, line_through }
 import ./exact { Place, scaling_keeps_sign }
 import ./grid { Point }
+import ./invariance { Distortion, deep_places_move }
 import ./outlines { is_outline }
 import ./plane { HalfPlane, Inequality, Spot }
 import ./polygons { Polygon }
@@ -23,6 +24,7 @@ import ./rings
 import ./separation { innermost, is_within_lines, seen, within_lines_is_deep }
 import ./sites { Site, in_strips, items_outside, tally, weight_outside }
 import ./sweep { Depth, Divider, has_divider, is_lowest_in_line }
+import ./units
 
 // The spots whose depth is at least `level`. It's convex, includes its boundary, and is never
 // empty.

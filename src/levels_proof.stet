@@ -327,3 +327,83 @@ pub proof fn center_is_deepest(
     depth_decides_levels(other, points, spot, region.level + 1)
   }
 }
+
+// The deepest region moves with the data, and so does its center of gravity.
+pub proof fn centers_agree(
+  map: Distortion,
+  before: [Point],
+  after: [Point],
+  center: Spot,
+  new_center: Spot,
+) {
+  require map.changes_units(), map.turns(before, after)
+  require is_center(center, before), is_center(new_center, after)
+  claim map.takes(center, new_center)
+
+  prove every region: Region {
+    every moved: Region {
+      if region.is_deepest(before)
+          and region.holds(center)
+          and region.has_center(center)
+          and moved.is_deepest(after)
+          and moved.holds(new_center)
+          and moved.has_center(new_center) {
+        map.takes(center, new_center)
+      }
+    }
+  } by {
+    deepest_regions_are_alike(map, before, after, region, moved)
+    prove every corners: List<Spot> {
+      every new_corners: List<Spot> {
+        if region.has_outline(corners)
+            and balances_at(corners, center.place())
+            and moved.has_outline(new_corners)
+            and balances_at(new_corners, new_center.place()) {
+          map.takes(center, new_center)
+        }
+      }
+    } by {
+      units.center_of_gravity_moves(
+        map,
+        corners,
+        region.polygon.edges,
+        center.place(),
+        new_corners,
+        moved.polygon.edges,
+        new_center.place(),
+      )
+    }
+  }
+}
+
+proof fn deepest_regions_are_alike(
+  map: Distortion,
+  before: [Point],
+  after: [Point],
+  region: Region,
+  moved: Region,
+) {
+  require map.changes_units(),
+    map.turns(before, after),
+    region.is_deepest(before),
+    moved.is_deepest(after)
+  claim units.are_alike(map, region.polygon.edges, moved.polygon.edges)
+
+  (first, second) = (rings.corner(region.polygon.edges, 0), rings.corner(moved.polygon.edges, 0))
+  rings.corner_is_inside(region.polygon.edges, 0)
+  rings.corner_is_inside(moved.polygon.edges, 0)
+  units.carries_both_ways(map, first)
+  units.carries_both_ways(map, second)
+  deep_places_move(map, before, after, first, map.forward(first), region.level)
+  deep_places_move(map, before, after, units.backward(map, second), second, moved.level)
+  prove not is_deep(after, map.forward(first), moved.level + 1)
+  prove not is_deep(before, units.backward(map, second), region.level + 1)
+  prove region.level == moved.level
+  prove every from: Place {
+    every to: Place {
+      if map.carries(from, to) { region.includes(from) == moved.includes(to) }
+    }
+  } by {
+    deep_places_move(map, before, after, from, to, region.level)
+  }
+}

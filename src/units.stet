@@ -2,12 +2,18 @@
 // places and the sign of areas, and those decide which corner is first and which comes next. None
 // of this is compiled.
 
+part units_center
+
+import ./balance {
+  Ratio, balances_at, distance, equals_is_transitive, equals_share_sign, fan_moment, moment,
+  sums_are_equal, triangle_moment,
+}
 import ./deep { beyond }
 import ./edges { Edge }
 import ./exact { Place, area, scaling_keeps_sign, sign }
-import ./invariance { Distortion }
+import ./invariance { Distortion, source_has_same_margin }
 import ./outlines { following, is_between, is_extreme, is_on_left, is_outline }
-import ./plane { Spot }
+import ./plane { Inequality, Spot }
 import ./rings { is_inside }
 
 // Whether the change of units turns the one polygon into the other.
@@ -85,7 +91,7 @@ proof fn magnifying_scales_area(a: Place, b: Place, c: Place, l: Int, m: Int, n:
   claim area(magnified(a, l), magnified(b, m), magnified(c, n)) == area(a, b, c) * (l * m * n)
 }
 
-internal proof fn area_is_scaled(
+proof fn area_is_scaled(
   map: Distortion,
   a: Place,
   b: Place,
@@ -155,7 +161,7 @@ proof fn next_corner_is_unique(edges: [Edge], from: Place, a: Place, b: Place) {
 }
 
 // Two outlines, before and after a change of units.
-internal spec data Outlines {
+spec data Outlines {
   map: Distortion,
   corners: List<Spot>,
   edges: List<Edge>,
@@ -163,7 +169,7 @@ internal spec data Outlines {
   new_edges: List<Edge>,
 }
 
-internal spec fn Outlines.are_valid(self) -> Bool {
+spec fn Outlines.are_valid(self) -> Bool {
   are_alike(@map, @edges, @new_edges)
     and is_outline(@corners, @edges)
     and is_outline(@new_corners, @new_edges)
@@ -233,7 +239,7 @@ proof fn corners_match(both: Outlines, at: Int) {
   }
 }
 
-internal proof fn upright_halves_meet(center: Place, place: Place) {
+proof fn upright_halves_meet(center: Place, place: Place) {
   require beyond(center, 1, 0).includes(place), beyond(center, -1, 0).includes(place)
   require beyond(center, 0, 1).includes(place), beyond(center, 0, -1).includes(place)
   claim center.is_at(place)
@@ -250,7 +256,7 @@ proof fn one_corner_is_all(corners: [Spot], edges: [Edge], place: Place) {
 }
 
 // If one outline were longer, it would come back to its first corner before its end.
-internal proof fn outlines_match(both: Outlines) {
+proof fn outlines_match(both: Outlines) {
   require both.are_valid()
   claim both.corners.size == both.new_corners.size
   claim every at, corner in both.corners { both.map.takes(corner, both.new_corners[at]) }
