@@ -29,3 +29,18 @@ test "a half-plane holds its boundary and what's on the left" {
   expect half.contains_spot(Spot(1, 0, 2))
   expect not half.contains_spot(Spot(499, 0, 1000))
 }
+
+test "a spot is always in lowest terms" (x: Int, y: Int, below: u32, times: u32) {
+  (denominator, factor) = (Int(below) + 1, Integer.from_int(Int(times) + 1).shl(70))
+  spot = Spot.from_big(factor.mul_int(x), factor.mul_int(y), factor.mul_int(denominator))
+  expect spot == Spot(x, y, denominator)
+
+  divisor = denominator.gcd(x % denominator).gcd(y % denominator)
+  expect spot.denominator.to_int() == denominator / divisor
+}
+
+test "a spot rounds as the division of two floats does" (x: i32, y: i32, below: u32) {
+  denominator = Int(below) + 1
+  expect Spot(x, y, denominator).to_floats()
+    == (F64(x) / F64(denominator), F64(y) / F64(denominator))
+}

@@ -1,0 +1,46 @@
+// The proofs only cover calls that return, so these tests look for one that panics instead.
+
+import tukey { FenceFactor, Point, Spot }
+import ./model { Cell, on_grid }
+
+type Scatter = List<Point> where 1 <= it.size <= 12
+
+// Makes every call, and compares the regions with the depths, which are found in another way.
+fn check_every_call(points: [Point], fence_factor: FenceFactor) {
+  plot = tukey.bagplot(points, fence_factor) else panic("there are items")
+  depths = tukey.depths(points)
+  expect tukey.center(points) == plot.center
+  expect tukey.depth_at(points, plot.center).count == plot.regions.size
+  for region in plot.regions {
+    expect points.map(point => region.contains(point))
+      == depths.map(depth => depth.count >= region.level)
+    expect region.contains_spot(region.centroid())
+    for corner in region.corners() { expect tukey.depth_at(points, corner).count >= region.level }
+  }
+}
+
+// Each of the small grid's seven coordinates stands for one that's next to 0 or to an end of Int.
+fn extreme(small: Int) -> Int {
+  (low, high) = (Int.min_value(), Int.max_value())
+  [low, low + 1, -1, 0, 1, high - 1, high][small + 3]
+}
+
+test "no call panics, whatever the items and the fence are" (points: Scatter, factor: FenceFactor) {
+  check_every_call(points, factor)
+}
+
+test "no call panics on items that crowd the very ends of Int" (first: Cell, rest: List<Cell>) {
+  points = on_grid([first] + rest.first_items(15))
+  check_every_call(points.map(point => Point(extreme(point.x), extreme(point.y))), 3)
+}
+
+test "any spot has a depth, which the regions agree with" (
+  points: Scatter,
+  x: Int,
+  y: Int,
+  below: u32,
+) {
+  spot = Spot(x, y, Int(below) + 1)
+  depth = tukey.depth_at(points, spot)
+  expect tukey.regions(points).count(region => region.contains_spot(spot)) == depth.count
+}
