@@ -86,6 +86,7 @@ internal fn Corner.implies(self, edge: Edge) -> Bool {
 
 // Returns where the two lines meet. The second has to be a left turn from the first.
 internal fn Corner.spot(self) -> Spot {
+  proved require turn(@first.line(), @second.line()) > 0
   claim @first.line().margin(result.place()) == 0 and @second.line().margin(result.place()) == 0
 
   // The spot is `along / scale` of the way from the first edge's `from` to its `to`.
