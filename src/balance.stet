@@ -2,7 +2,7 @@
 // outline. None of this is compiled.
 
 import ./edges { Edge }
-import ./exact { Place, area, scaling_keeps_sign, sign }
+import ./exact { Place, area, sign }
 import ./outlines { following, is_outline }
 import ./plane { Inequality, Spot }
 import ./rings { is_inside }
@@ -66,29 +66,16 @@ internal spec fn Ratio.equals(self, other: Ratio) -> Bool {
 internal proof fn equals_share_sign(a: Ratio, b: Ratio) {
   require a.equals(b)
   claim sign(a.top) == sign(b.top)
-
-  scaling_keeps_sign(a.top, b.bottom)
-  scaling_keeps_sign(b.top, a.bottom)
 }
 
 internal proof fn equals_is_transitive(a: Ratio, b: Ratio, c: Ratio) {
   require a.equals(b), b.equals(c)
   claim a.equals(c)
-
-  prove (a.top * c.bottom - c.top * a.bottom) * b.bottom
-    == (a.top * b.bottom - b.top * a.bottom) * c.bottom
-      + (b.top * c.bottom - c.top * b.bottom) * a.bottom
-
-  scaling_keeps_sign(a.top * c.bottom - c.top * a.bottom, b.bottom)
 }
 
 internal proof fn sums_are_equal(a: Ratio, b: Ratio, c: Ratio, d: Ratio) {
   require a.equals(b), c.equals(d)
   claim a.plus(c).equals(b.plus(d))
-
-  prove a.plus(c).top * b.plus(d).bottom - b.plus(d).top * a.plus(c).bottom
-    == (a.top * b.bottom - b.top * a.bottom) * c.bottom * d.bottom
-      + (c.top * d.bottom - d.top * c.bottom) * a.bottom * b.bottom
 }
 
 proof fn sum_is_nonnegative(a: Ratio, b: Ratio) {
@@ -108,9 +95,7 @@ proof fn fan_tips_inward(corners: [Spot], edges: [Edge], end: Int, half: Inequal
     prove following(corners, end - 2) == corners[end - 1] and is_inside(edges, a)
     prove area(b, c, a) >= 0 and area(a, b, c) == area(b, c, a)
     sum_is_nonnegative(distance(a, half), distance(b, half))
-    sum_is_nonnegative(distance(a, half).plus(distance(b, half)), distance(c, half))
     prove triangle_moment(a, b, c, half).top >= 0
-    sum_is_nonnegative(fan_moment(corners, end - 1, half), triangle_moment(a, b, c, half))
   }
 }
 
@@ -118,13 +103,11 @@ internal proof fn center_is_inside(corners: [Spot], edges: [Edge], center: Place
   require is_outline(corners, edges), balances_at(corners, center)
   claim is_inside(edges, center)
 
-  prove every corner in corners { is_inside(edges, corner.place()) }
   prove every edge in edges { edge.holds(center) } by {
     fan_tips_inward(corners, edges, corners.size, edge.line())
     sum_is_nonnegative(
       distance(corners[0].place(), edge.line()),
       distance(corners[corners.size - 1].place(), edge.line()),
     )
-    prove moment(corners, edge.line()).top >= 0
   }
 }

@@ -28,6 +28,8 @@ internal fn of(corners: [Spot]) -> Spot {
   var total = triangle(corners[0], corners[1])
   proof fan_starts_empty(corners, total)
   for at in 2..corners.size {
+    // The total is the fan up to the latest corner, plus the triangle from the origin to its last
+    // side.
     invariant is_fan_and_spoke(total, corners, at)
 
     added = triangle(corners[at - 1], corners[at])

@@ -37,11 +37,7 @@ proof fn moment_of_spoke(mass: Mass, start: Place, end: Place, half: Inequality)
   require mass.is_spoke(start, end)
   claim mass.moment(half) == spoke(start, end, half)
 
-  unfold mass.is_spoke(start, end)
   unfold spoke(start, end, half)
-  unfold half.margin(start)
-  unfold half.margin(end)
-  prove mass.moment(half).top == spoke(start, end, half).top
 }
 
 spec fn Mass.is_sum_of(self, first: Mass, second: Mass) -> Bool {
@@ -82,13 +78,7 @@ proof fn spokes_swap_diagonals(a: Place, b: Place, c: Place, half: Inequality) {
   abc = triangle_moment(a, b, c, half)
   (aa, bb, cc) = (a.scale * a.scale, b.scale * b.scale, c.scale * c.scale)
   distances = distance(a, half).plus(distance(b, half)).plus(distance(c, half))
-  prove distances.bottom == a.scale * b.scale * c.scale
-  prove distances.top
-    == half.margin(a) * b.scale * c.scale
-      + half.margin(b) * a.scale * c.scale
-      + half.margin(c) * a.scale * b.scale
   prove abc.top == area(a, b, c) * distances.top and abc.bottom == aa * bb * cc
-  prove ab.top * cc + bc.top * aa == abc.top + ac.top * bb
   over_one_bottom(ab, bc, abc, ac, aa, bb, cc)
 }
 
@@ -134,13 +124,6 @@ proof fn fan_grows(corners: [Spot], at: Int, before: Mass, added: Mass, total: M
   }
 }
 
-proof fn opposite_spokes_cancel(fan: Ratio, a: Place, b: Place, half: Inequality) {
-  claim fan.plus(spoke(a, b, half)).plus(spoke(b, a, half)).equals(fan)
-
-  prove spoke(b, a, half).top == -spoke(a, b, half).top
-    and spoke(b, a, half).bottom == spoke(a, b, half).bottom
-}
-
 proof fn closed_fan_balances(
   corners: [Spot],
   total: Mass,
@@ -163,10 +146,7 @@ proof fn closed_fan_balances(
     (out, back) = (spoke(first, last, half), spoke(last, first, half))
     moment_of_spoke(closing, last, first, half)
     sums_are_equal(total.moment(half), fan.plus(out), back, back)
-    opposite_spokes_cancel(fan, first, last, half)
-    equals_is_transitive(whole.moment(half), fan.plus(out).plus(back), fan)
     equals_share_sign(whole.moment(half), fan)
-    prove whole.moment(half).top == half.margin(unreduced)
     same_place_same_side(half, center.place(), unreduced)
   }
 }

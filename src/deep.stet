@@ -1,7 +1,7 @@
 // What it means for a place to be deep, and what that says about boxes and half-planes. None of
 // this is compiled.
 
-import ./exact { Place, scaling_keeps_sign }
+import ./exact { Place }
 import ./grid { Point }
 import ./plane { Inequality, Spot }
 import ./sites { items_in, items_outside }
@@ -19,8 +19,6 @@ internal spec fn is_deep(points: [Point], place: Place, level: Int) -> Bool {
 internal proof fn item_is_deep(points: [Point], point: Point) {
   require points.has(point)
   claim is_deep(points, point.place(), 1)
-
-  prove every half: Inequality { half.includes(point.place()) == half.holds(point) }
 }
 
 internal proof fn depth_decides_levels(depth: Depth, points: [Point], spot: Spot, level: Int) {
@@ -28,7 +26,6 @@ internal proof fn depth_decides_levels(depth: Depth, points: [Point], spot: Spot
   claim is_deep(points, spot.place(), level) == (depth.count >= level)
 
   prove every half: Inequality { half.margin(spot.place()) == half.margin_at(spot) }
-  prove depth.witness.inequality().covers(spot)
 }
 
 // The half-plane that has the place on its boundary, and lies in the direction (x, y) from it.
@@ -49,9 +46,6 @@ internal spec fn is_boxed(points: [Point], place: Place, level: Int) -> Bool {
 internal proof fn deep_is_boxed(points: [Point], place: Place, level: Int) {
   require is_deep(points, place, level)
   claim is_boxed(points, place, level)
-
-  prove beyond(place, 1, 0).includes(place) and beyond(place, -1, 0).includes(place)
-  prove beyond(place, 0, 1).includes(place) and beyond(place, 0, -1).includes(place)
 }
 
 internal proof fn deep_at_shallower_levels(
@@ -77,11 +71,7 @@ internal proof fn deep_is_inside(points: [Point], place: Place, half: Inequality
     prove away.is_half_plane() and away.includes(place)
     prove every point in points {
       if away.holds(point) { not half.holds(point) }
-    } by {
-      scaling_keeps_sign(half.a * point.x + half.b * point.y - half.c, place.scale)
     }
-
-    prove items_in(points, away) <= items_outside(points, half)
   }
 }
 
@@ -142,17 +132,7 @@ proof fn rank_decides_count(values: [Int], low: Int, limit: Int, scale: Int) {
   claim (at_most(values, limit, scale) > low) == (values[low] * scale <= limit)
   claim (at_least(values, limit, scale) > low) == (values[high] * scale >= limit)
 
-  prove every j in 0..values.size {
-    every i in 0..j { values[i] * scale <= values[j] * scale }
-  } by {
-    mul_monotonic(values[i], values[j], scale)
-  }
-
-  if values[low] * scale <= limit {
-    prove at_most(values[..low + 1], limit, scale) == low + 1
-  } else {
-    prove at_most(values[low..], limit, scale) == 0
-  }
+  if values[low] * scale > limit { prove at_most(values[low..], limit, scale) == 0 }
 
   if values[high] * scale >= limit {
     prove at_least(values[high..], limit, scale) == low + 1

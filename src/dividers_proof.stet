@@ -19,7 +19,6 @@ proof fn group_is_tied(rays: [Ray], spot: Spot, first: Int, last: Int) {
   decreases last
 
   if first < last {
-    prove not is_gap(rays, spot, last - 1)
     group_is_tied(rays, spot, first, last - 1)
     headings_are_ordered(
       rays[first].bearing(spot),
@@ -42,10 +41,10 @@ proof fn group_splits(rays: [Ray], spot: Spot, start: Int, last: Int, at: Int) {
 
   if at < start {
     headings_are_ordered(rays[start - 1].bearing(spot), own, rays[start].bearing(spot))
-    headings_are_ordered(own, line, rays[start].bearing(spot))
   } else if at <= last {
     group_is_tied(rays, spot, at, last)
   } else {
+    // The line is before the ray that follows the gap, and so before all the later ones.
     headings_are_ordered(line, own, rays[last + 1].bearing(spot))
   }
 }

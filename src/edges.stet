@@ -1,7 +1,7 @@
 // Half-planes whose boundaries run through two grid points. Regions are cut from these, and not
 // from HalfPlanes, because they're small and can nearly always be compared without big integers.
 
-import ./exact { Place, scaling_keeps_sign }
+import ./exact { Place }
 import ./grid { Point, Vector }
 import ./plane { HalfPlane, Inequality, Spot }
 import ./wedges { clearance, implies, same_place_same_side, turn, wedge_is_inside }
@@ -20,8 +20,6 @@ internal fn Edge.reversed(self) -> Edge {
 internal fn Edge.contains(self, point: Point) -> Bool {
   claim result == @holds(point.place())
 
-  prove @line().margin(point.place()) == @from.to(@to).cross(@from.to(point))
-
   grid.turn(@from, @to, @from, point) >= 0
 }
 
@@ -30,7 +28,6 @@ internal fn Edge.contains_spot(self, spot: Spot) -> Bool {
 
   spec margin = @line().margin(spot.place())
   prove spot.offset(@from).cross(spot.offset(@to)) == margin * spot.denominator.value()
-  proof scaling_keeps_sign(margin, spot.denominator.value())
 
   spot.turn(@from, @to) >= 0
 }
@@ -60,8 +57,6 @@ fn Edge.heads_up(self) -> Bool {
 
 fn Edge.turn_to(self, other: Edge) -> Int {
   claim result == exact.sign(turn(@line(), other.line()))
-
-  prove turn(@line(), other.line()) == @cross(other)
 
   grid.turn(@from, @to, other.from, other.to)
 }

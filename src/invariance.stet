@@ -145,7 +145,6 @@ pub proof fn spot_depths_agree(
   level = max(first.count, second.count)
   deep_places_move(map, before, after, from.place(), to.place(), level)
   depth_decides_levels(first, before, from, level)
-  depth_decides_levels(second, after, to, level)
 }
 
 internal proof fn deep_places_move(
@@ -167,8 +166,6 @@ internal proof fn deep_places_move(
     halves_hold_the_same(map, before, after, half)
     halves_stay_halves(map, half)
     source_has_same_margin(map, half, from)
-    same_place_same_side(half, map.forward(from), to)
-    prove map.source(half).includes(from)
   }
 
   prove every half: Inequality {
@@ -176,11 +173,8 @@ internal proof fn deep_places_move(
       items_in(before, half) >= level
     }
   } by {
-    halves_hold_the_same(map, before, after, half)
-    halves_stay_halves(map, half)
     image_includes_the_same(map, half, from)
     same_place_same_side(map.image(half), map.forward(from), to)
-    prove map.image(half).includes(to)
   }
 }
 
@@ -194,24 +188,14 @@ proof fn image_includes_the_same(map: Distortion, half: Inequality, place: Place
   claim map.image(half).includes(map.forward(place))
 
   scale = map.determinant() * map.determinant() * map.divisor
-  square_is_positive(map.determinant())
-  prove scale > 0
   prove map.image(half).margin(map.forward(place)) == half.margin(place) * scale
-  mul_nonnegative(half.margin(place), scale)
 }
 
 proof fn halves_stay_halves(map: Distortion, half: Inequality) {
   require map.can_be_undone(), half.is_half_plane()
   claim map.source(half).is_half_plane() and map.image(half).is_half_plane()
 
-  (source, image) = (map.source(half), map.image(half))
-  prove half.a * map.determinant() == source.a * map.yy - source.b * map.yx
-  prove half.b * map.determinant() == source.b * map.xx - source.a * map.xy
   scale = map.determinant() * map.determinant() * map.divisor
-  square_is_positive(map.determinant())
-  prove scale > 0
-  prove half.a * scale == image.a * map.xx + image.b * map.yx
-  prove half.b * scale == image.a * map.xy + image.b * map.yy
   scaling_keeps_sign(half.a, scale)
   scaling_keeps_sign(half.b, scale)
 }

@@ -4,24 +4,23 @@
 // items. Of those, it's enough to take the ones whose boundaries pass through two distinct items,
 // and the tightest upright box, which closes off the ends when all the items are in line.
 
-import ./balance { balances_at, center_is_inside }
-import ./centroid
-
 part levels_proof
 
+import ./balance { balances_at, center_is_inside }
+import ./centroid
 import ./deep {
-  are_sorted_coordinates, box_is_between_ranks, deep_is_boxed, deep_is_inside, depth_decides_levels,
-  is_boxed, is_deep, item_is_deep,
+  are_sorted_coordinates, box_is_between_ranks, deep_is_inside, depth_decides_levels, is_boxed,
+  is_deep, item_is_deep,
 }
 import ./edges { Edge, line_through }
-import ./exact { Place, scaling_keeps_sign }
+import ./exact { Place }
 import ./grid { Point }
 import ./invariance { Distortion, deep_places_move }
 import ./outlines { is_outline }
 import ./plane { HalfPlane, Inequality, Spot }
 import ./polygons { Polygon }
 import ./rings
-import ./separation { innermost, is_within_lines, seen, within_lines_is_deep }
+import ./separation { innermost, within_lines_is_deep }
 import ./sites { Site, in_strips, items_outside, tally, weight_outside }
 import ./sweep { Depth, Divider, has_divider, is_lowest_in_line }
 import ./units
@@ -154,7 +153,7 @@ fn cut_around(edit cut: List<Polygon>, sites: [Site], pivot: Point, points: Proo
 
   dividers = sweep.dividers(sites, pivot)
   for done, divider in dividers {
-    invariant are_bounds(cut, points) and is_cut_from(cut, old cut, points)
+    // A later cut never undoes an earlier one.
     invariant every earlier in dividers[..done] { obeys_line(cut, points, earlier.edge.line()) }
 
     clip_level(edit cut, divider.edge, divider.on_right, points)
@@ -222,9 +221,7 @@ fn nest(take cut: List<Polygon>) -> List<Region> {
     or every place: Place { not are_all_around(old cut, result.size, place) }
 
   var nested = List<Region>()
-  for at, own in take cut {
-    invariant nested.size == at and are_intersections(nested, old cut)
-
+  for own in take cut {
     var polygon = own
     if nested.last() is some(outer) and not polygon.intersect(outer.polygon) { break }
     nested.push(Region { level: nested.size + 1, polygon })

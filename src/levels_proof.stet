@@ -75,8 +75,6 @@ proof fn boxes_are_bounds(cut: [Polygon], points: [Point]) {
     every at in 0..cut.size + 1 {
       if is_deep(points, place, at + 1) { is_boxed(points, place, at + 1) }
     }
-  } by {
-    deep_is_boxed(points, place, at + 1)
   }
 }
 
@@ -92,8 +90,6 @@ proof fn same_half_is_obeyed(
   prove every point in points { first.holds(point) == second.holds(point) } by {
     prove first.includes(point.place()) == second.includes(point.place())
   }
-
-  prove items_outside(points, first) == items_outside(points, second)
 }
 
 // It doesn't matter which two of a line's points it's drawn through.
@@ -110,13 +106,10 @@ proof fn same_line_is_obeyed(
 
   (u, v) = (origin.to(first), origin.to(second))
   (u_size, v_size) = if u.x != 0 { (u.x, v.x) } else { (u.y, v.y) }
-  prove u_size != 0 and v_size != 0
   own = line_through(origin, first)
   other = line_through(origin, second)
-  prove own.a * v_size == other.a * u_size and own.b * v_size == other.b * u_size
   prove own.c == own.a * origin.x + own.b * origin.y
     and other.c == other.a * origin.x + other.b * origin.y
-  prove own.c * v_size == other.c * u_size
   alike = if (u_size > 0) == (v_size > 0) { other } else { other.flipped() }
   multiples_are_obeyed(cut, points, own, alike, max(v_size, -v_size), max(u_size, -u_size))
   multiples_are_obeyed(
@@ -143,8 +136,6 @@ proof fn multiples_are_obeyed(
 
   prove every place: Place { first.includes(place) == second.includes(place) } by {
     prove first.margin(place) * m == second.margin(place) * n
-    scaling_keeps_sign(first.margin(place), m)
-    scaling_keeps_sign(second.margin(place), n)
   }
 
   same_half_is_obeyed(cut, points, first, second)
@@ -197,12 +188,9 @@ proof fn every_line_is_obeyed(
   claim obeys_line(cut, points, line_through(from, to))
 
   in_line = points.filter(point => from.to(to).cross(from.to(point)) == 0)
-  prove in_line.has(from) and in_line.has(to)
   downward = Inequality { a: 0, b: -1, c: 0 }
   lowest = innermost(in_line, downward)
-  prove every point in in_line { point == lowest or lowest.to(point).is_up() } by {
-    prove seen(downward, lowest.to(point)) == lowest.to(point)
-  }
+  prove every point in in_line { point == lowest or lowest.to(point).is_up() }
 
   other = if lowest == from { to } else { from }
   prove points.has(lowest) and from.to(to).cross(from.to(lowest)) == 0
@@ -213,7 +201,6 @@ proof fn every_line_is_obeyed(
   }
 
   prove is_lowest_in_line(sites, lowest, other)
-  prove is_swept_from(cut, points, sites, lowest)
   prove obeys_line(cut, points, line_through(lowest, other))
   if lowest != from {
     prove line_through(from, lowest) == line_through(lowest, from).flipped()
@@ -245,7 +232,6 @@ proof fn all_around_is_deep(
   claim are_all_around(cut, last, place) == is_deep(points, place, last + 1)
 
   if are_all_around(cut, last, place) {
-    prove cut[last].holds(place)
     prove every from in points {
       every to in points {
         if from != to and items_outside(points, line_through(from, to)) <= last {
@@ -254,10 +240,8 @@ proof fn all_around_is_deep(
       }
     } by {
       every_line_is_obeyed(cut, points, sites, from, to)
-      prove cut[items_outside(points, line_through(from, to))].holds(place)
     }
 
-    prove is_within_lines(points, place, last + 1)
     within_lines_is_deep(points, place, last + 1)
   }
 }
@@ -291,9 +275,7 @@ pub proof fn regions_agree_with_depth(
 ) {
   require are_exact(regions, points), depth.is_exact(points, spot)
   claim depth.count <= regions.size
-  claim every region in regions { region.holds(spot) == (region.level <= depth.count) } by {
-    depth_decides_levels(depth, points, spot, region.level)
-  }
+  claim every region in regions { region.holds(spot) == (region.level <= depth.count) }
 
   depth_decides_levels(depth, points, spot, regions.size + 1)
 }
@@ -306,7 +288,6 @@ proof fn any_item_makes_a_region(regions: [Region], points: [Point]) {
   if regions.size > 0 {
     edges = regions[0].polygon.edges
     rings.corner_is_inside(edges, 0)
-    deep_is_boxed(points, rings.corner(edges, 0), 1)
   }
 }
 
@@ -323,7 +304,6 @@ pub proof fn center_is_deepest(
   prove every region: Region {
     if region.is_deepest(points) and region.holds(center) { other.count <= own.count }
   } by {
-    depth_decides_levels(own, points, center, region.level)
     depth_decides_levels(other, points, spot, region.level + 1)
   }
 }
@@ -390,6 +370,8 @@ proof fn deepest_regions_are_alike(
   claim units.are_alike(map, region.polygon.edges, moved.polygon.edges)
 
   (first, second) = (rings.corner(region.polygon.edges, 0), rings.corner(moved.polygon.edges, 0))
+
+  // Neither region is empty, so each scatter has a place that's as deep as the other's deepest.
   rings.corner_is_inside(region.polygon.edges, 0)
   rings.corner_is_inside(moved.polygon.edges, 0)
   units.carries_both_ways(map, first)

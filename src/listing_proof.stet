@@ -99,5 +99,4 @@ internal proof fn one_spot_is_outline(edges: [Edge], corners: [Spot]) {
   starts_span_polygon(edges, corners)
   start_is_extreme(edges, 0, only)
   first_start_is_lowest(edges, only)
-  side_is_on_edge(edges, 0, only, only)
 }

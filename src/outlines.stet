@@ -6,12 +6,12 @@ import ./edges { Edge }
 import ./exact { Pair, Place, area, scaling_keeps_sign, sign }
 import ./plane { Inequality, Spot }
 import ./rings {
-  corner, corner_is_inside, fits_at, fitting_heads_between, is_convex, is_inside, is_linked, length,
-  next, no_edge_heads_into_corner, previous, wrap,
+  corner, corner_is_inside, fitting_heads_between, is_convex, is_inside, is_linked, length, next,
+  no_edge_heads_into_corner, previous, wrap,
 }
 import ./wedges {
-  clearance, clearance_has_symmetry, heads_before, margin_at_tip, margins_add_up,
-  same_place_same_side, turn, wedge_is_inside,
+  clearance, heads_before, margin_at_tip, margins_add_up, same_place_same_side, turn,
+  wedge_is_inside,
 }
 
 // Whether the polygon is exactly the convex hull of these corners, and they're listed once each,

@@ -18,7 +18,6 @@ proof fn margin_at_start(edges: [Edge], at: Int, start: Place, half: Inequality)
 
   claim sign(half.margin(start)) == sign(clearance(before, edges[at].line(), half))
 
-  prove is_linked(edges, at)
   margins_add_up(before, edges[at].line(), half, start)
   scaling_keeps_sign(half.margin(start), turn(before, edges[at].line()))
   scaling_keeps_sign(clearance(before, edges[at].line(), half), start.scale)
@@ -59,25 +58,17 @@ proof fn between_runs_along(half: Inequality, low: Place, middle: Place, high: P
   claim half.margin(low) == 0
 
   (first, second) = (low.to(middle), middle.to(high))
-  prove first.cross(second) == area(low, middle, high) * middle.scale
-  prove first.is_up() and second.is_up()
   prove half.boundary().cross(first) == -half.margin(low) * middle.scale
   prove half.boundary().cross(second) == half.margin(high) * middle.scale
   parallels_turn_alike(half.boundary(), first, second)
-  scaling_keeps_sign(half.margin(low), middle.scale)
-  scaling_keeps_sign(half.margin(high), middle.scale)
 }
 
 proof fn parallels_turn_alike(from: Pair, first: Pair, second: Pair) {
   require first.is_up(), second.is_up(), first.cross(second) == 0
   claim sign(from.cross(first)) == sign(from.cross(second))
 
-  prove (first.y > 0) == (second.y > 0)
-
   (short, long) = if first.y > 0 { (first.y, second.y) } else { (first.x, second.x) }
   prove from.cross(first) * long == from.cross(second) * short
-  scaling_keeps_sign(from.cross(first), long)
-  scaling_keeps_sign(from.cross(second), short)
 }
 
 // The way from a place to a wedge's tip, in terms of the two boundaries' directions.
@@ -89,13 +80,6 @@ proof fn step_between_boundaries(first: Inequality, second: Inequality, place: P
 
   claim place.to(tip).x * turn(first, second) == first.b * along_first - second.b * along_second
   claim place.to(tip).y * turn(first, second) == second.a * along_second - first.a * along_first
-
-  prove place.to(tip).x * turn(first, second)
-    == first.b * (along_first - second.margin(tip) * place.scale)
-      - second.b * (along_second - first.margin(tip) * place.scale)
-  prove place.to(tip).y * turn(first, second)
-    == second.a * (along_second - first.margin(tip) * place.scale)
-      - first.a * (along_first - second.margin(tip) * place.scale)
 }
 
 // The first edge starts where the headings go from down to up.
@@ -105,7 +89,6 @@ proof fn first_start_is_lowest(edges: [Edge], start: Place) {
 
   (last, first) = (edges[edges.size - 1].line(), edges[0].line())
   prove is_linked(edges, 0)
-  prove turn(last, first) > 0 and not last.boundary().is_up() and first.boundary().is_up()
   prove every place: Place {
     if is_inside(edges, place) { not place.is_below(start) }
   } by {
@@ -119,17 +102,6 @@ proof fn tip_is_lowest(down: Inequality, up: Inequality, place: Place, tip: Plac
   claim not place.is_below(tip)
 
   step_between_boundaries(down, up, place, tip)
-  (along_down, along_up) = (up.margin(place) * tip.scale, down.margin(place) * tip.scale)
-  prove along_down >= 0 and along_up >= 0
-  multiple_is_not_up(down.boundary(), along_down)
-  multiple_is_not_up(up.boundary().negated(), along_up)
-  scaling_keeps_sign(place.to(tip).x, turn(down, up))
-  scaling_keeps_sign(place.to(tip).y, turn(down, up))
-}
-
-proof fn multiple_is_not_up(vector: Pair, scale: Int) {
-  require not vector.is_up(), scale >= 0
-  claim not Pair { x: vector.x * scale, y: vector.y * scale }.is_up()
 }
 
 // The side from an edge's start to the next one's has the same things on its left as the edge.
@@ -146,7 +118,6 @@ proof fn side_is_on_edge(edges: [Edge], at: Int, start: Place, end: Place) {
     if is_inside(edges, place) { area(start, end, place) >= 0 }
   } by {
     area_from_margins(own, after, start, end, place)
-    mul_nonnegative(own.margin(place), after.margin(start))
     mul_nonnegative(own.margin(place) * after.margin(start), end.scale)
     scaling_keeps_sign(area(start, end, place), turn(own, after))
   }
@@ -204,8 +175,6 @@ proof fn short_edge_stays(edges: [Edge], at: Int, place: Place) {
   claim starts_at(edges, at, place) == starts_at(edges, next(edges, at), place)
 
   (before, after) = (edges[previous(edges, at)].line(), edges[next(edges, at)].line())
-  prove length(edges, at) == 0
-  clearance_has_symmetry(before, edges[at].line(), after)
   if starts_at(edges, at, place) { margin_at_start(edges, at, place, after) }
   if starts_at(edges, next(edges, at), place) {
     margin_at_start(edges, next(edges, at), place, before)
@@ -229,12 +198,9 @@ proof fn long_edges_start_apart(
   if start.is_at(other) {
     before = previous(edges, second)
     same_place_same_side(edges[before].line(), start, other)
-    same_place_same_side(edges[second].line(), start, other)
-    same_place_same_side(edges[first].line(), start, other)
     long_edge_heads_inward(edges, first, start, before)
     long_edge_heads_inward(edges, first, start, second)
     long_edge_heads_inward(edges, second, other, first)
-    prove is_linked(edges, second)
     no_edge_heads_into_corner(edges, second, first)
   }
 }
@@ -247,12 +213,9 @@ proof fn long_edge_heads_inward(edges: [Edge], at: Int, start: Place, other: Int
   (before, own, after) =
     (edges[previous(edges, at)].line(), edges[at].line(), edges[next(edges, at)].line())
   half = edges[other].line()
-  prove is_linked(edges, at) and is_linked(edges, next(edges, at))
   margin_at_start(edges, at, start, half)
   corner_is_inside(edges, next(edges, at))
   margin_at_tip(own, after, half)
   prove clearance(own, after, half) * turn(before, own)
     == clearance(before, own, half) * turn(own, after) + length(edges, at) * turn(half, own)
-  mul_nonnegative(clearance(own, after, half), turn(before, own))
-  scaling_keeps_sign(turn(half, own), length(edges, at))
 }

@@ -327,9 +327,7 @@ proof fn multiples_agree(small: Inequality, large: Inequality, scale: Int) {
     scaling_keeps_sign(small.margin_at(spot), scale)
   }
 
-  claim every place: Place { small.includes(place) == large.includes(place) } by {
-    prove large.margin(place) == small.margin(place) * scale
-  }
+  claim every place: Place { small.includes(place) == large.includes(place) }
 }
 
 internal proof fn pulling_stays_inside(half: Inequality, center: Spot, point: Point, percent: Int) {

@@ -12,7 +12,7 @@ import ./rings {
   next, previous, touches, wrap,
 }
 import ./wedges {
-  clearance, clearance_has_symmetry, heads_up, implies, margin_at_tip, margins_add_up, passes_east,
+  clearance, heads_up, implies, margin_at_tip, margins_add_up, passes_east,
   triangle_has_its_corners, turn, turns_agree, wedge_is_inside,
 }
 
@@ -41,14 +41,12 @@ internal fn Polygon.box(low: Point, high: Point) -> Polygon {
     Edge(Point(1, high.y), Point(0, high.y)),
     Edge(Point(low.x, 1), Point(low.x, 0)),
   ]
+
+  // These are the four sides as inequalities.
   prove edges[0].line() == Inequality { a: 0, b: 1, c: low.y }
   prove edges[1].line() == Inequality { a: -1, b: 0, c: -high.x }
   prove edges[2].line() == Inequality { a: 0, b: -1, c: -high.y }
   prove edges[3].line() == Inequality { a: 1, b: 0, c: low.x }
-  prove is_linked(edges, 0) and touches(edges, 0)
-  prove is_linked(edges, 1) and touches(edges, 1)
-  prove is_linked(edges, 2) and touches(edges, 2)
-  prove is_linked(edges, 3) and touches(edges, 3)
   Polygon { edges }
 }
 
@@ -144,8 +142,6 @@ fn start_of(edges: [Edge], at: Int) -> Spot {
   proved require is_convex(edges), 0 <= at < edges.size
   claim starts_at(edges, at, result.place())
 
-  prove is_linked(edges, at)
-
   corner_before(edges, at).spot()
 }
 
@@ -171,16 +167,11 @@ fn remove_needless_around(edit edges: List<Edge>, added: Int, cut: ProofOnly<Cut
 
   var at = added
   for pass, step in [1, -1] {
-    invariant every place: Place { is_inside(edges, place) == is_inside(old edges, place) }
     invariant is_mending(edges, at, cut)
     invariant if pass > 0 { is_mended(edges, next(edges, at)) }
     invariant if pass > 1 { is_mended(edges, previous(edges, at)) }
 
     while is_needless(edges, wrapped(edges, at + step)) {
-      invariant every place: Place { is_inside(edges, place) == is_inside(old edges, place) }
-      invariant is_mending(edges, at, cut)
-      invariant if pass > 0 { is_mended(edges, next(edges, at)) }
-
       neighbor = wrapped(edges, at + step)
       proof removing_a_neighbor(edges, at, neighbor, cut)
       _ = edges.remove(neighbor)

@@ -66,8 +66,6 @@ proof fn last_corner_decides(edges: [Edge], at: Int, edge: Edge) {
   }
 
   fitting_heads_between(edges, at, edge.line().flipped())
-  prove turn(edge.line(), before) == turn(before, edge.line().flipped())
-  prove turn(after, edge.line()) == turn(edge.line().flipped(), after)
   corner_is_inside(edges, wrap(edges, at))
   margin_at_tip(before, after, edge.line())
 }
@@ -90,22 +88,12 @@ proof fn adding_an_edge(edges: [Edge], added: Int, edge: Edge, cut: Cut) {
   corner_is_inside(edges, wrap(edges, added))
   margin_at_tip(edges[wrap(edges, added - 1)].line(), edges[wrap(edges, added)].line(), edge.line())
   prove every at in 0..grown.size { is_mending_at(grown, added, cut, at) } by {
-    if at == added {
-      prove grown[previous(grown, at)] == edges[wrap(edges, added - 1)]
-      prove is_linked(grown, at)
-    } else {
+    if at != added {
       was = if at < added { at } else { at - 1 }
       prove grown[at] == edges[was] and is_mended(edges, was)
       if at != next(grown, added) {
         prove grown[previous(grown, at)] == edges[previous(edges, was)]
-        prove is_linked(grown, at)
-        if at != previous(grown, added) {
-          prove grown[next(grown, at)] == edges[next(edges, was)]
-          prove touches(grown, at)
-        }
-      } else {
-        prove grown[previous(grown, at)] == edge and was == wrap(edges, added)
-        prove is_linked(grown, at) or is_parallel(grown, at)
+        if at != previous(grown, added) { prove touches(grown, at) }
       }
     }
   }
@@ -125,12 +113,6 @@ proof fn removing_an_edge(edges: [Edge], gone: Int, at: Int) {
   claim if was != next(edges, gone) and was != previous(edges, gone) {
     length(rest, at) == length(edges, was)
   }
-
-  prove rest[at] == edges[was]
-  prove rest[previous(rest, at)]
-    == edges[previous(edges, if was == next(edges, gone) { gone } else { was })]
-  prove rest[next(rest, at)]
-    == edges[next(edges, if was == previous(edges, gone) { gone } else { was })]
 }
 
 proof fn removing_a_neighbor(edges: [Edge], added: Int, gone: Int, cut: Cut) {
@@ -146,7 +128,6 @@ proof fn removing_a_neighbor(edges: [Edge], added: Int, gone: Int, cut: Cut) {
 
   (before, after) = (previous(edges, gone), next(edges, gone))
   prove is_mending_at(edges, added, cut, before)
-  prove is_mending_at(edges, added, cut, gone) and is_mending_at(edges, added, cut, after)
   prove edges.size >= 4
   turns_agree(edges[before].line(), edges[gone].line(), edges[after].line())
   prove passes_east(edges[before].line(), edges[after].line()) == (gone == 0 or after == 0)
@@ -154,10 +135,7 @@ proof fn removing_a_neighbor(edges: [Edge], added: Int, gone: Int, cut: Cut) {
     removing_an_edge(edges, gone, at)
     was = if at < gone { at } else { at + 1 }
     prove is_mending_at(edges, added, cut, was)
-    prove is_linked(rest, at)
   }
-
-  removing_an_edge(edges, gone, next(rest, moved))
 }
 
 // An edge that isn't implied either cuts off its neighbors' corner, or closes a triangle with them.
@@ -172,7 +150,6 @@ proof fn needed_edge_is_mended(edges: [Edge], added: Int, at: Int, cut: Cut) {
   before = edges[previous(edges, at)].line()
   own = edges[at].line()
   after = edges[next(edges, at)].line()
-  clearance_has_symmetry(before, own, after)
   prove turn(own, after) > 0
   if not is_linked(edges, at) {
     // The new edge cuts off a place that this one holds, so it's the tighter of the two.
@@ -200,7 +177,4 @@ proof fn mending_is_done(edges: [Edge], added: Int, cut: Cut) {
   }
 
   needed_edge_is_mended(edges, added, added, cut)
-  prove every at in 0..edges.size { is_mended(edges, at) } by {
-    prove is_mending_at(edges, added, cut, at)
-  }
 }

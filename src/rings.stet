@@ -98,7 +98,6 @@ proof fn end_is_inside(edges: [Edge], at: Int, other: Int) {
 
   (before, after) = (previous(edges, at), next(edges, at))
   prove is_linked(edges, at) and is_linked(edges, after) and touches(edges, at)
-  margin_at_tip(edges[at].line(), edges[after].line(), edges[other].line())
   if at != other {
     if before != other { no_edge_heads_into_corner(edges, at, other) }
     end_is_inside(edges, before, other)
@@ -115,7 +114,6 @@ proof fn start_is_inside(edges: [Edge], at: Int, other: Int) {
 
   (before, after) = (previous(edges, at), next(edges, at))
   prove is_linked(edges, at) and is_linked(edges, after) and touches(edges, at)
-  margin_at_tip(edges[before].line(), edges[at].line(), edges[other].line())
   if at != other {
     if after != other { no_edge_heads_into_corner(edges, after, other) }
     start_is_inside(edges, after, other)

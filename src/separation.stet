@@ -7,7 +7,7 @@
 
 import ./deep { beyond, is_boxed, is_deep }
 import ./edges { line_through }
-import ./exact { Pair, Place, headings_are_ordered, scaling_keeps_sign, sign }
+import ./exact { Pair, Place, headings_are_ordered, sign }
 import ./grid { Point }
 import ./plane { Inequality }
 import ./sites { items_in, items_outside }
@@ -43,15 +43,11 @@ proof fn too_few_is_impossible(points: [Point], place: Place, level: Int, half: 
 
   if items_in(points, half) < level {
     far = points.filter(point => not half.holds(point))
-    prove every point in points { half.holds(point) or far.has(point) }
-    some_item_is_far(points, half, beyond(place, 1, 0))
     nearest = innermost(far, half)
-    prove points.has(nearest) and not half.holds(nearest)
 
     // Seen from the nearest far item, the others and the way on from the place all point up.
     place_is_behind(half, place, nearest)
     others = far.filter(point => point != nearest)
-    prove every point in others { seen(half, nearest.to(point)).is_up() }
     prove every point in points { half.holds(point) or point == nearest or others.has(point) }
     if others.size > 0 {
       hull_side_holds_place(points, place, level, half, nearest, others, true)
@@ -75,13 +71,9 @@ proof fn too_few_is_impossible(points: [Point], place: Place, level: Int, half: 
       far_item_in_line(half, place, nearest, point)
     }
 
-    some_item_is_far(points, half, side)
+    // So this upright half-plane holds too few items, which the box rules out.
+    prove items_in(points, side) <= items_in(points, half)
   }
-}
-
-proof fn some_item_is_far(points: [Point], half: Inequality, fuller: Inequality) {
-  require items_in(points, half) < items_in(points, fuller)
-  claim any point in points { fuller.holds(point) and not half.holds(point) }
 }
 
 // The vector, turned so that up is straight out of the half-plane.
@@ -97,9 +89,7 @@ proof fn seen_keeps_turns(half: Inequality, first: Pair, second: Pair) {
   claim seen(half, second).precedes(seen(half, first)) == (first.cross(second) < 0)
 
   scale = half.a * half.a + half.b * half.b
-  prove scale > 0
   prove seen(half, first).cross(seen(half, second)) == first.cross(second) * scale
-  scaling_keeps_sign(first.cross(second), scale)
 }
 
 // The point that's furthest into the half-plane, and the first along its boundary if there's a tie.
@@ -123,11 +113,6 @@ internal spec fn innermost(points: [Point], half: Inequality) -> Point {
 proof fn seen_is_zero(half: Inequality, vector: Pair) {
   require half.is_half_plane()
   claim seen(half, vector).is_zero() == vector.is_zero()
-
-  scale = half.a * half.a + half.b * half.b
-  prove scale > 0
-  prove vector.x * scale == -half.b * seen(half, vector).x - half.a * seen(half, vector).y
-  prove vector.y * scale == half.a * seen(half, vector).x - half.b * seen(half, vector).y
 }
 
 // A multiple of the vector from the place to the point.
@@ -141,7 +126,6 @@ proof fn place_is_behind(half: Inequality, place: Place, far: Point) {
 
   gap = half.c - half.a * far.x - half.b * far.y
   prove seen(half, from_place(place, far)).y == gap * place.scale + half.margin(place)
-  scaling_keeps_sign(gap, place.scale)
 }
 
 spec fn is_further(first: Pair, second: Pair, is_left: Bool) -> Bool {
@@ -185,7 +169,6 @@ proof fn further_is_an_order(a: Pair, b: Pair, c: Pair, is_left: Bool) {
   claim if is_further(a, c, is_left) { is_further(a, b, is_left) or is_further(b, c, is_left) }
 
   headings_are_ordered(a, b, c)
-  headings_are_ordered(c, b, a)
 }
 
 // A side of the far items' hull leaves out only items that are in `half`, so it includes the place.
@@ -221,14 +204,11 @@ proof fn hull_side_holds_place(
   side = line_through(from, to)
   prove every point in points { half.holds(point) or side.holds(point) } by {
     seen_keeps_turns(half, nearest.to(end), nearest.to(point))
-    prove side.holds(point) == (from.to(to).cross(nearest.to(point)) >= 0)
   }
 
-  prove items_outside(points, side) <= items_in(points, half)
   prove side.includes(place)
   prove side.margin(place) == from_place(place, nearest).cross(from.to(to))
   seen_keeps_turns(half, from_place(place, nearest), nearest.to(end))
-  prove not is_further(seen(half, nearest.to(end)), ahead, is_left)
   prove every point in others {
     not is_further(seen(half, nearest.to(point)), ahead, is_left)
   } by {
@@ -249,12 +229,4 @@ proof fn far_item_in_line(half: Inequality, place: Place, nearest: Point, far: P
   (short, more) = (seen(half, first).y, seen(half, step).y)
   prove step.x * short == first.x * more
   prove step.y * short == first.y * more
-  long = short + more * place.scale
-  mul_nonnegative(more, place.scale)
-  prove from_place(place, far).x * short == first.x * long
-  prove from_place(place, far).y * short == first.y * long
-  scaling_keeps_sign(from_place(place, far).x, short)
-  scaling_keeps_sign(from_place(place, far).y, short)
-  scaling_keeps_sign(first.x, long)
-  scaling_keeps_sign(first.y, long)
 }

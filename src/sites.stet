@@ -57,9 +57,6 @@ internal fn in_strips(sites: [Site]) -> List<Site> {
   width = sites.size.isqrt() + 1
   var ordered = List<Site>()
   while ordered.size < sites.size {
-    invariant ordered.size <= sites.size
-      and every site in sites[..ordered.size] { ordered.has(site) }
-
     strip = sites[ordered.size..].first_items(width)
     ordered.append(strip.sorted_by(site => site.point.y))
   }

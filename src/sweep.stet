@@ -160,6 +160,7 @@ fn depth_among(sites: [Site], spot: Spot) -> Depth {
   heading = heading_after(rays, spot, side.after)
   spec line = heading.value()
   witness = HalfPlane.left_of(spot, if side.is_left { heading } else { heading.negated() })
+  proof no_ray_is_on_split(rays, spot, line, side.after + 1, side.is_left)
   proof split_is_exact(rays, spot, line, side.after + 1, side.is_left)
   prove every other: Pair {
     if not other.is_zero() { side.weight <= rays_held(rays, spot, other) }

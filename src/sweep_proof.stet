@@ -102,6 +102,11 @@ proof fn split_is_exact(rays: [Ray], spot: Spot, line: Pair, crossed: Int, is_le
   sum_same(rays[crossed..], ray => ray.held(spot, side), ray => ray.weight_if(is_left))
 }
 
+proof fn no_ray_is_on_split(rays: [Ray], spot: Spot, line: Pair, crossed: Int, is_left: Bool) {
+  require splits(rays, spot, line, crossed)
+  claim every ray in rays { facing(line, is_left).cross(spot.offset(ray.point)) != 0 }
+}
+
 proof fn loose_split_holds_more(rays: [Ray], spot: Spot, line: Pair, crossed: Int, is_left: Bool) {
   require 0 <= crossed <= rays.size, splits_loosely(rays, spot, line, crossed)
   claim rays_held(rays, spot, facing(line, is_left)) >= side_weight(rays, crossed, is_left)

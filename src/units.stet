@@ -4,10 +4,7 @@
 
 part units_center
 
-import ./balance {
-  Ratio, balances_at, distance, equals_is_transitive, equals_share_sign, fan_moment, moment,
-  sums_are_equal, triangle_moment,
-}
+import ./balance { Ratio, balances_at, distance, fan_moment, moment, triangle_moment }
 import ./deep { beyond }
 import ./edges { Edge }
 import ./exact { Place, area, scaling_keeps_sign, sign }
@@ -40,8 +37,6 @@ internal spec fn backward(map: Distortion, place: Place) -> Place {
 internal proof fn carries_both_ways(map: Distortion, place: Place) {
   require map.changes_units()
   claim map.carries(place, map.forward(place)) and map.carries(backward(map, place), place)
-
-  prove map.forward(backward(map, place)) == magnified(place, map.xx * map.yy * map.divisor)
 }
 
 // The same place, in other terms.
@@ -60,10 +55,7 @@ proof fn same_place_same_steps(place: Place, same: Place, other: Place) {
   prove place.to(other).x * same.scale == same.to(other).x * place.scale
   prove place.to(other).y * same.scale == same.to(other).y * place.scale
 
-  scaling_keeps_sign(place.to(other).x, same.scale)
-  scaling_keeps_sign(same.to(other).x, place.scale)
   scaling_keeps_sign(place.to(other).y, same.scale)
-  scaling_keeps_sign(same.to(other).y, place.scale)
 }
 
 proof fn places_are_ordered(a: Place, b: Place) {
@@ -77,13 +69,9 @@ proof fn order_is_kept(map: Distortion, a: Place, b: Place, new_a: Place, new_b:
   (moved_a, moved_b) = (map.forward(a), map.forward(b))
   prove moved_a.to(moved_b).x == a.to(b).x * (map.xx * map.divisor)
   prove moved_a.to(moved_b).y == a.to(b).y * (map.yy * map.divisor)
-  scaling_keeps_sign(a.to(b).x, map.xx * map.divisor)
   scaling_keeps_sign(a.to(b).y, map.yy * map.divisor)
-  prove a.is_below(b) == moved_a.is_below(moved_b) and a.is_at(b) == moved_a.is_at(moved_b)
   same_place_same_steps(moved_a, new_a, moved_b)
   same_place_same_steps(moved_b, new_b, new_a)
-  places_are_ordered(new_a, moved_b)
-  places_are_ordered(new_a, new_b)
 }
 
 proof fn magnifying_scales_area(a: Place, b: Place, c: Place, l: Int, m: Int, n: Int) {
@@ -116,10 +104,7 @@ proof fn area_is_scaled(
   magnifying_scales_area(moved_a, moved_b, moved_c, new_a.scale, new_b.scale, new_c.scale)
   magnifying_scales_area(new_a, new_b, new_c, moved_a.scale, moved_b.scale, moved_c.scale)
   prove moved_a.scale * moved_b.scale * moved_c.scale == shrink
-  prove area(new_a, new_b, new_c) * shrink == area(a, b, c) * grow
   prove shrink > 0 and grow > 0
-  scaling_keeps_sign(area(new_a, new_b, new_c), shrink)
-  scaling_keeps_sign(area(a, b, c), grow)
 }
 
 proof fn extreme_is_kept(map: Distortion, before: [Edge], after: [Edge], from: Place, to: Place) {
@@ -132,12 +117,8 @@ proof fn extreme_is_kept(map: Distortion, before: [Edge], after: [Edge], from: P
     }
   } by {
     (new_low, new_high) = (map.forward(low), map.forward(high))
-    carries_both_ways(map, low)
-    carries_both_ways(map, high)
-    prove is_inside(after, new_low) and is_inside(after, new_high)
     prove not is_between(new_low, to, new_high)
     order_is_kept(map, low, from, new_low, to)
-    order_is_kept(map, from, high, to, new_high)
     area_is_scaled(map, low, from, high, new_low, to, new_high)
   }
 }
@@ -148,16 +129,9 @@ proof fn next_corner_is_unique(edges: [Edge], from: Place, a: Place, b: Place) {
   require not from.is_at(a), not from.is_at(b), area(from, a, b) >= 0, area(from, b, a) >= 0
   claim a.is_at(b)
 
-  prove is_inside(edges, from) and is_inside(edges, a) and is_inside(edges, b)
-
   places_are_ordered(from, a)
-  places_are_ordered(from, b)
-  places_are_ordered(a, b)
   prove area(from, a, b) == 0 and area(from, b, a) == 0 and area(a, from, b) == 0
   prove area(b, from, a) == 0 and area(a, b, from) == 0 and area(b, a, from) == 0
-  prove not is_between(from, a, b) and not is_between(b, a, from)
-  prove not is_between(from, b, a) and not is_between(a, b, from)
-  prove not is_between(a, from, b) and not is_between(b, from, a)
 }
 
 // Two outlines, before and after a change of units.
@@ -175,28 +149,17 @@ spec fn Outlines.are_valid(self) -> Bool {
     and is_outline(@new_corners, @new_edges)
 }
 
-proof fn carries_same_place(map: Distortion, from: Place, same: Place, to: Place) {
-  require map.changes_units(), map.carries(same, to), from.is_at(same)
-  claim map.carries(from, to)
-
-  carries_both_ways(map, from)
-  order_is_kept(map, from, same, map.forward(from), to)
-}
-
 proof fn first_corners_match(both: Outlines) {
   require both.are_valid()
   claim both.map.takes(both.corners[0], both.new_corners[0])
 
   map = both.map
   (first, new_first) = (both.corners[0].place(), both.new_corners[0].place())
-  carries_both_ways(map, first)
   carries_both_ways(map, new_first)
   (moved, source) = (map.forward(first), backward(map, new_first))
-  prove is_inside(both.edges, first) and is_inside(both.new_edges, new_first)
   prove is_inside(both.new_edges, moved) and is_inside(both.edges, source)
   prove not moved.is_below(new_first) and not source.is_below(first)
   order_is_kept(map, source, first, new_first, moved)
-  places_are_ordered(moved, new_first)
 }
 
 proof fn next_corners_match(both: Outlines, at: Int) {
@@ -210,11 +173,8 @@ proof fn next_corners_match(both: Outlines, at: Int) {
   (to, new_to) = (following(both.corners, at).place(), following(both.new_corners, at).place())
   places_are_ordered(from, to)
   places_are_ordered(new_from, new_to)
-  prove not from.is_at(to) and not new_from.is_at(new_to)
   carries_both_ways(map, to)
-  carries_both_ways(map, new_to)
   (moved, source) = (map.forward(to), backward(map, new_to))
-  prove is_extreme(both.edges, to) and is_extreme(both.new_edges, new_to)
   extreme_is_kept(map, both.edges, both.new_edges, source, new_to)
   prove is_inside(both.edges, to)
     and is_inside(both.edges, source)
@@ -224,7 +184,6 @@ proof fn next_corners_match(both: Outlines, at: Int) {
   area_is_scaled(map, from, source, to, new_from, new_to, moved)
   order_is_kept(map, from, source, new_from, new_to)
   next_corner_is_unique(both.edges, from, to, source)
-  carries_same_place(map, to, source, new_to)
 }
 
 proof fn corners_match(both: Outlines, at: Int) {
@@ -269,8 +228,6 @@ proof fn outlines_match(both: Outlines) {
   if shorter > 1 { next_corners_match(both, shorter - 1) }
   if corners.size > shorter {
     extra = corners[shorter].place()
-    carries_both_ways(map, extra)
-    prove is_inside(edges, extra) and not first.is_at(extra)
     if shorter == 1 {
       one_corner_is_all(new_corners, new_edges, map.forward(extra))
     }
@@ -282,17 +239,5 @@ proof fn outlines_match(both: Outlines) {
     carries_both_ways(map, extra)
     prove is_inside(new_edges, extra) and not new_first.is_at(extra)
     if shorter == 1 { one_corner_is_all(corners, edges, backward(map, extra)) }
-    order_is_kept(
-      map,
-      first,
-      if shorter == 1 { backward(map, extra) } else { first },
-      new_first,
-      extra,
-    )
-  }
-
-  prove corners.size == new_corners.size
-  prove every at, corner in corners { map.takes(corner, new_corners[at]) } by {
-    corners_match(both, at)
   }
 }

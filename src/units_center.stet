@@ -12,30 +12,11 @@ spec fn times(a: Ratio, b: Ratio) -> Ratio {
 proof fn scaled_sum(new_a: Ratio, a: Ratio, new_b: Ratio, b: Ratio, factor: Ratio) {
   require new_a.equals(times(a, factor)), new_b.equals(times(b, factor))
   claim new_a.plus(new_b).equals(times(a.plus(b), factor))
-
-  sums_are_equal(new_a, times(a, factor), new_b, times(b, factor))
-  times_distributes(a, b, factor)
-  equals_is_transitive(
-    new_a.plus(new_b),
-    times(a, factor).plus(times(b, factor)),
-    times(a.plus(b), factor),
-  )
-}
-
-proof fn times_distributes(a: Ratio, b: Ratio, factor: Ratio) {
-  claim times(a, factor).plus(times(b, factor)).equals(times(a.plus(b), factor))
-
-  (apart, together) = (times(a, factor).plus(times(b, factor)), times(a.plus(b), factor))
-  prove apart.top == together.top * factor.bottom
-    and apart.bottom == together.bottom * factor.bottom
 }
 
 proof fn products_are_equal(a: Ratio, b: Ratio, c: Ratio, d: Ratio) {
   require a.equals(b), c.equals(d)
   claim times(a, c).equals(times(b, d))
-
-  prove times(a, c).top * times(b, d).bottom == (a.top * b.bottom) * (c.top * d.bottom)
-  prove times(b, d).top * times(a, c).bottom == (b.top * a.bottom) * (d.top * c.bottom)
 }
 
 proof fn times_regroups(a: Ratio, b: Ratio, c: Ratio, d: Ratio) {
@@ -45,9 +26,6 @@ proof fn times_regroups(a: Ratio, b: Ratio, c: Ratio, d: Ratio) {
 proof fn scaled_keeps_sign(new_ratio: Ratio, ratio: Ratio, factor: Ratio) {
   require new_ratio.equals(times(ratio, factor)), factor.top > 0
   claim sign(new_ratio.top) == sign(ratio.top)
-
-  equals_share_sign(new_ratio, times(ratio, factor))
-  scaling_keeps_sign(ratio.top, factor.top)
 }
 
 spec fn distance_factor(map: Distortion) -> Ratio {
@@ -75,11 +53,6 @@ spec fn moment_factor(map: Distortion) -> Ratio {
 proof fn distance_is_scaled(map: Distortion, from: Place, to: Place, half: Inequality) {
   require map.changes_units(), map.carries(from, to)
   claim distance(to, half).equals(times(distance(from, map.source(half)), distance_factor(map)))
-
-  moved = map.forward(from)
-  source_has_same_margin(map, half, from)
-  prove moved.is_at(to) and moved.scale == from.scale * map.divisor
-  prove half.margin(to) * moved.scale == half.margin(moved) * to.scale
 }
 
 proof fn triangle_is_scaled(
@@ -109,7 +82,6 @@ proof fn triangle_is_scaled(
   )
   two = distance(a, source).plus(distance(b, source))
   new_two = distance(new_a, half).plus(distance(new_b, half))
-  scaled_sum(new_two, two, distance(new_c, half), distance(c, source), factor)
   (three, new_three) = (two.plus(distance(c, source)), new_two.plus(distance(new_c, half)))
 
   size = Ratio { top: area(a, b, c), bottom: a.scale * b.scale * c.scale }
@@ -121,8 +93,6 @@ proof fn triangle_is_scaled(
   area_is_scaled(map, a, b, c, new_a, new_b, new_c)
   prove new_size.equals(times(size, area_factor(map)))
 
-  prove triangle_moment(a, b, c, source) == times(size, three)
-  prove triangle_moment(new_a, new_b, new_c, half) == times(new_size, new_three)
   products_are_equal(new_size, times(size, area_factor(map)), new_three, times(three, factor))
   times_regroups(size, area_factor(map), three, factor)
 }

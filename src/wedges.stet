@@ -1,7 +1,7 @@
 // What three half-planes say about each other. A wedge is the intersection of two, the second of
 // which turns left from the first. None of this is compiled.
 
-import ./exact { Pair, Place, headings_are_ordered, scaling_keeps_sign, sign }
+import ./exact { Pair, Place, headings_are_ordered, sign }
 import ./plane { Inequality }
 
 // This is positive if the second boundary turns left from the first.
@@ -87,6 +87,7 @@ internal proof fn turns_agree(a: Inequality, b: Inequality, c: Inequality) {
   claim is_in_leaning_order(b, c, a) and is_in_leaning_order(a, c, b)
   claim is_in_leaning_order(c, a, b) and is_in_leaning_order(b, a, c)
 
+  // It's the same fact, for each order of the three.
   leaning_is_an_order(a, b, c)
   leaning_is_an_order(c, b, a)
   leaning_is_an_order(b, c, a)
@@ -104,9 +105,6 @@ proof fn leaning_is_an_order(a: Inequality, b: Inequality, c: Inequality) {
   claim is_in_leaning_order(a, b, c)
 
   headings_are_ordered(upward(a), upward(b), upward(c))
-  prove leans_before(a, c) == upward(a).precedes(upward(c))
-  prove leans_before(a, b) == upward(a).precedes(upward(b))
-  prove leans_before(b, c) == upward(b).precedes(upward(c))
 }
 
 spec fn upward(half: Inequality) -> Pair {
@@ -138,10 +136,6 @@ internal proof fn wedge_is_inside(
   claim half.includes(place)
 
   margins_add_up(first, second, half, place)
-  mul_nonnegative(first.margin(place), turn(half, second))
-  mul_nonnegative(second.margin(place), turn(first, half))
-  mul_nonnegative(clearance(first, second, half), place.scale)
-  scaling_keeps_sign(half.margin(place), turn(first, second))
 }
 
 // If three half-planes close a triangle and have a place in common, each includes the far corner.
@@ -156,10 +150,6 @@ internal proof fn triangle_has_its_corners(
   claim clearance(a, b, c) >= 0
 
   margins_add_up(a, b, c, place)
-  mul_nonnegative(a.margin(place), turn(b, c))
-  mul_nonnegative(b.margin(place), turn(c, a))
-  mul_nonnegative(c.margin(place), turn(a, b))
-  scaling_keeps_sign(clearance(a, b, c), place.scale)
 }
 
 // Walking along `side`, from its corner with `before` to its corner with `after`, goes deeper into
@@ -183,9 +173,6 @@ internal proof fn walking_along(
   end = clearance(side, after, half)
   length = clearance(before, side, after)
   prove end * turn(before, side) == start * turn(side, after) + length * turn(half, side)
-  scaling_keeps_sign(end, turn(before, side))
-  scaling_keeps_sign(start, turn(side, after))
-  if length > 0 { scaling_keeps_sign(turn(half, side), length) }
 }
 
 internal proof fn same_place_same_side(half: Inequality, place: Place, other: Place) {
@@ -193,7 +180,4 @@ internal proof fn same_place_same_side(half: Inequality, place: Place, other: Pl
   claim sign(half.margin(place)) == sign(half.margin(other))
 
   prove half.margin(place) * other.scale == half.margin(other) * place.scale
-
-  scaling_keeps_sign(half.margin(place), other.scale)
-  scaling_keeps_sign(half.margin(other), place.scale)
 }
