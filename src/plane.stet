@@ -180,6 +180,9 @@ internal fn HalfPlane.enlarged(self, center: Spot, percent: Int) -> HalfPlane {
     result.inequality().holds(point) == @inequality().includes(center.pull(point, percent))
   }
 
+  // A center's numbers can have thousands of digits, and testing a point mustn't pay for them.
+  claim result.inequality().boundary() == @inequality().boundary()
+
   at_center = @a.mul(center.x_numerator).add(@b.mul(center.y_numerator))
   margin = at_center.sub(@c.mul(center.denominator))
   scale = center.denominator.mul_int(100)
