@@ -172,8 +172,8 @@ pub fn HalfPlane.contains_spot(self, spot: Spot) -> Bool {
   @a.mul(spot.x_numerator).add(@b.mul(spot.y_numerator)).compare(@c.mul(spot.denominator)) >= 0
 }
 
-// Moves the boundary to `percent` percent of its distance from `center`. The result isn't in lowest
-// terms.
+// Moves the boundary to `percent` percent of its distance from `center`. The result is exact for
+// points, but not for the spots between them.
 internal fn HalfPlane.enlarged(self, center: Spot, percent: Int) -> HalfPlane {
   proved require percent > 0
   claim every point: Point {
@@ -185,12 +185,22 @@ internal fn HalfPlane.enlarged(self, center: Spot, percent: Int) -> HalfPlane {
 
   at_center = @a.mul(center.x_numerator).add(@b.mul(center.y_numerator))
   margin = at_center.sub(@c.mul(center.denominator))
+  bound = at_center.mul_int(100).sub(margin.mul_int(percent))
   scale = center.denominator.mul_int(100)
-  HalfPlane {
-    a: @a.mul(scale),
-    b: @b.mul(scale),
-    c: at_center.mul_int(100).sub(margin.mul_int(percent)),
+  prove every point: Point {
+    @inequality().margin(center.pull(point, percent))
+      == (@a.value() * point.x + @b.value() * point.y) * scale.value() - bound.value()
   }
+
+  // At a point, a x + b y is a whole number, so rounding the bound up leaves none out.
+  HalfPlane { ..self, c: divide_rounding_up(bound, scale) }
+}
+
+fn divide_rounding_up(number: Integer, divisor: Integer) -> Integer {
+  proved require divisor.value() > 0
+  claim (result.value() - 1) * divisor.value() < number.value() <= result.value() * divisor.value()
+
+  number.div_rounded(divisor, :ceiling) else panic("the divisor is positive")
 }
 
 fn point_of(x: Integer, y: Integer, denominator: Integer) -> Point? {
