@@ -20,3 +20,9 @@ test "a bagplot costs little more than its center, even if that has thousands of
   for_center = sim.bytes_allocated(() => { _ = tukey.center(points) })
   expect sim.bytes_allocated(() => { _ = tukey.bagplot(points) }) <= 2 * for_center
 }
+
+test "readings that repeat a few headings don't each cost an outline" {
+  headings = circle(72, 1e6)
+  readings = headings.flat_map(point => List.filled(200, point))
+  expect sim.bytes_allocated(() => { _ = tukey.regions(readings) }) <= 500 * readings.size
+}
