@@ -3,7 +3,34 @@
 
 import math { tau }
 import sim
-import tukey { Point }
+import tukey { Point, Spot }
+import ./model { Cell, enlarged, huge, on_grid }
+
+type Call = depth_at | depths | regions | center | bagplot
+type Few = List<Cell> where it.size <= 12
+type RingSize = Int where 1 <= it <= 30
+
+fn cost_of(call: Call, points: [Point]) -> Int {
+  sim.bytes_allocated(() => {
+    match call {
+      :depth_at => _ = tukey.depth_at(points, Spot(1, 1, 2))
+      :depths => _ = tukey.depths(points)
+      :regions => _ = tukey.regions(points)
+      :center => _ = tukey.center(points)
+      :bagplot => _ = tukey.bagplot(points)
+    }
+  })
+}
+
+fn repeated(points: [Point], times: Size) -> List<Point> {
+  points.flat_map(point => List.filled(times, point))
+}
+
+// What each further repeat costs, once every item has been repeated a few times.
+fn cost_per_repeat(call: Call, points: [Point]) -> Int {
+  (fewer, more) = (repeated(points, 16), repeated(points, 64))
+  (cost_of(call, more) - cost_of(call, fewer)) / (more.size - fewer.size)
+}
 
 // Points that are evenly spaced on a circle have regions with very many corners.
 fn circle(size: Size, radius: F64) -> List<Point> {
@@ -17,12 +44,24 @@ fn rounded(x: F64) -> Int { x.round().to_int() else panic("the radius fits in an
 
 test "a bagplot costs little more than its center, even if that has thousands of digits" {
   points = circle(101, 1e9) + circle(101, 6e8)
-  for_center = sim.bytes_allocated(() => { _ = tukey.center(points) })
-  expect sim.bytes_allocated(() => { _ = tukey.bagplot(points) }) <= 2 * for_center
+  expect cost_of(:bagplot, points) <= 2 * cost_of(:center, points)
 }
 
 test "readings that repeat a few headings don't each cost an outline" {
-  headings = circle(72, 1e6)
-  readings = headings.flat_map(point => List.filled(200, point))
-  expect sim.bytes_allocated(() => { _ = tukey.regions(readings) }) <= 500 * readings.size
+  readings = repeated(circle(72, 1e6), 200)
+  expect cost_of(:regions, readings) <= 500 * readings.size
+}
+
+test "in every call, a repeat costs a few entries in lists, however many corners there are" (
+  cells: Few,
+  ring_size: RingSize,
+) {
+  points = on_grid(cells) + circle(ring_size, 1000.0)
+  for call in Call.all { expect cost_per_repeat(call, points) <= 600 }
+}
+
+// These coordinates are so large that testing an item against a side allocates.
+test "the bag and the fence don't test an item's repeats" (first: Cell, rest: Few) {
+  points = repeated(enlarged(on_grid([first] + rest), huge), 4)
+  expect cost_per_repeat(:bagplot, points) - cost_per_repeat(:center, points) <= 100
 }
