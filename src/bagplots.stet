@@ -4,6 +4,7 @@
 import ./grid { Point }
 import ./levels { Region }
 import ./plane { Spot, pulling_stays_inside }
+import ./sites { Positions }
 
 // How many times the bag is enlarged to make the fence. Below 1, the fence would be inside the bag.
 pub type FenceFactor = Decimal(2) where it >= 1
@@ -71,37 +72,54 @@ pub fn bagplot(points: [Point], fence_factor: FenceFactor) -> Bagplot? {
 
   regions = levels.regions(points)
   center = regions[regions.size - 1].centroid()
-  bag = regions[bag_index(points, regions)]
-  outliers = beyond_fence(points, bag, center, fence_factor)
+  positions = Positions(points)
+  bag = regions[bag_index(positions, regions, proof_only(points))]
+  outliers = beyond_fence(positions, bag, center, fence_factor, proof_only(points))
   Bagplot { regions, center, bag, outliers }
 }
 
 // The first region is the hull, which holds every item, and each after it holds no more than the
 // last.
-fn bag_index(points: [Point], regions: [Region]) -> Size {
+fn bag_index(positions: Positions, regions: [Region], points: ProofOnly<[Point]>) -> Size {
+  proved require positions.are_of(points)
   claim result < regions.size and 2 * items_within(regions[result], points) >= points.size
   claim result + 1 == regions.size or 2 * items_within(regions[result + 1], points) < points.size
 
-  regions.partition_point(region => holds_half(region, points)) - 1
+  regions.partition_point(region => holds_half(region, positions, points)) - 1
 }
 
-fn holds_half(region: Region, points: [Point]) -> Bool {
+fn holds_half(region: Region, positions: Positions, points: ProofOnly<[Point]>) -> Bool {
+  proved require positions.are_of(points)
   claim result == (2 * items_within(region, points) >= points.size)
 
-  2 * points.count(point => region.contains(point)) >= points.size
+  is_held = positions.distinct.map(point => region.contains(point))
+  2 * positions.of_item.count(index => is_held[index]) >= positions.of_item.size
 }
 
-fn beyond_fence(points: [Point], bag: Region, center: Spot, factor: FenceFactor) -> List<Size> {
-  proved require bag.holds(center)
+fn beyond_fence(
+  positions: Positions,
+  bag: Region,
+  center: Spot,
+  factor: FenceFactor,
+  points: ProofOnly<[Point]>,
+) -> List<Size> {
+  proved require positions.are_of(points), bag.holds(center)
   claim are_outside(result, bag, points)
   claim are_beyond_fence(result, bag, center, factor, points)
 
   sides = bag.half_planes()
   fence = sides.map(side => side.enlarged(center, percent: factor.units))
+
+  // The bag is inside the fence, and is much quicker to test.
+  is_beyond = positions.distinct.map(
+    point => not bag.contains(point) and not fence.all(side => side.contains(point))
+  )
+
   var outliers = List<Size>()
-  for at, point in points {
+  for at, index in positions.of_item {
     invariant are_beyond_fence(outliers, bag, center, factor, points[..at])
 
+    spec point = points[at]
     spec pulled = center.pull(point, factor.units)
     prove every side in sides {
       if bag.holds_point(point) { side.inequality().includes(pulled) }
@@ -111,8 +129,7 @@ fn beyond_fence(points: [Point], bag: Region, center: Spot, factor: FenceFactor)
 
     prove bag.includes(pulled) == every side in fence { side.inequality().holds(point) }
 
-    // The bag is inside the fence, and is much quicker to test.
-    if not bag.contains(point) and not fence.all(side => side.contains(point)) { outliers.push(at) }
+    if is_beyond[index] { outliers.push(at) }
   }
 
   outliers

@@ -27,7 +27,7 @@ import ./units
 
 // The spots whose depth is at least `level`. It's convex, includes its boundary, and is never
 // empty.
-pub type Region { pub readonly level: Size, polygon: Polygon }
+pub type Region { pub readonly level: Size, polygon: Frozen<Polygon> }
 
 // What `contains` and `contains_spot` return, for claims to use.
 pub spec fn Region.holds_point(self, point: Point) -> Bool { @polygon.holds(point.place()) }
@@ -222,10 +222,24 @@ fn nest(take cut: List<Polygon>) -> List<Region> {
 
   var nested = List<Region>()
   for own in take cut {
-    var polygon = own
-    if nested.last() is some(outer) and not polygon.intersect(outer.polygon) { break }
+    polygon = if nested.last() is some(outer) {
+      overlap(own, outer.polygon) else break
+    } else {
+      Frozen.of(own)
+    }
+
     nested.push(Region { level: nested.size + 1, polygon })
   }
 
   nested
+}
+
+// Repeated items make long runs of levels that are all the same, so those share one polygon.
+fn overlap(take own: Polygon, outer: Frozen<Polygon>) -> Frozen<Polygon>? {
+  claim every place: Place {
+    (result is some(both) and both.holds(place)) == ((old own).holds(place) and outer.holds(place))
+  }
+
+  if outer.is_within(own) { return outer }
+  if own.intersect(outer.value) { Frozen.of(own) } else { none }
 }

@@ -62,6 +62,15 @@ internal fn Polygon.contains_spot(self, spot: Spot) -> Bool {
   @edges.all(edge => edge.contains_spot(spot))
 }
 
+// Whether intersecting this with `other` would cut off nothing.
+internal fn Polygon.is_within(self, other: Polygon) -> Bool {
+  claim every place: Place {
+    if result and @holds(place) { other.holds(place) }
+  }
+
+  other.edges.all(edge => corner_before(@edges, place_for(@edges, edge)).implies(edge))
+}
+
 // Cuts off all that's outside `edge`. If that would leave nothing, it returns false instead.
 internal fn Polygon.clip(edit self, edge: Edge) -> Bool {
   claim if result {

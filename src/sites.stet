@@ -64,5 +64,32 @@ internal fn in_strips(sites: [Site]) -> List<Site> {
   ordered
 }
 
+// The items' positions, each listed once, and for each item the index of its own.
+internal data Positions { distinct: List<Point>, of_item: List<Size> }
+
+internal spec fn Positions.are_of(self, points: [Point]) -> Bool {
+  @of_item.size == points.size
+    and every at, index in @of_item { index < @distinct.size and @distinct[index] == points[at] }
+}
+
+internal fn Positions.new(points: [Point]) -> Positions {
+  claim result.are_of(points)
+
+  var indexes = Map<Point, Size>(), found = Positions { distinct: [], of_item: [] }
+  for done, point in points {
+    invariant found.are_of(points[..done])
+    invariant every key, index in indexes { found.distinct.get(index) == key }
+
+    index = indexes.get_or_insert(point, found.distinct.size)
+    if index == found.distinct.size { found.distinct.push(point) }
+    found.of_item.push(index)
+  }
+
+  found
+}
+
+expect Positions([Point(1, 2), Point(0, 5), Point(1, 2)])
+  == Positions { distinct: [Point(1, 2), Point(0, 5)], of_item: [0, 1, 0] }
+
 expect tally([Point(1, 2), Point(0, 5), Point(1, 2)])
   == [Site { point: Point(0, 5), weight: 1 }, Site { point: Point(1, 2), weight: 2 }]
