@@ -2,13 +2,15 @@
 
 import ./src/invariance { Distortion, depths_agree, exact_on_grid, spot_depths_agree }
 import ./src/levels { center_is_deepest, centers_agree, regions_agree_with_depth }
-import ./tukey { Point, Spot }
+import ./tukey { Depth, Point, Spot }
 
 // Stretching, shearing or shifting the data never changes any item's depth.
-pub fn has_same_depth(before: [Point], after: [Point], at: Size) -> Bool {
+pub fn both_depths(before: [Point], after: [Point], at: Size) -> (Depth, Depth) {
   require at < before.size, at < after.size
+  claim result.0.is_exact(before, Spot.at(before[at]))
+  claim result.1.is_exact(after, Spot.at(after[at]))
   claim every map: Distortion {
-    if map.turns(before, after) { result }
+    if map.turns(before, after) { result.0.count == result.1.count }
   }
 
   first = tukey.depths(before)[at]
@@ -23,13 +25,14 @@ pub fn has_same_depth(before: [Point], after: [Point], at: Size) -> Bool {
     depths_agree(map, before, after, at, first, second)
   }
 
-  first.count == second.count
+  (first, second)
 }
 
 // Nor does it change the depth of a spot that moves with the data, so the regions move with it too.
-pub fn has_same_depth_at(before: [Point], from: Spot, after: [Point], to: Spot) -> Bool {
+pub fn both_depths_at(before: [Point], from: Spot, after: [Point], to: Spot) -> (Depth, Depth) {
+  claim result.0.is_exact(before, from) and result.1.is_exact(after, to)
   claim every map: Distortion {
-    if map.turns(before, after) and map.takes(from, to) { result }
+    if map.turns(before, after) and map.takes(from, to) { result.0.count == result.1.count }
   }
 
   first = tukey.depth_at(before, from)
@@ -40,7 +43,7 @@ pub fn has_same_depth_at(before: [Point], from: Spot, after: [Point], to: Spot) 
     spot_depths_agree(map, before, after, from, to, first, second)
   }
 
-  first.count == second.count
+  (first, second)
 }
 
 // A spot is in the regions up to its depth, and in no others.
