@@ -9,6 +9,9 @@ import ./sites { Positions }
 // How many times the bag is enlarged to make the fence. Below 1, the fence would be inside the bag.
 pub type FenceFactor = Decimal(2) where it >= 1
 
+// The fence and its claims both take a factor's units to be percent.
+claim every factor: FenceFactor { (factor.units == 100) == (factor == 1) }
+
 pub data Bagplot {
   // Every level's region, from the convex hull inward.
   regions: List<Region>,
