@@ -22,6 +22,7 @@ pub type FenceFactor = bagplots.FenceFactor
 
 // Returns the depth of any spot, which is 0 outside the items' convex hull. It takes n log n time.
 pub fn depth_at(points: [Point], spot: Spot) -> Depth {
+  claim terminates
   claim result.is_exact(points, spot)
   claim result.has_clear_boundary(points, spot)
 
@@ -31,6 +32,7 @@ pub fn depth_at(points: [Point], spot: Spot) -> Depth {
 // Returns each item's depth, in the order of `points`. An item counts itself, so its depth is at
 // least 1. It takes n² log n time for n distinct points.
 pub fn depths(points: [Point]) -> List<Depth> {
+  claim terminates
   claim result.size == points.size
   claim every at, depth in result { depth.is_exact(points, Spot.at(points[at])) }
   claim every at, depth in result { depth.has_clear_boundary(points, Spot.at(points[at])) }
@@ -42,6 +44,7 @@ pub fn depths(points: [Point]) -> List<Depth> {
 // to the deepest. It usually takes n² log n time for n distinct points, and longer if the regions
 // have thousands of corners each.
 pub fn regions(points: [Point]) -> List<Region> {
+  claim terminates
   claim levels.are_nested(result)
   claim levels.are_exact(result, points)
   claim result.is_empty() == points.is_empty()
@@ -52,6 +55,7 @@ pub fn regions(points: [Point]) -> List<Region> {
 // Returns the Tukey median, which is the center of gravity of the deepest region, or none if there
 // are no items. It takes as long as `regions`.
 pub fn center(points: [Point]) -> Spot? {
+  claim terminates
   claim (result is none) == points.is_empty()
   claim if result is some(spot) { levels.is_center(spot, points) }
 
@@ -62,6 +66,7 @@ pub fn center(points: [Point]) -> Spot? {
 // and the outliers, or none if there are no items. An outlier is beyond the fence, which is the bag
 // enlarged `fence_factor` times about the center. It takes about as long as `regions`.
 pub fn bagplot(points: [Point], fence_factor: FenceFactor = 3) -> Bagplot? {
+  claim terminates
   claim (result is none) == points.is_empty()
   claim if result is some(plot) { plot.is_sound(points) }
   claim if result is some(plot) { plot.has_exact_outliers(points, fence_factor) }

@@ -78,6 +78,7 @@ internal spec fn Region.is_deepest(self, points: [Point]) -> Bool {
 }
 
 pub fn Region.contains(self, point: Point) -> Bool {
+  claim terminates
   claim result == @holds_point(point)
   claim every spot: Spot {
     if spot.is_point(point) { result == @holds(spot) }
@@ -87,6 +88,7 @@ pub fn Region.contains(self, point: Point) -> Bool {
 }
 
 pub fn Region.contains_spot(self, spot: Spot) -> Bool {
+  claim terminates
   claim result == @holds(spot)
 
   @polygon.contains_spot(spot)
@@ -95,6 +97,7 @@ pub fn Region.contains_spot(self, spot: Spot) -> Bool {
 // Returns the outline, counterclockwise from the leftmost of its lowest corners. A region that's
 // only a segment has two corners, and one that's a single spot has one.
 pub fn Region.corners(self) -> List<Spot> {
+  claim terminates
   claim @has_outline(result)
 
   @polygon.corners()
@@ -102,6 +105,7 @@ pub fn Region.corners(self) -> List<Spot> {
 
 // Returns the region's center of gravity, which for a segment is its midpoint.
 pub fn Region.centroid(self) -> Spot {
+  claim terminates
   claim @has_center(result) and @holds(result)
 
   corners = @corners()

@@ -29,6 +29,7 @@ pub Spot is Shown {
 pub fn Spot.new(x: Int, y: Int, denominator: Int = 1) -> Spot {
   require denominator > 0
 
+  claim terminates
   claim result.is_at(x, y, denominator)
 
   Spot.from_big(Integer.from_int(x), Integer.from_int(y), Integer.from_int(denominator))
@@ -38,6 +39,7 @@ pub fn Spot.new(x: Int, y: Int, denominator: Int = 1) -> Spot {
 pub fn Spot.from_big(x: Integer, y: Integer, denominator: Integer) -> Spot {
   require denominator.sign() > 0
 
+  claim terminates
   claim result.is_at(x.value(), y.value(), denominator.value())
 
   divisor = common_divisor(x, y, denominator)
@@ -49,6 +51,7 @@ pub fn Spot.from_big(x: Integer, y: Integer, denominator: Integer) -> Spot {
 }
 
 pub fn Spot.at(point: Point) -> Spot {
+  claim terminates
   claim result.is_point(point)
 
   Spot {
@@ -61,6 +64,8 @@ pub fn Spot.at(point: Point) -> Spot {
 
 // Returns the nearest floats to x and y, for drawing. One that's too large for an F64 is infinite.
 pub fn Spot.to_floats(self) -> (F64, F64) {
+  claim terminates
+
   (nearest_float(@x_numerator, @denominator), nearest_float(@y_numerator, @denominator))
 }
 
@@ -161,12 +166,14 @@ fn HalfPlane.in_lowest_terms(self) -> HalfPlane {
 }
 
 pub fn HalfPlane.contains(self, point: Point) -> Bool {
+  claim terminates
   claim result == @inequality().holds(point)
 
   @a.mul_int(point.x).add(@b.mul_int(point.y)).compare(@c) >= 0
 }
 
 pub fn HalfPlane.contains_spot(self, spot: Spot) -> Bool {
+  claim terminates
   claim result == (@inequality().margin_at(spot) >= 0)
 
   @a.mul(spot.x_numerator).add(@b.mul(spot.y_numerator)).compare(@c.mul(spot.denominator)) >= 0
