@@ -115,6 +115,7 @@ pub HalfPlane is Shown {
 
 // Returns the half-plane on the left of a line that runs through `spot` in `direction`.
 internal fn HalfPlane.left_of(spot: Spot, direction: Vector) -> HalfPlane {
+  proved require not direction.value().is_zero()
   claim result.inequality().margin_at(spot) == 0
   claim every point: Point {
     result.inequality().holds(point) == (direction.value().cross(spot.offset(point)) >= 0)
