@@ -1,5 +1,7 @@
 import tukey { Point, Spot }
-import ./model { Cell, Distortion, crossings, on_grid, plain_depth, random_scatter, scatter }
+import ./model {
+  Cell, Distortion, circle, crossings, on_grid, plain_depth, random_scatter, scatter,
+}
 
 fn center_of(points: [Point]) -> Spot { tukey.center(points) else panic("there are items") }
 
@@ -43,4 +45,12 @@ test "the center moves with the data" (first: Cell, rest: List<Cell>, distortion
   points = on_grid([first] + rest)
   expect center_of(points.map(point => distortion.apply(point)))
     == distorted(center_of(points), distortion)
+}
+
+// The two are only equal if both were reduced to lowest terms.
+test "a center with hundreds of digits moves with the data too" (distortion: Distortion) {
+  points = circle(31, 1e17)
+  center = center_of(points)
+  expect center.denominator.magnitude.bit_length() > 1000
+  expect center_of(points.map(point => distortion.apply(point))) == distorted(center, distortion)
 }

@@ -1,10 +1,9 @@
 // These tests measure a call's cost by the bytes that it allocates. That's the same on any machine,
 // and it counts the arithmetic on big integers as well as the memory that's kept.
 
-import math { tau }
 import sim
 import tukey { Point, Spot }
-import ./model { Cell, enlarged, huge, on_grid }
+import ./model { Cell, circle, enlarged, huge, on_grid }
 
 type Call = depth_at | depths | regions | center | bagplot
 type Few = List<Cell> where it.size <= 12
@@ -31,16 +30,6 @@ fn cost_per_repeat(call: Call, points: [Point]) -> Int {
   (fewer, more) = (repeated(points, 16), repeated(points, 64))
   (cost_of(call, more) - cost_of(call, fewer)) / (more.size - fewer.size)
 }
-
-// Points that are evenly spaced on a circle have regions with very many corners.
-fn circle(size: Size, radius: F64) -> List<Point> {
-  List.filled_by(size, at => {
-    angle = tau * F64(at) / F64(size)
-    Point(rounded(radius * angle.cos()), rounded(radius * angle.sin()))
-  })
-}
-
-fn rounded(x: F64) -> Int { x.round().to_int() else panic("the radius fits in an Int") }
 
 test "a bagplot costs little more than its center, even if that has thousands of digits" {
   points = circle(101, 1e9) + circle(101, 6e8)

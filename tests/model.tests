@@ -1,5 +1,6 @@
 // A slow, plain version of depth that shares no code with the package, and scatters to try it on.
 
+import math { tau }
 import random
 import tukey { Point }
 
@@ -17,6 +18,16 @@ pub fn random_scatter(seed: u64, size: Size, reach: Int) -> List<Point> {
   width = 2 * reach + 1
   List.filled_by(size, _ => Point(rng.below(width) - reach, rng.below(width) - reach))
 }
+
+// Points that are evenly spaced on a circle have regions with very many corners.
+pub fn circle(size: Size, radius: F64) -> List<Point> {
+  List.filled_by(size, at => {
+    angle = tau * F64(at) / F64(size)
+    Point(rounded(radius * angle.cos()), rounded(radius * angle.sin()))
+  })
+}
+
+fn rounded(x: F64) -> Int { x.round().to_int() else panic("the radius fits in an Int") }
 
 // Returns the depth of (x / denominator, y / denominator). A half-plane only loses items as its
 // boundary slides up to the spot, and then its count only changes as the boundary turns past an
