@@ -2,6 +2,7 @@
 
 ## Open questions
 - **Which region holds "the inner half"?** Usually none holds exactly half of the items. The bag is the deepest region that holds at least half. The published bagplot interpolates between two regions instead, so its bag is somewhat smaller and it may report more outliers.
+- **Should a wild item always be an outlier?** It isn't when more than half of the items have depth 1, since the bag is then the hull. In a bell-shaped cloud, that hides it about 80% of the time among 6 items, 40% among 8 and 15% among 10. Along a convex curve, it can happen at any size. Using level 2 as the bag in that case would usually find it, but that bag would hold fewer than half of the items, against rule 7.
 - **How far is "far outside"?** Beyond the bag enlarged three times about the center, as in a bagplot. The caller can choose another factor.
 - **Which point is the center, when many are equally deep?** The center of gravity of the deepest region, which is the usual Tukey median.
 
@@ -20,5 +21,5 @@
 - Many half-planes could be a depth's witness. The one returned has no item on its boundary, apart from any at the spot.
 - A region's corners run counterclockwise, from the leftmost of the lowest.
 - If more than half of the items have depth 1, as is common in a very small scatter, the bag is the hull and there are no outliers.
-- If the bag is a segment or a single spot, so is the fence, and every item off it is an outlier.
+- If the bag is a segment or a single spot, so is the fence, and every item off the fence is an outlier.
 - A fence factor is at least 1, and has up to two decimal places.

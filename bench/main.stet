@@ -4,7 +4,7 @@ import math { tau }
 import random
 import tukey { Point, Spot }
 
-type Shape = cloud | timestamps | whole_range | coarse_grid | line | circle
+type Shape = cloud | timestamps | whole_range | coarse_grid | line | circle | compass
 
 fn scatter(shape: Shape, size: Size) -> List<Point> {
   var rng = random.new(1)
@@ -16,6 +16,7 @@ fn scatter(shape: Shape, size: Size) -> List<Point> {
     :coarse_grid => Point(bell(edit rng, 15), bell(edit rng, 15))
     :line => Point(3 * at, -2 * at)
     :circle => on_circle(tau * F64(at) / F64(size))
+    :compass => on_circle(F64(rng.below(360)).to_radians())
   })
 }
 
