@@ -2,7 +2,7 @@
 
 ## Open questions
 - **Which region holds "the inner half"?** Usually none holds exactly half of the items. The bag is the deepest region that holds at least half. The published bagplot interpolates between two regions instead, so its bag is somewhat smaller and it may report more outliers.
-- **Should a wild item always be an outlier?** It isn't when more than half of the items have depth 1, since the bag is then the hull. In a bell-shaped cloud, that hides it about 80% of the time among 6 items, 40% among 8 and 15% among 10. Along a convex curve, it can happen at any size. Using level 2 as the bag in that case would usually find it, but that bag would hold fewer than half of the items, against rule 7.
+- **Should a wild item always be an outlier?** It isn't when more than half of the items have depth 1, since the bag is then the hull. In a bell-shaped cloud, that hides it about 80% of the time among 6 items, 40% among 8 and 15% among 10. Along a convex curve, it can happen at any size. The alternative is to use level 2 as the bag in that case, but that would hold fewer than half of the items, against rule 7.
 - **How far is "far outside"?** Beyond the bag enlarged three times about the center, as in a bagplot. The caller can choose another factor.
 - **Which point is the center, when many are equally deep?** The center of gravity of the deepest region, which is the usual Tukey median.
 

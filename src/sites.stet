@@ -77,6 +77,7 @@ internal fn Positions.new(points: [Point]) -> Positions {
 
   var indexes = Map<Point, Size>(), found = Positions { distinct: [], of_item: [] }
   for done, point in points {
+    // A later position never moves an earlier one.
     invariant found.are_of(points[..done])
     invariant every key, index in indexes { found.distinct.get(index) == key }
 
