@@ -1,10 +1,7 @@
 # Notes
 
 ## Open questions
-- **Which region holds "the inner half"?** Usually none holds exactly half of the items. The bag is the deepest region that holds at least half. The published bagplot interpolates between two regions instead, so its bag is somewhat smaller and it may report more outliers.
-- **Should a wild item always be an outlier?** It isn't when more than half of the items have depth 1, since the bag is then the hull. In a bell-shaped cloud, that hides it about 80% of the time among 6 items, 40% among 8 and 15% among 10. Along a convex curve, it can happen at any size. The alternative is to use level 2 as the bag in that case, but that would hold fewer than half of the items, against rule 7.
-- **How far is "far outside"?** Beyond the bag enlarged three times about the center, as in a bagplot. The caller can choose another factor.
-- **Which point is the center, when many are equally deep?** The center of gravity of the deepest region, which is the usual Tukey median.
+None.
 
 ## Rules that must always hold
 1. A depth's witness half-plane contains the spot, and exactly that many items, counting duplicates.
@@ -14,12 +11,23 @@
 5. The region of a level is exactly the spots that are at least that deep.
 6. No spot is deeper than the center, and the center doesn't depend on the units of either axis.
 7. The bag holds at least half of the items, and none of those is ever called an outlier.
+8. A point or spot is called an outlier exactly when its distance exceeds the fence factor, and exactly when the fence doesn't contain it. For the items, that's exactly the list of outliers.
+9. The bag lies within the loop, and the loop within the fence.
+10. Stretching, shearing or shifting the data never changes any item's distance.
 
 ## Other rules
+- The bag is the deepest region that holds at least half of the items. It isn't interpolated between two regions, as the published bagplot's is.
+- The center is the center of gravity of the deepest region.
+- The fence factor is 3 unless the caller chooses another. It's at least 1, and has up to two decimal places.
 - Half-planes and regions include their boundaries. So an item counts itself and is at least 1 deep, and an item exactly on the fence isn't an outlier.
 - A spot outside the convex hull has depth 0, as does every spot when there are no items. Level 0 has no region.
 - Many half-planes could be a depth's witness. The one returned has no item on its boundary, apart from any at the spot.
-- A region's corners run counterclockwise, from the leftmost of the lowest.
-- If more than half of the items have depth 1, as is common in a very small scatter, the bag is the hull and there are no outliers.
+- The corners of a region, a fence or a loop run counterclockwise, from the leftmost of the lowest.
+- When the bag is the hull, as it is if more than half of the items have depth 1, no item is an outlier, however wild.
 - If the bag is a segment or a single spot, so is the fence, and every item off the fence is an outlier.
-- A fence factor is at least 1, and has up to two decimal places.
+- A distance is the least factor, 0 or more, by which the bag must be scaled about the center to contain a spot. It's infinite if no factor is enough, and otherwise a fraction in lowest terms.
+- Infinite distances equal each other and exceed all others. In a ranking, ties go to the lower index.
+- A distance that's too large for an F64 rounds to infinity, as a spot's coordinate does. The distance itself is still finite.
+- A reading that's screened isn't added to the items, so it doesn't count toward its own depth.
+- The loop is the convex hull of the bag and the items that aren't outliers.
+- Along a curve, the regions may take nearly cubic time.
