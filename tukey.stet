@@ -7,6 +7,7 @@
 pub module
 
 import ./src/bagplots
+import ./src/distances
 import ./src/grid
 import ./src/levels
 import ./src/plane
@@ -19,6 +20,8 @@ pub type Depth = sweep.Depth
 pub type Region = levels.Region
 pub type Bagplot = bagplots.Bagplot
 pub type FenceFactor = bagplots.FenceFactor
+pub type Distance = distances.Distance
+pub type Fraction = distances.Fraction
 
 // Returns the depth of any spot, which is 0 outside the items' convex hull. It takes n log n time.
 pub fn depth_at(points: [Point], spot: Spot) -> Depth {

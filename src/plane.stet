@@ -237,7 +237,7 @@ fn common_divisor(a: Integer, b: Integer, c: Integer) -> Integer {
   a.magnitude.gcd(b.magnitude).gcd(c.magnitude).to_integer()
 }
 
-fn divide_exactly(number: Integer, divisor: Integer) -> Integer {
+internal fn divide_exactly(number: Integer, divisor: Integer) -> Integer {
   claim divisor.value() != 0 and result.value() * divisor.value() == number.value()
 
   division = number.div_rem_floor(divisor) else panic("a common divisor isn't zero")
@@ -245,11 +245,11 @@ fn divide_exactly(number: Integer, divisor: Integer) -> Integer {
   division.quotient
 }
 
-fn nearest_float(numerator: Integer, denominator: Integer) -> F64 {
+internal fn nearest_float(numerator: Integer, denominator: Integer) -> F64 {
   numerator.divide_to_float(denominator) else (F64(numerator.sign()) * F64.infinity())
 }
 
-fn fraction_text(numerator: Integer, denominator: Integer) -> Text {
+internal fn fraction_text(numerator: Integer, denominator: Integer) -> Text {
   divisor = numerator.magnitude.gcd(denominator.magnitude).to_integer()
   top = divide_exactly(numerator, divisor)
   if divisor == denominator { "{top}" } else { "{top}/{divide_exactly(denominator, divisor)}" }
