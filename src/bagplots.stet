@@ -1,9 +1,11 @@
 // Sums up a scatter as a box plot sums up a list of numbers: by its center, the region that holds
 // its inner half, and the items that lie far outside that.
 
+import ./distances { Distance }
 import ./grid { Point }
 import ./levels { Region }
-import ./plane { Spot, pulling_stays_inside }
+import ./measure
+import ./plane { HalfPlane, Spot, pulling_stays_inside }
 import ./sites { Positions }
 
 // How many times the bag is enlarged to make the fence. Below 1, the fence would be inside the bag.
@@ -12,19 +14,29 @@ pub type FenceFactor = Decimal(2) where it >= 1
 // The fence and its claims both take a factor's units to be percent.
 claim every factor: FenceFactor { (factor.units == 100) == (factor == 1) }
 
-pub data Bagplot {
+pub type Bagplot {
   // Every level's region, from the convex hull inward.
-  regions: List<Region>,
+  pub readonly regions: List<Region>,
 
   // The center of gravity of the deepest region.
-  center: Spot,
+  pub readonly center: Spot,
 
   // The deepest region that holds at least half of the items.
-  bag: Region,
+  pub readonly bag: Region,
 
   // The indexes of the items that are beyond the fence, in rising order.
-  outliers: List<Size>,
+  pub readonly outliers: List<Size>,
+
+  // The half-planes whose intersection is the bag.
+  sides: List<HalfPlane>,
 }
+
+// Returns the least factor by which the bag must be scaled about the center to contain the point.
+// So the center is at 0, and the bag is all that's at 1 or less.
+pub fn Bagplot.distance(self, point: Point) -> Distance { @distance_at(Spot.at(point)) }
+
+// The same as `distance`, for any spot.
+pub fn Bagplot.distance_at(self, spot: Spot) -> Distance { measure.distance(@sides, @center, spot) }
 
 // What's proved of every Bagplot that the package returns.
 pub spec fn Bagplot.is_sound(self, points: [Point]) -> Bool {
@@ -78,7 +90,7 @@ pub fn bagplot(points: [Point], fence_factor: FenceFactor) -> Bagplot? {
   positions = Positions(points)
   bag = regions[bag_index(positions, regions, proof_only(points))]
   outliers = beyond_fence(positions, bag, center, fence_factor, proof_only(points))
-  Bagplot { regions, center, bag, outliers }
+  Bagplot { regions, center, bag, outliers, sides: bag.half_planes() }
 }
 
 // The first region is the hull, which holds every item, and each after it holds no more than the

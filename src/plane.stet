@@ -180,6 +180,11 @@ pub fn HalfPlane.contains_spot(self, spot: Spot) -> Bool {
   @a.mul(spot.x_numerator).add(@b.mul(spot.y_numerator)).compare(@c.mul(spot.denominator)) >= 0
 }
 
+// Returns a multiple of how far inside the spot is.
+internal fn HalfPlane.margin(self, spot: Spot) -> Integer {
+  @a.mul(spot.x_numerator).add(@b.mul(spot.y_numerator)).sub(@c.mul(spot.denominator))
+}
+
 // Moves the boundary to `percent` percent of its distance from `center`. The result is exact for
 // points, but not for the spots between them.
 internal fn HalfPlane.enlarged(self, center: Spot, percent: Int) -> HalfPlane {

@@ -1,12 +1,9 @@
 import tukey { Bagplot, FenceFactor, Point, Spot }
 import ./model { Cell, Distortion, enlarged, huge, on_grid, plain_depth, random_scatter, scatter }
+import ./plots { plot_of }
 
 // The model takes cubic time.
 type Crowd = List<Cell> where it.size <= 50
-
-fn plot_of(points: [Point], fence_factor: FenceFactor = 3) -> Bagplot {
-  tukey.bagplot(points, fence_factor) else panic("there are items")
-}
 
 // A square of side 200 with two items at each corner, and then one item `reach` away on either
 // side.

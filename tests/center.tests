@@ -2,17 +2,9 @@ import tukey { Point, Spot }
 import ./model {
   Cell, Distortion, circle, crossings, on_grid, plain_depth, random_scatter, scatter,
 }
+import ./plots { distorted }
 
 fn center_of(points: [Point]) -> Spot { tukey.center(points) else panic("there are items") }
-
-fn distorted(spot: Spot, by: Distortion) -> Spot {
-  (x, y, denominator) = (spot.x_numerator, spot.y_numerator, spot.denominator)
-  Spot.from_big(
-    x.mul_int(by.xx).add(y.mul_int(by.xy)).add(denominator.mul_int(by.shift_x)),
-    x.mul_int(by.yx).add(y.mul_int(by.yy)).add(denominator.mul_int(by.shift_y)),
-    denominator,
-  )
-}
 
 test "no items have no center" { expect tukey.center([]) is none }
 

@@ -1,0 +1,53 @@
+// Scatters and helpers that the tests of a bagplot share.
+
+import big { Integer }
+import tukey { Bagplot, FenceFactor, Point, Spot }
+import ./model { Distortion, scatter }
+
+pub fn plot_of(points: [Point], fence_factor: FenceFactor = 3) -> Bagplot {
+  tukey.bagplot(points, fence_factor) else panic("there are items")
+}
+
+// The README's items.
+pub fn the_ten() -> List<Point> {
+  scatter([(0, 0), (4, 0), (4, 4), (0, 4), (90, 2), (1, 1), (3, 1), (3, 3), (1, 3), (2, 2)])
+}
+
+pub fn the_ten_sheared() -> List<Point> {
+  the_ten().map(point => Point(2 * point.x + 3 * point.y + 10, 5 - point.y))
+}
+
+pub fn with_segment_bag() -> List<Point> {
+  scatter([(0, 0), (1, 0), (2, 0), (3, 0), (4, 0), (5, 0), (40, 0), (3, 1)])
+}
+
+pub fn with_one_spot_bag() -> List<Point> { scatter([(9, 9), (5, 5), (5, 5), (5, 5), (6, 5)]) }
+
+pub fn with_center_on_boundary() -> List<Point> {
+  scatter([(0, 0), (2, 0), (2, 0), (4, 0), (0, 4), (4, 4)])
+}
+
+pub fn distorted(spot: Spot, by: Distortion) -> Spot {
+  (x, y, denominator) = (spot.x_numerator, spot.y_numerator, spot.denominator)
+  Spot.from_big(
+    x.mul_int(by.xx).add(y.mul_int(by.xy)).add(denominator.mul_int(by.shift_x)),
+    x.mul_int(by.yx).add(y.mul_int(by.yy)).add(denominator.mul_int(by.shift_y)),
+    denominator,
+  )
+}
+
+// Whether the bag would contain the spot, if it were scaled by above / below about the center. This
+// moves the spot the other way instead.
+pub fn scaled_bag_contains(plot: Bagplot, above: Integer, below: Integer, spot: Spot) -> Bool {
+  center = plot.center
+  if above.is_zero() { return spot == center }
+
+  (of_spot, of_center) = (below.mul(center.denominator), above.sub(below).mul(spot.denominator))
+  plot.bag.contains_spot(
+    Spot.from_big(
+      spot.x_numerator.mul(of_spot).add(center.x_numerator.mul(of_center)),
+      spot.y_numerator.mul(of_spot).add(center.y_numerator.mul(of_center)),
+      above.mul(center.denominator).mul(spot.denominator),
+    )
+  )
+}
