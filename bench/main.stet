@@ -2,9 +2,9 @@
 
 import math { tau }
 import random
-import tukey { Point, Spot }
+import tukey { Bagplot, Point, Spot }
 
-type Shape = cloud | timestamps | whole_range | coarse_grid | line | circle | compass
+type Shape = cloud | timestamps | whole_range | coarse_grid | line | circle | rings | compass
 
 fn scatter(shape: Shape, size: Size) -> List<Point> {
   var rng = random.new(1)
@@ -15,8 +15,9 @@ fn scatter(shape: Shape, size: Size) -> List<Point> {
     :whole_range => Point(bell(edit rng, Int.max_value()), bell(edit rng, Int.max_value()))
     :coarse_grid => Point(bell(edit rng, 15), bell(edit rng, 15))
     :line => Point(3 * at, -2 * at)
-    :circle => on_circle(tau * F64(at) / F64(size))
-    :compass => on_circle(F64(rng.below(360)).to_radians())
+    :circle => on_circle(tau * F64(at) / F64(size), 1e9)
+    :rings => on_circle(2.0 * tau * F64(at) / F64(size), if 2 * at < size { 6e8 } else { 1e9 })
+    :compass => on_circle(F64(rng.below(360)).to_radians(), 1e9)
   })
 }
 
@@ -24,8 +25,8 @@ fn bell(edit rng: random.Rng, reach: Int) -> Int { rng.below(reach) - rng.below(
 
 // An odd number of these gives the deepest region a corner for each item, and so a very long
 // center.
-fn on_circle(angle: F64) -> Point {
-  Point(rounded(1e9 * angle.cos()), rounded(1e9 * angle.sin()))
+fn on_circle(angle: F64, radius: F64) -> Point {
+  Point(rounded(radius * angle.cos()), rounded(radius * angle.sin()))
 }
 
 fn rounded(x: F64) -> Int { x.round().to_int() else panic("the radius fits in an Int") }
@@ -34,6 +35,11 @@ fn timed(name: Str, work: fn() -> Int) {
   start = Clock.monotonic()
   answer = work()
   Console.print("  {name}: {answer} in {(Clock.monotonic() - start).ms()} ms")
+}
+
+fn time_plot(plot: Bagplot, points: [Point]) {
+  timed("distances", () => plot.distances(points).size)
+  timed("farthest item", () => plot.ranking(points)[0])
 }
 
 fn usage() -> u8 {
@@ -49,6 +55,12 @@ fn main() -> u8 {
   points = scatter(shape, size)
   timed("depth of the origin", () => tukey.depth_at(points, Spot(0, 0)).count)
   timed("sum of all depths", () => tukey.depths(points).sum(depth => depth.count))
-  timed("level of the bag", () => tukey.bagplot(points)?.bag.level else 0)
+  var plot: Bagplot? = none
+  timed("level of the bag", () => {
+    plot = tukey.bagplot(points)
+    plot?.bag.level else 0
+  })
+
+  if plot is some(made) { time_plot(made, points) }
   0
 }

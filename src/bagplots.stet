@@ -6,6 +6,7 @@ import ./grid { Point }
 import ./levels { Region }
 import ./measure
 import ./plane { HalfPlane, Spot, pulling_stays_inside }
+import ./rankings
 import ./sites { Positions }
 
 // How many times the bag is enlarged to make the fence. Below 1, the fence would be inside the bag.
@@ -37,6 +38,19 @@ pub fn Bagplot.distance(self, point: Point) -> Distance { @distance_at(Spot.at(p
 
 // The same as `distance`, for any spot.
 pub fn Bagplot.distance_at(self, spot: Spot) -> Distance { measure.distance(@sides, @center, spot) }
+
+// Returns each point's distance, in order. The points may be the plot's items or new readings.
+pub fn Bagplot.distances(self, points: [Point]) -> List<Distance> {
+  positions = Positions(points)
+  found = positions.distinct.map(point => @distance(point))
+  positions.of_item.map(index => found[index])
+}
+
+// Returns the points' indexes from farthest to nearest. Ties go to the lower index.
+pub fn Bagplot.ranking(self, points: [Point]) -> List<Size> {
+  positions = Positions(points)
+  rankings.farthest_first(positions.distinct.map(point => @distance(point)), positions.of_item)
+}
 
 // What's proved of every Bagplot that the package returns.
 pub spec fn Bagplot.is_sound(self, points: [Point]) -> Bool {

@@ -4,8 +4,8 @@ import big { Integer }
 import ./plane { divide_exactly, fraction_text, nearest_float }
 
 // The least factor by which the bag must be scaled about the center to contain a spot. It's
-// infinite if no factor is enough.
-pub type Distance = finite(Fraction) | infinite
+// infinite if no factor is enough. A fraction can have thousands of digits, so copies share it.
+pub type Distance = finite(Frozen<Fraction>) | infinite
 
 // A number that's 0 or more. It's always in lowest terms, so two are equal exactly when their
 // values are.
@@ -36,10 +36,10 @@ pub fn Distance.new(numerator: Int, denominator: Int = 1) -> Distance {
 
 internal fn Distance.from_big(numerator: Integer, denominator: Integer) -> Distance {
   divisor = numerator.magnitude.gcd(denominator.magnitude).to_integer()
-  :finite(Fraction {
+  :finite(Frozen.of(Fraction {
     numerator: divide_exactly(numerator, divisor),
     denominator: divide_exactly(denominator, divisor),
-  })
+  }))
 }
 
 // Returns -1, 0 or 1, as this distance is less than, equal to or greater than the other. Infinite

@@ -4,6 +4,7 @@
 import sim
 import tukey { Point, Spot }
 import ./model { Cell, circle, enlarged, huge, on_grid }
+import ./plots { plot_of }
 
 type Call = depth_at | depths | regions | center | bagplot
 type Few = List<Cell> where it.size <= 12
@@ -53,4 +54,15 @@ test "in every call, a repeat costs a few entries in lists, however many corners
 test "the bag and the fence don't test an item's repeats" (first: Cell, rest: Few) {
   points = repeated(enlarged(on_grid([first] + rest), huge), 4)
   expect cost_per_repeat(:bagplot, points) - cost_per_repeat(:center, points) <= 100
+}
+
+test "a repeat's distance and rank cost a few entries in lists, even if the center is very long" {
+  points = circle(31, 1e17) + circle(31, 3e16)
+  plot = plot_of(points)
+  costs = [16, 64].map(times => {
+    items = repeated(points, times)
+    sim.bytes_allocated(() => _ = (plot.distances(items), plot.ranking(items)))
+  })
+
+  expect costs[1] - costs[0] <= 200 * 48 * points.size
 }

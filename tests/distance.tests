@@ -6,10 +6,7 @@ import ./plots {
   with_one_spot_bag, with_segment_bag,
 }
 
-fn distances_of(points: [Point]) -> List<Distance> {
-  plot = plot_of(points)
-  points.map(point => plot.distance(point))
-}
+fn distances_of(points: [Point]) -> List<Distance> { plot_of(points).distances(points) }
 
 // The distance is enough, and a hair less isn't. If it's infinite, not even a vast factor is.
 fn check_is_least(plot: Bagplot, spot: Spot) {
@@ -34,7 +31,7 @@ test "the ten have the same distances when they're sheared" {
 
 test "the fence factor plays no part in a distance" {
   plot = plot_of(the_ten(), 1.5)
-  expect the_ten().map(point => plot.distance(point)) == distances_of(the_ten())
+  expect plot.distances(the_ten()) == distances_of(the_ten())
 }
 
 test "all that's off a segment's line is infinitely far" {
