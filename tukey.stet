@@ -8,6 +8,7 @@ pub module
 
 import ./src/bagplots
 import ./src/distances
+import ./src/fences
 import ./src/grid
 import ./src/levels
 import ./src/plane
@@ -19,6 +20,7 @@ pub type HalfPlane = plane.HalfPlane
 pub type Depth = sweep.Depth
 pub type Region = levels.Region
 pub type Bagplot = bagplots.Bagplot
+pub type Fence = fences.Fence
 pub type FenceFactor = bagplots.FenceFactor
 pub type Distance = distances.Distance
 pub type Fraction = distances.Fraction

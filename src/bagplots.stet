@@ -2,10 +2,11 @@
 // its inner half, and the items that lie far outside that.
 
 import ./distances { Distance }
+import ./fences { Fence }
 import ./grid { Point }
 import ./levels { Region }
 import ./measure
-import ./plane { HalfPlane, Spot, pulling_stays_inside }
+import ./plane { HalfPlane, Spot }
 import ./rankings
 import ./sites { Positions }
 
@@ -24,6 +25,9 @@ pub type Bagplot {
 
   // The deepest region that holds at least half of the items.
   pub readonly bag: Region,
+
+  // The bag, enlarged about the center by the fence factor.
+  pub readonly fence: Fence,
 
   // The indexes of the items that are beyond the fence, in rising order.
   pub readonly outliers: List<Size>,
@@ -103,8 +107,10 @@ pub fn bagplot(points: [Point], fence_factor: FenceFactor) -> Bagplot? {
   center = regions[regions.size - 1].centroid()
   positions = Positions(points)
   bag = regions[bag_index(positions, regions, proof_only(points))]
-  outliers = beyond_fence(positions, bag, center, fence_factor, proof_only(points))
-  Bagplot { regions, center, bag, outliers, sides: bag.half_planes() }
+  sides = bag.half_planes()
+  fence = Fence(bag, sides, center, percent: fence_factor.units)
+  outliers = beyond_fence(positions, fence)
+  Bagplot { regions, center, bag, fence, outliers, sides }
 }
 
 // The first region is the hull, which holds every item, and each after it holds no more than the
@@ -125,39 +131,10 @@ fn holds_half(region: Region, positions: Positions, points: ProofOnly<[Point]>) 
   2 * positions.of_item.count(index => is_held[index]) >= positions.of_item.size
 }
 
-fn beyond_fence(
-  positions: Positions,
-  bag: Region,
-  center: Spot,
-  factor: FenceFactor,
-  points: ProofOnly<[Point]>,
-) -> List<Size> {
-  proved require positions.are_of(points), bag.holds(center)
-  claim are_outside(result, bag, points)
-  claim are_beyond_fence(result, bag, center, factor, points)
-
-  sides = bag.half_planes()
-  fence = sides.map(side => side.enlarged(center, percent: factor.units))
-
-  // The bag is inside the fence, and is much quicker to test.
-  is_beyond = positions.distinct.map(
-    point => not bag.contains(point) and not fence.all(side => side.contains(point))
-  )
-
+fn beyond_fence(positions: Positions, fence: Fence) -> List<Size> {
+  is_beyond = positions.distinct.map(point => not fence.contains(point))
   var outliers = List<Size>()
   for at, index in positions.of_item {
-    invariant are_beyond_fence(outliers, bag, center, factor, points[..at])
-
-    spec point = points[at]
-    spec pulled = center.pull(point, factor.units)
-    prove every side in sides {
-      if bag.holds_point(point) { side.inequality().includes(pulled) }
-    } by {
-      pulling_stays_inside(side.inequality(), center, point, factor.units)
-    }
-
-    prove bag.includes(pulled) == every side in fence { side.inequality().holds(point) }
-
     if is_beyond[index] { outliers.push(at) }
   }
 

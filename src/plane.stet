@@ -79,6 +79,19 @@ internal fn Spot.offset_to(self, point: Point) -> Vector {
   }
 }
 
+// Returns the spot that's `above / below` times as far from `center`, in the same direction.
+internal fn Spot.scaled(self, center: Spot, above: Int, below: Int) -> Spot {
+  proved require above > 0, below > 0
+
+  of_spot = center.denominator.mul_int(above)
+  of_center = @denominator.mul_int(below - above)
+  Spot.from_big(
+    @x_numerator.mul(of_spot).add(center.x_numerator.mul(of_center)),
+    @y_numerator.mul(of_spot).add(center.y_numerator.mul(of_center)),
+    @denominator.mul(center.denominator).mul_int(below),
+  )
+}
+
 // Looking from this spot at `first`, returns 1 if `second` is to the left, -1 if it's to the right,
 // and 0 if the three are in line.
 internal fn Spot.turn(self, first: Point, second: Point) -> Int {
