@@ -1,5 +1,7 @@
-// Times the package on a scatter of a given shape and size, as in `bench cloud 10000`.
+// Times the package on a scatter of a given shape and size, and screens some readings against it,
+// as in `bench cloud 1000 100000`.
 
+import big { Integer }
 import math { tau }
 import random
 import tukey { Bagplot, Point, Spot }
@@ -37,20 +39,37 @@ fn timed(name: Str, work: fn() -> Int) {
   Console.print("  {name}: {answer} in {(Clock.monotonic() - start).ms()} ms")
 }
 
-fn time_plot(plot: Bagplot, points: [Point]) {
+fn time_plot(plot: Bagplot, points: [Point], readings: Size) {
   timed("distances", () => plot.distances(points).size)
   timed("farthest item", () => plot.ranking(points)[0])
+
+  // Each reading is next to an item.
+  var rng = random.new(2)
+  spots = List.filled_by(readings, _ => {
+    item = points[rng.below(points.size)]
+    Spot.from_big(nudged(item.x, edit rng), nudged(item.y, edit rng), Integer.from_int(7))
+  })
+
+  timed("sum of screened depths", () => spots.sum(spot => plot.depth_at(spot)))
+  timed("screened outliers", () => spots.count(spot => plot.is_outlier_at(spot)))
+  timed("screened distances", () => spots.map(spot => plot.distance_at(spot)).size)
+}
+
+// Returns the coordinate in sevenths, moved a little.
+fn nudged(coordinate: Int, edit rng: random.Rng) -> Integer {
+  Integer.from_int(coordinate).mul_int(7).add_int(bell(edit rng, 7))
 }
 
 fn usage() -> u8 {
-  Log.line("usage: bench SHAPE ITEMS, where SHAPE is one of {Shape.all}")
+  Log.line("usage: bench SHAPE ITEMS READINGS, where SHAPE is one of {Shape.all}")
   2
 }
 
 fn main() -> u8 {
-  [shape_name, count] = Env.args() else return usage()
+  [shape_name, count, screened] = Env.args() else return usage()
   shape = Shape.from_name(shape_name) else return usage()
   size = Size.of(count.to_int() else return usage()) else return usage()
+  readings = Size.of(screened.to_int() else return usage()) else return usage()
 
   points = scatter(shape, size)
   timed("depth of the origin", () => tukey.depth_at(points, Spot(0, 0)).count)
@@ -61,6 +80,6 @@ fn main() -> u8 {
     plot?.bag.level else 0
   })
 
-  if plot is some(made) { time_plot(made, points) }
+  if plot is some(made) { time_plot(made, points, readings) }
   0
 }

@@ -56,6 +56,22 @@ pub fn Bagplot.ranking(self, points: [Point]) -> List<Size> {
   rankings.farthest_first(positions.distinct.map(point => @distance(point)), positions.of_item)
 }
 
+// Whether the point is beyond the fence, and so whether its distance exceeds the fence factor.
+pub fn Bagplot.is_outlier(self, point: Point) -> Bool { not @fence.contains(point) }
+
+// The same as `is_outlier`, for any spot.
+pub fn Bagplot.is_outlier_at(self, spot: Spot) -> Bool { not @fence.contains_spot(spot) }
+
+// Returns the point's depth among the plot's items, without adding it to them.
+pub fn Bagplot.depth(self, point: Point) -> Size {
+  @regions.partition_point(region => region.contains(point))
+}
+
+// The same as `depth`, for any spot.
+pub fn Bagplot.depth_at(self, spot: Spot) -> Size {
+  @regions.partition_point(region => region.contains_spot(spot))
+}
+
 // What's proved of every Bagplot that the package returns.
 pub spec fn Bagplot.is_sound(self, points: [Point]) -> Bool {
   levels.are_nested(@regions)

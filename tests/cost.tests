@@ -3,7 +3,7 @@
 
 import sim
 import tukey { Point, Spot }
-import ./model { Cell, circle, enlarged, huge, on_grid }
+import ./model { Cell, circle, enlarged, huge, on_grid, random_scatter }
 import ./plots { plot_of }
 
 type Call = depth_at | depths | regions | center | bagplot
@@ -65,4 +65,18 @@ test "a repeat's distance and rank cost a few entries in lists, even if the cent
   })
 
   expect costs[1] - costs[0] <= 200 * 48 * points.size
+}
+
+test "the cost of screening a reading grows more slowly than the items do" {
+  readings = random_scatter(1, 100, 2_000_000)
+  costs = [100, 400].map(size => {
+    plot = plot_of(random_scatter(2, size, 1_000_000))
+    sim.bytes_allocated(() => {
+      for point in readings {
+        _ = (plot.distance(point), plot.is_outlier(point), plot.depth(point))
+      }
+    })
+  })
+
+  expect costs[1] <= 3 * costs[0] and costs[1] <= 20_000 * readings.size
 }

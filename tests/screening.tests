@@ -1,0 +1,67 @@
+import tukey { Bagplot, Distance, FenceFactor, Point, Spot }
+import ./model { Cell, Small, on_grid, plain_depth }
+import ./plots { plot_of, the_ten, with_center_on_boundary, with_segment_bag }
+
+// Returns a reading's distance, whether it's an outlier, and its depth. A point gets the same
+// answers as its spot.
+fn screen(plot: Bagplot, spot: Spot) -> (Text, Bool, Size) {
+  (distance, is_outlier, depth) =
+    (plot.distance_at(spot), plot.is_outlier_at(spot), plot.depth_at(spot))
+  if spot.point is some(point) {
+    expect (plot.distance(point), plot.is_outlier(point), plot.depth(point))
+      == (distance, is_outlier, depth)
+  }
+
+  ("{distance}", is_outlier, depth)
+}
+
+test "readings are screened against the ten" {
+  plot = plot_of(the_ten())
+  expect screen(plot, Spot(2, 2)) == ("0", false, 5)
+  expect screen(plot, Spot(3, 2)) == ("1/2", false, 3)
+  expect screen(plot, Spot(1, 4, 2)) == ("9/8", false, 1)
+  expect screen(plot, Spot(8, 2)) == ("3", false, 1)
+  expect screen(plot, Spot(9, 2)) == ("7/2", true, 1)
+  expect screen(plot, Spot(9223372036854775807, 2)) == ("9223372036854775805/2", true, 0)
+}
+
+test "a reading in line with a segment can be an outlier" {
+  expect screen(plot_of(with_segment_bag()), Spot(-4, 0)) == ("7/2", true, 0)
+}
+
+test "a reading can be an outlier when the bag is the hull" {
+  plot = plot_of(with_center_on_boundary())
+  expect screen(plot, Spot(2, 8)) == ("2", false, 0)
+  expect screen(plot, Spot(8, 0)) == ("3", false, 0)
+  expect screen(plot, Spot(2, -1)) == ("infinite", true, 0)
+}
+
+// The fence's side runs through (1, -5/3), which is between two points of the grid.
+test "a spot that's just inside the fence isn't an outlier, and one just beyond it is" {
+  plot = plot_of(the_ten())
+  expect screen(plot, Spot(3, -5, 3)) == ("3", false, 0)
+  expect plot.is_outlier_at(Spot(3_000_000, -5_000_001, 3_000_000))
+}
+
+test "outliers, distances, the fence and the bag all agree, and depths match the model" (
+  first: Cell,
+  rest: List<Cell>,
+  x: Small,
+  y: Small,
+) {
+  points = on_grid([first] + rest.first_items(20))
+  factors: List<FenceFactor> = [1, 1.5, 3]
+  for factor in factors {
+    plot = plot_of(points, factor)
+    for at, point in points { expect plot.is_outlier(point) == plot.outliers.has(at) }
+    for (times, denominator) in [(1, 1), (1, 2), (3, 1), (5, 3)] {
+      spot = Spot(times * x, times * y, denominator)
+      (_, is_outlier, depth) = screen(plot, spot)
+      distance = plot.distance_at(spot)
+      expect is_outlier == (distance.compare(Distance(factor.units, 100)) > 0)
+      expect is_outlier == not plot.fence.contains_spot(spot)
+      expect plot.bag.contains_spot(spot) == (distance.compare(Distance(1)) <= 0)
+      expect depth == plain_depth(points, times * x, times * y, denominator)
+    }
+  }
+}
