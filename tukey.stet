@@ -11,6 +11,7 @@ import ./src/distances
 import ./src/fences
 import ./src/grid
 import ./src/levels
+import ./src/loops
 import ./src/plane
 import ./src/sweep
 
@@ -22,6 +23,7 @@ pub type Region = levels.Region
 pub type Bagplot = bagplots.Bagplot
 pub type Fence = fences.Fence
 pub type FenceFactor = bagplots.FenceFactor
+pub type Loop = loops.Loop
 pub type Distance = distances.Distance
 pub type Fraction = distances.Fraction
 

@@ -42,6 +42,8 @@ fn timed(name: Str, work: fn() -> Int) {
 fn time_plot(plot: Bagplot, points: [Point], readings: Size) {
   timed("distances", () => plot.distances(points).size)
   timed("farthest item", () => plot.ranking(points)[0])
+  timed("corners of the fence", () => plot.fence.corners().size)
+  timed("corners of the loop", () => plot.loop().corners().size)
 
   // Each reading is next to an item.
   var rng = random.new(2)

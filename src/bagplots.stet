@@ -5,6 +5,7 @@ import ./distances { Distance }
 import ./fences { Fence }
 import ./grid { Point }
 import ./levels { Region }
+import ./loops { Loop }
 import ./measure
 import ./plane { HalfPlane, Spot }
 import ./rankings
@@ -34,6 +35,9 @@ pub type Bagplot {
 
   // The half-planes whose intersection is the bag.
   sides: List<HalfPlane>,
+
+  // The items without their repeats, for the loop.
+  distinct: List<Point>,
 }
 
 // Returns the least factor by which the bag must be scaled about the center to contain the point.
@@ -70,6 +74,12 @@ pub fn Bagplot.depth(self, point: Point) -> Size {
 // The same as `depth`, for any spot.
 pub fn Bagplot.depth_at(self, spot: Spot) -> Size {
   @regions.partition_point(region => region.contains_spot(spot))
+}
+
+// Returns the convex hull of the bag and the items that aren't outliers. It's worked out on each
+// call, so keep it if you'll use it again.
+pub fn Bagplot.loop(self) -> Loop {
+  Loop.around(@bag, @distinct.filter(point => @fence.contains(point)))
 }
 
 // What's proved of every Bagplot that the package returns.
@@ -126,7 +136,7 @@ pub fn bagplot(points: [Point], fence_factor: FenceFactor) -> Bagplot? {
   sides = bag.half_planes()
   fence = Fence(bag, sides, center, percent: fence_factor.units)
   outliers = beyond_fence(positions, fence)
-  Bagplot { regions, center, bag, fence, outliers, sides }
+  Bagplot { regions, center, bag, fence, outliers, sides, distinct: positions.distinct }
 }
 
 // The first region is the hull, which holds every item, and each after it holds no more than the

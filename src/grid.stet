@@ -45,6 +45,12 @@ internal fn Vector.negated(self) -> Vector {
   Vector { x: @x.neg(), y: @y.neg() }
 }
 
+internal fn Vector.is_up(self) -> Bool {
+  claim result == @value().is_up()
+
+  (@y.sign(), @x.sign()) > (0, 0)
+}
+
 internal fn Vector.cross(self, other: Vector) -> Integer {
   claim result.value() == @value().cross(other.value())
 

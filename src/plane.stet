@@ -79,6 +79,16 @@ internal fn Spot.offset_to(self, point: Point) -> Vector {
   }
 }
 
+// Returns the vector from this spot to another, multiplied by both denominators.
+internal fn Spot.vector_to(self, other: Spot) -> Vector {
+  claim result.value() == @place().to(other.place())
+
+  Vector {
+    x: other.x_numerator.mul(@denominator).sub(@x_numerator.mul(other.denominator)),
+    y: other.y_numerator.mul(@denominator).sub(@y_numerator.mul(other.denominator)),
+  }
+}
+
 // Returns the spot that's `above / below` times as far from `center`, in the same direction.
 internal fn Spot.scaled(self, center: Spot, above: Int, below: Int) -> Spot {
   proved require above > 0, below > 0

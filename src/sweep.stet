@@ -326,6 +326,5 @@ fn is_above(point: Point, spot: Spot) -> Bool {
   claim result == spot.offset(point).is_up()
 
   if spot.point is some(pivot) { return (point.y, point.x) > (pivot.y, pivot.x) }
-  offset = spot.offset_to(point)
-  (offset.y.sign(), offset.x.sign()) > (0, 0)
+  spot.offset_to(point).is_up()
 }

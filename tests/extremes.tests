@@ -1,6 +1,6 @@
 // The proofs only cover calls that return, so these tests look for one that panics instead.
 
-import tukey { FenceFactor, Point, Spot }
+import tukey { Distance, FenceFactor, Point, Spot }
 import ./model { Cell, on_grid }
 
 type Scatter = List<Point> where 1 <= it.size <= 12
@@ -17,6 +17,18 @@ fn check_every_call(points: [Point], fence_factor: FenceFactor) {
     expect region.contains_spot(region.centroid())
     for corner in region.corners() { expect tukey.depth_at(points, corner).count >= region.level }
   }
+
+  expect points.map(point => plot.depth(point)) == depths.map(depth => depth.count)
+  (distances, limit) = (plot.distances(points), Distance(fence_factor.units, 100))
+  expect plot.ranking(points)[..plot.outliers.size].sorted() == plot.outliers
+  hull = plot.loop()
+  for at, point in points {
+    expect plot.outliers.has(at) == (distances[at].compare(limit) > 0)
+    expect plot.outliers.has(at) == not hull.contains(point)
+  }
+
+  for corner in plot.bag.corners() { expect hull.contains_spot(corner) }
+  for corner in hull.corners() + plot.fence.corners() { expect not plot.is_outlier_at(corner) }
 }
 
 // Each of the small grid's seven coordinates stands for one that's next to 0 or to an end of Int.
