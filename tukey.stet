@@ -72,6 +72,8 @@ pub fn center(points: [Point]) -> Spot? {
 // Returns the regions and the center, along with the bag, which holds the inner half of the items,
 // and the outliers, or none if there are no items. An outlier is beyond the fence, which is the bag
 // enlarged `fence_factor` times about the center. It takes about as long as `regions`.
+//
+// The plot's methods say how far out any point is, screen new readings and outline the loop.
 pub fn bagplot(points: [Point], fence_factor: FenceFactor = 3) -> Bagplot? {
   claim terminates
   claim (result is none) == points.is_empty()

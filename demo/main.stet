@@ -1,7 +1,8 @@
 // A program that uses the package. It ranks some parcels by how typical their size and weight are.
 // The kite is neither the longest nor the lightest, but it's far too light for its length.
+// It then screens the next day's parcels against the same plot.
 
-import tukey { Point }
+import tukey { Bagplot, Point, Spot }
 
 data Parcel { name: Text, centimeters: Int, grams: Int }
 
@@ -19,8 +20,34 @@ const parcels: List<Parcel> = [
   Parcel { name: "stool", centimeters: 80, grams: 4100 },
 ]
 
+const arrivals: List<Parcel> = [
+  Parcel { name: "vase", centimeters: 40, grams: 1900 },
+  Parcel { name: "anvil", centimeters: 25, grams: 9000 },
+]
+
+fn Parcel.point(self) -> Point { Point(@centimeters, @grams) }
+
+fn screen(plot: Bagplot, parcel: Parcel) {
+  point = parcel.point()
+  verdict = if plot.is_outlier(point) { "an outlier" } else { "ordinary" }
+  distance = plot.distance(point).to_float().to_fixed(2)
+  Console.print(
+    "new: {parcel.name} is {verdict}, at distance {distance} and depth {plot.depth(point)}"
+  )
+}
+
+// Returns corners as an SVG polygon takes them.
+fn drawn(corners: [Spot]) -> Text {
+  corners
+    .map(corner => {
+      (x, y) = corner.to_floats()
+      "{x.to_fixed(1)},{y.to_fixed(1)}"
+    })
+    .join(" ")
+}
+
 fn main() {
-  points = parcels.map(parcel => Point(parcel.centimeters, parcel.grams))
+  points = parcels.map(parcel => parcel.point())
   for at, depth in tukey.depths(points) {
     Console.print("{parcels[at].name.pad_end(6)} depth {depth.count}, shown by {depth.witness}")
   }
@@ -33,4 +60,13 @@ fn main() {
   )
   Console.print("inner half: level {plot.bag.level}, with corners {plot.bag.corners()}")
   for at in plot.outliers { Console.print("outlier: {parcels[at].name}") }
+
+  distances = plot.distances(points)
+  for at in plot.ranking(points).first_items(3) {
+    Console.print("far out: {parcels[at].name}, at distance {distances[at]}")
+  }
+
+  for parcel in arrivals { screen(plot, parcel) }
+  Console.print("loop: {drawn(plot.loop().corners())}")
+  Console.print("fence: {drawn(plot.fence.corners())}")
 }
