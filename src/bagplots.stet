@@ -2,6 +2,7 @@
 // its inner half, and the items that lie far outside that.
 
 import ./distances { Distance }
+import ./exact { Place }
 import ./fences { Fence }
 import ./grid { Point }
 import ./levels { Region }
@@ -39,13 +40,24 @@ pub type Bagplot {
   // The items without their repeats, for the loop.
   distinct: List<Point>,
 }
+  claim @bag.holds(@center) and @bag.has_sides(@sides)
 
 // Returns the least factor by which the bag must be scaled about the center to contain the point.
 // So the center is at 0, and the bag is all that's at 1 or less.
-pub fn Bagplot.distance(self, point: Point) -> Distance { @distance_at(Spot.at(point)) }
+pub fn Bagplot.distance(self, point: Point) -> Distance {
+  claim terminates
+  claim @has_distance(point.place(), result)
+
+  @distance_at(Spot.at(point))
+}
 
 // The same as `distance`, for any spot.
-pub fn Bagplot.distance_at(self, spot: Spot) -> Distance { measure.distance(@sides, @center, spot) }
+pub fn Bagplot.distance_at(self, spot: Spot) -> Distance {
+  claim terminates
+  claim @has_distance(spot.place(), result)
+
+  measure.distance(@sides, @center, spot, proof_only(@bag))
+}
 
 // Returns each point's distance, in order. The points may be the plot's items or new readings.
 pub fn Bagplot.distances(self, points: [Point]) -> List<Distance> {
@@ -80,6 +92,10 @@ pub fn Bagplot.depth_at(self, spot: Spot) -> Size {
 // call, so keep it if you'll use it again.
 pub fn Bagplot.loop(self) -> Loop {
   Loop.around(@bag, @distinct.filter(point => @fence.contains(point)))
+}
+
+internal spec fn Bagplot.has_distance(self, place: Place, distance: Distance) -> Bool {
+  measure.is_distance(distance, @bag, @center.place(), place)
 }
 
 // What's proved of every Bagplot that the package returns.

@@ -1,6 +1,8 @@
 // How far out a spot is, as a multiple of the way from a bagplot's center to the edge of its bag.
 
 import big { Integer }
+import ./balance { Ratio }
+import ./exact { Pair, scaling_keeps_sign, sign }
 import ./plane { divide_exactly, fraction_text, nearest_float }
 
 // The least factor by which the bag must be scaled about the center to contain a spot. It's
@@ -11,6 +13,7 @@ pub type Distance = finite(Frozen<Fraction>) | infinite
 // values are.
 pub type Fraction { pub readonly numerator: Integer, pub readonly denominator: Integer }
   where numerator.sign() >= 0, denominator.sign() > 0
+  claim @numerator.value() >= 0 and @denominator.value() > 0
 
 pub Fraction is Equal
 
@@ -31,10 +34,16 @@ pub Distance is Shown {
 pub fn Distance.new(numerator: Int, denominator: Int = 1) -> Distance {
   require numerator >= 0, denominator > 0
 
+  claim terminates
+  claim result.is_exactly(numerator, denominator)
+
   Distance.from_big(Integer.from_int(numerator), Integer.from_int(denominator))
 }
 
 internal fn Distance.from_big(numerator: Integer, denominator: Integer) -> Distance {
+  proved require numerator.value() >= 0, denominator.value() > 0
+  claim result.is_exactly(numerator.value(), denominator.value())
+
   divisor = numerator.magnitude.gcd(denominator.magnitude).to_integer()
   :finite(Frozen.of(Fraction {
     numerator: divide_exactly(numerator, divisor),
@@ -45,6 +54,9 @@ internal fn Distance.from_big(numerator: Integer, denominator: Integer) -> Dista
 // Returns -1, 0 or 1, as this distance is less than, equal to or greater than the other. Infinite
 // ones equal each other, and exceed all others.
 pub fn Distance.compare(self, other: Distance) -> Int {
+  claim terminates
+  claim result == sign(other.slope().cross(@slope()))
+
   match (self, other) {
     (:finite(a), :finite(b)) =>
       a.numerator.mul(b.denominator).compare(b.numerator.mul(a.denominator))
@@ -56,8 +68,45 @@ pub fn Distance.compare(self, other: Distance) -> Int {
 
 // Returns the nearest float. That's infinity if the distance is infinite, or too large for an F64.
 pub fn Distance.to_float(self) -> F64 {
+  claim terminates
+
   match self {
     :finite(fraction) => nearest_float(fraction.numerator, fraction.denominator)
     :infinite => F64.infinity()
   }
+}
+
+// The claims above are written in terms of these definitions, which are never compiled.
+
+// A vector whose slope is the distance. An infinite one is upright.
+internal spec fn Distance.slope(self) -> Pair {
+  match self {
+    :finite(fraction) => Pair { x: fraction.denominator.value(), y: fraction.numerator.value() }
+    :infinite => Pair { x: 0, y: 1 }
+  }
+}
+
+internal spec fn Distance.is_exactly(self, numerator: Int, denominator: Int) -> Bool {
+  self is :finite(_) and @slope().y * denominator == numerator * @slope().x
+}
+
+internal spec fn Distance.is_at_most(self, factor: Ratio) -> Bool {
+  @slope().y * factor.bottom <= factor.top * @slope().x
+}
+
+internal proof fn equal_fractions_compare_alike(
+  distance: Distance,
+  numerator: Int,
+  denominator: Int,
+  factor: Ratio,
+) {
+  require distance.is_exactly(numerator, denominator), denominator > 0
+  claim distance.is_at_most(factor) == (numerator * factor.bottom <= factor.top * denominator)
+
+  Pair { x, y } = distance.slope()
+  (own, other) =
+    (factor.top * x - y * factor.bottom, factor.top * denominator - numerator * factor.bottom)
+  prove own * denominator == other * x
+  scaling_keeps_sign(own, denominator)
+  scaling_keeps_sign(other, x)
 }

@@ -23,6 +23,24 @@ internal spec fn Place.to(self, other: Place) -> Pair {
   Pair { x: other.x * @scale - @x * other.scale, y: other.y * @scale - @y * other.scale }
 }
 
+// The place that's some multiple of `step` further on.
+internal spec fn Place.moved(self, step: Pair) -> Place {
+  Place { x: @x + step.x, y: @y + step.y, scale: @scale }
+}
+
+// The place that scaling by above / below about `center` would move to this one.
+internal spec fn Place.pulled(self, center: Place, above: Int, below: Int) -> Place {
+  opaque
+
+  require above > 0
+
+  Place {
+    x: below * center.scale * @x + (above - below) * @scale * center.x,
+    y: below * center.scale * @y + (above - below) * @scale * center.y,
+    scale: above * center.scale * @scale,
+  }
+}
+
 internal spec fn Place.is_at(self, other: Place) -> Bool {
   opaque
 

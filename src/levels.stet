@@ -13,7 +13,7 @@ import ./deep {
   is_deep, item_is_deep,
 }
 import ./edges { Edge, line_through }
-import ./exact { Place }
+import ./exact { Pair, Place }
 import ./grid { Point }
 import ./invariance { Distortion, deep_places_move }
 import ./outlines { is_outline }
@@ -24,6 +24,7 @@ import ./separation { innermost, within_lines_is_deep }
 import ./sites { Site, in_strips, items_outside, tally, weight_outside }
 import ./sweep { Depth, Divider, has_divider, is_lowest_in_line }
 import ./units
+import ./wedges
 
 // The spots whose depth is at least `level`. It's convex, includes its boundary, and is never
 // empty.
@@ -114,10 +115,15 @@ pub fn Region.centroid(self) -> Spot {
   center
 }
 
-internal fn Region.half_planes(self) -> List<HalfPlane> {
-  claim every place: Place {
-    @includes(place) == every side in result { side.inequality().includes(place) }
+// Whether the region is exactly the intersection of these half-planes.
+internal spec fn Region.has_sides(self, sides: [HalfPlane]) -> Bool {
+  every place: Place {
+    @includes(place) == every side in sides { side.inequality().includes(place) }
   }
+}
+
+internal fn Region.half_planes(self) -> List<HalfPlane> {
+  claim @has_sides(result)
 
   @polygon.edges.map(edge => edge.half_plane())
 }

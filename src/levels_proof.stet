@@ -389,3 +389,45 @@ proof fn deepest_regions_are_alike(
     deep_places_move(map, before, after, from, to, region.level)
   }
 }
+
+// In any direction, there's a corner from which a step that way leaves the region.
+internal proof fn region_is_bounded(region: Region, step: Pair) {
+  require not step.is_zero()
+  claim any last: Place {
+    region.includes(last) and not region.includes(last.moved(step))
+  }
+
+  edges = region.polygon.edges
+  facing = Inequality { a: -step.x, b: -step.y, c: 0 }
+  index = edges.find_where(edge => not wedges.heads_before(edge.line(), facing)) else edges.size
+  rings.fitting_heads_between(edges, index, facing)
+  at = rings.wrap(edges, index)
+  (before, own) = (edges[rings.previous(edges, at)].line(), edges[at].line())
+  last = rings.corner(edges, at)
+  rings.corner_is_inside(edges, at)
+  wedges.margin_at_tip(before, own, own)
+  step_leaves_wedge(before, own, last, step)
+  prove region.includes(last) and not region.includes(last.moved(step))
+}
+
+proof fn step_leaves_wedge(first: Inequality, second: Inequality, tip: Place, step: Pair) {
+  spec facing = Inequality { a: -step.x, b: -step.y, c: 0 }
+
+  require not step.is_zero(), wedges.spans(first, second, facing)
+  require first.margin(tip) == 0, second.margin(tip) == 0
+
+  claim not (first.includes(tip.moved(step)) and second.includes(tip.moved(step)))
+
+  (x, y) = (step.x, step.y)
+  prove first.margin(tip.moved(step)) == first.a * x + first.b * y
+  prove second.margin(tip.moved(step)) == second.a * x + second.b * y
+  prove -(x * x + y * y) * wedges.turn(first, second)
+    == (first.a * x + first.b * y) * wedges.turn(facing, second)
+      + (second.a * x + second.b * y) * wedges.turn(first, facing)
+  prove x * x + y * y > 0
+  prove (x * x + y * y) * wedges.turn(first, second) > 0
+  if first.a * x + first.b * y >= 0 and second.a * x + second.b * y >= 0 {
+    mul_nonnegative(first.a * x + first.b * y, wedges.turn(facing, second))
+    mul_nonnegative(second.a * x + second.b * y, wedges.turn(first, facing))
+  }
+}

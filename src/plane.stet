@@ -205,6 +205,8 @@ pub fn HalfPlane.contains_spot(self, spot: Spot) -> Bool {
 
 // Returns a multiple of how far inside the spot is.
 internal fn HalfPlane.margin(self, spot: Spot) -> Integer {
+  claim result.value() == @inequality().margin(spot.place())
+
   @a.mul(spot.x_numerator).add(@b.mul(spot.y_numerator)).sub(@c.mul(spot.denominator))
 }
 
