@@ -10,6 +10,7 @@ import ./loops { Loop }
 import ./measure
 import ./plane { HalfPlane, Spot }
 import ./rankings
+import ./scaling { enlarging_keeps_region }
 import ./sites { Positions }
 
 // How many times the bag is enlarged to make the fence. Below 1, the fence would be inside the bag.
@@ -40,7 +41,8 @@ pub type Bagplot {
   // The items without their repeats, for the loop.
   distinct: List<Point>,
 }
-  claim @bag.holds(@center) and @bag.has_sides(@sides)
+  claim @bag.holds(@center) and @bag.has_sides(@sides) and @fence.enlarges(@bag, @center)
+  claim levels.are_nested(@regions)
 
 // Returns the least factor by which the bag must be scaled about the center to contain the point.
 // So the center is at 0, and the bag is all that's at 1 or less.
@@ -73,19 +75,38 @@ pub fn Bagplot.ranking(self, points: [Point]) -> List<Size> {
 }
 
 // Whether the point is beyond the fence, and so whether its distance exceeds the fence factor.
-pub fn Bagplot.is_outlier(self, point: Point) -> Bool { not @fence.contains(point) }
+pub fn Bagplot.is_outlier(self, point: Point) -> Bool {
+  claim terminates
+  claim result == not @fence.holds_point(point)
+
+  not @fence.contains(point)
+}
 
 // The same as `is_outlier`, for any spot.
-pub fn Bagplot.is_outlier_at(self, spot: Spot) -> Bool { not @fence.contains_spot(spot) }
+pub fn Bagplot.is_outlier_at(self, spot: Spot) -> Bool {
+  claim terminates
+  claim result == not @fence.holds(spot)
+
+  not @fence.contains_spot(spot)
+}
 
 // Returns the point's depth among the plot's items, without adding it to them.
 pub fn Bagplot.depth(self, point: Point) -> Size {
-  @regions.partition_point(region => region.contains(point))
+  claim terminates
+  claim @has_depth(Spot.at(point), result)
+
+  @depth_at(Spot.at(point))
 }
 
 // The same as `depth`, for any spot.
 pub fn Bagplot.depth_at(self, spot: Spot) -> Size {
-  @regions.partition_point(region => region.contains_spot(spot))
+  claim terminates
+  claim @has_depth(spot, result)
+
+  depth = @regions.partition_point(region => region.contains_spot(spot))
+  prove depth == 0 or @regions[depth - 1].holds(spot)
+  prove depth == @regions.size or not @regions[depth].holds(spot)
+  depth
 }
 
 // Returns the convex hull of the bag and the items that aren't outliers. It's worked out on each
@@ -96,6 +117,12 @@ pub fn Bagplot.loop(self) -> Loop {
 
 internal spec fn Bagplot.has_distance(self, place: Place, distance: Distance) -> Bool {
   measure.is_distance(distance, @bag, @center.place(), place)
+}
+
+// Whether the spot is in just the first `depth` regions.
+pub spec fn Bagplot.has_depth(self, spot: Spot, depth: Int) -> Bool {
+  0 <= depth <= @regions.size
+    and every at, region in @regions { region.holds(spot) == (at < depth) }
 }
 
 // What's proved of every Bagplot that the package returns.
@@ -114,6 +141,8 @@ pub spec fn Bagplot.is_sound(self, points: [Point]) -> Bool {
 // Whether the outliers are exactly the items beyond the fence, in rising order.
 pub spec fn Bagplot.has_exact_outliers(self, points: [Point], factor: FenceFactor) -> Bool {
   are_beyond_fence(@outliers, @bag, @center, factor, points)
+    and @fence.has_percent(factor.units)
+    and every at, point in points { @outliers.has(at) == not @fence.holds_point(point) }
 }
 
 spec fn are_beyond_fence(
@@ -128,6 +157,12 @@ spec fn are_beyond_fence(
     and every at, point in points {
       indexes.has(at) == not bag.includes(center.pull(point, factor.units))
     }
+}
+
+spec fn lists_those_beyond(indexes: [Size], fence: Fence, points: [Point]) -> Bool {
+  (every at in indexes { at < points.size })
+    and (every at in 1..indexes.size { indexes[at - 1] < indexes[at] })
+    and every at, point in points { indexes.has(at) == not fence.holds_point(point) }
 }
 
 spec fn items_within(region: Region, points: [Point]) -> Int {
@@ -151,7 +186,16 @@ pub fn bagplot(points: [Point], fence_factor: FenceFactor) -> Bagplot? {
   bag = regions[bag_index(positions, regions, proof_only(points))]
   sides = bag.half_planes()
   fence = Fence(bag, sides, center, percent: fence_factor.units)
-  outliers = beyond_fence(positions, fence)
+  outliers = beyond_fence(positions, fence, proof_only(points))
+  prove every point in points {
+    fence.holds_point(point) == bag.includes(center.pull(point, fence_factor.units))
+      and if bag.holds_point(point) { fence.holds_point(point) }
+  } by {
+    enlarging_keeps_region(bag, center.place(), fence_factor.units, point.place())
+    prove point.place().pulled(center.place(), fence_factor.units, 100)
+      == center.pull(point, fence_factor.units)
+  }
+
   Bagplot { regions, center, bag, fence, outliers, sides, distinct: positions.distinct }
 }
 
@@ -173,10 +217,15 @@ fn holds_half(region: Region, positions: Positions, points: ProofOnly<[Point]>) 
   2 * positions.of_item.count(index => is_held[index]) >= positions.of_item.size
 }
 
-fn beyond_fence(positions: Positions, fence: Fence) -> List<Size> {
+fn beyond_fence(positions: Positions, fence: Fence, points: ProofOnly<[Point]>) -> List<Size> {
+  proved require positions.are_of(points)
+  claim lists_those_beyond(result, fence, points)
+
   is_beyond = positions.distinct.map(point => not fence.contains(point))
   var outliers = List<Size>()
   for at, index in positions.of_item {
+    invariant lists_those_beyond(outliers, fence, points[..at])
+
     if is_beyond[index] { outliers.push(at) }
   }
 

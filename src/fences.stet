@@ -1,8 +1,10 @@
 // The bag, enlarged about the center. All that's beyond it is an outlier.
 
+import ./exact { Place }
 import ./grid { Point }
-import ./levels { Region }
+import ./levels { Region, same_place_same_region }
 import ./plane { HalfPlane, Spot }
+import ./scaling { enlarging_keeps_region }
 
 // It's convex and includes its boundary. It's a segment or one spot if the bag is.
 pub type Fence {
@@ -13,22 +15,70 @@ pub type Fence {
   // Its sides, rounded in a way that's exact for points, but not for the spots between them.
   grid_sides: List<HalfPlane>,
 } where percent >= 100
+  claim @bag.holds(@center)
+  claim every point: Point {
+    @bag.includes(@center.pull(point, @percent))
+      == every side in @grid_sides { side.inequality().holds(point) }
+  }
 
-// `sides` are the bag's.
+// What `contains` and `contains_spot` return, for claims to use.
+pub spec fn Fence.holds_point(self, point: Point) -> Bool { @includes(point.place()) }
+pub spec fn Fence.holds(self, spot: Spot) -> Bool { @includes(spot.place()) }
+
+internal spec fn Fence.includes(self, place: Place) -> Bool {
+  @bag.includes(place.pulled(@center.place(), @percent, 100))
+}
+
+internal spec fn Fence.enlarges(self, bag: Region, center: Spot) -> Bool {
+  identical(@bag, bag) and @center == center
+}
+
+pub spec fn Fence.has_percent(self, percent: Int) -> Bool { @percent == percent }
+
+// Whether these are the bag's corners, in the same order, each moved outward.
+pub spec fn Fence.has_outline(self, corners: [Spot]) -> Bool {
+  any inner: List<Spot> {
+    @bag.has_outline(inner) and corners.size == inner.size and every at, corner in corners {
+      corner.place().is_at(inner[at].place().pulled(@center.place(), 100, @percent))
+    }
+  }
+}
+
 internal fn Fence.new(bag: Region, sides: [HalfPlane], center: Spot, percent: Int) -> Fence {
+  proved require bag.has_sides(sides), bag.holds(center), percent >= 100
+  claim result.enlarges(bag, center) and result.has_percent(percent)
+
   Fence { bag, center, percent, grid_sides: sides.map(side => side.enlarged(center, percent)) }
 }
 
 pub fn Fence.contains(self, point: Point) -> Bool {
+  claim terminates
+  claim result == @holds_point(point)
+
+  proof enlarging_keeps_region(@bag, @center.place(), @percent, point.place())
+  prove point.place().pulled(@center.place(), @percent, 100) == @center.pull(point, @percent)
+
   // The bag is inside the fence, and is much quicker to test.
   @bag.contains(point) or @grid_sides.all(side => side.contains(point))
 }
 
 pub fn Fence.contains_spot(self, spot: Spot) -> Bool {
-  @bag.contains_spot(spot.scaled(@center, 100, @percent))
+  claim terminates
+  claim result == @holds(spot)
+
+  pulled = spot.scaled(@center, 100, @percent)
+  proof same_place_same_region(
+    @bag,
+    pulled.place(),
+    spot.place().pulled(@center.place(), @percent, 100),
+  )
+  @bag.contains_spot(pulled)
 }
 
 // Returns the outline, just as a Region's `corners` does. It may reach beyond the range of Int.
 pub fn Fence.corners(self) -> List<Spot> {
+  claim terminates
+  claim @has_outline(result)
+
   @bag.corners().map(corner => corner.scaled(@center, @percent, 100))
 }

@@ -36,6 +36,8 @@ pub spec fn Region.holds(self, spot: Spot) -> Bool { @polygon.holds(spot.place()
 
 internal spec fn Region.includes(self, place: Place) -> Bool { @polygon.holds(place) }
 
+internal spec fn Region.lines(self) -> [Inequality] { @polygon.edges.map(edge => edge.line()) }
+
 // Whether the region is exactly the convex hull of these corners, and they're in order.
 pub spec fn Region.has_outline(self, corners: [Spot]) -> Bool {
   is_outline(corners, @polygon.edges)

@@ -431,3 +431,18 @@ proof fn step_leaves_wedge(first: Inequality, second: Inequality, tip: Place, st
     mul_nonnegative(second.a * x + second.b * y, wedges.turn(first, facing))
   }
 }
+
+internal proof fn same_place_same_region(region: Region, place: Place, other: Place) {
+  require place.is_at(other)
+  claim region.includes(place) == region.includes(other)
+
+  prove every edge in region.polygon.edges { edge.holds(place) == edge.holds(other) } by {
+    wedges.same_place_same_side(edge.line(), place, other)
+  }
+}
+
+internal proof fn region_has_lines(region: Region) {
+  claim every place: Place {
+    region.includes(place) == every line in region.lines() { line.includes(place) }
+  }
+}

@@ -92,6 +92,7 @@ internal fn Spot.vector_to(self, other: Spot) -> Vector {
 // Returns the spot that's `above / below` times as far from `center`, in the same direction.
 internal fn Spot.scaled(self, center: Spot, above: Int, below: Int) -> Spot {
   proved require above > 0, below > 0
+  claim result.place().is_at(@place().pulled(center.place(), below, above))
 
   of_spot = center.denominator.mul_int(above)
   of_center = @denominator.mul_int(below - above)
@@ -379,13 +380,4 @@ proof fn multiples_agree(small: Inequality, large: Inequality, scale: Int) {
   }
 
   claim every place: Place { small.includes(place) == large.includes(place) }
-}
-
-internal proof fn pulling_stays_inside(half: Inequality, center: Spot, point: Point, percent: Int) {
-  require half.includes(center.place()), half.includes(point.place()), percent >= 100
-  claim half.includes(center.pull(point, percent))
-
-  prove half.margin(center.pull(point, percent))
-    == (percent - 100) * half.margin(center.place())
-      + 100 * center.denominator.value() * half.margin(point.place())
 }

@@ -2,7 +2,7 @@
 
 import ./balance { Ratio }
 import ./exact { Place, scaling_keeps_sign }
-import ./levels { Region, region_is_bounded }
+import ./levels { Region, region_has_lines, region_is_bounded }
 import ./plane { HalfPlane, Inequality }
 import ./wedges { same_place_same_side }
 
@@ -98,4 +98,25 @@ proof fn shrunk_side_faces_step(half: Inequality, center: Place, factor: Ratio, 
 
   prove scaled_margin(half, center, factor, place) == rise * factor.bottom
   scaling_keeps_sign(rise, factor.bottom)
+}
+
+internal proof fn enlarging_keeps_region(
+  region: Region,
+  center: Place,
+  percent: Int,
+  place: Place,
+) {
+  require region.includes(center), percent >= 100
+  claim if region.includes(place) { region.includes(place.pulled(center, percent, 100)) }
+
+  region_has_lines(region)
+  prove every line in region.lines() {
+    if line.includes(center) and line.includes(place) {
+      line.includes(place.pulled(center, percent, 100))
+    }
+  } by {
+    pulling_scales_margin(line, center, Ratio { top: percent, bottom: 100 }, place)
+    mul_nonnegative(100 * center.scale, line.margin(place))
+    mul_nonnegative((percent - 100) * place.scale, line.margin(center))
+  }
 }
