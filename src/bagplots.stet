@@ -63,6 +63,9 @@ pub fn Bagplot.distance_at(self, spot: Spot) -> Distance {
 
 // Returns each point's distance, in order. The points may be the plot's items or new readings.
 pub fn Bagplot.distances(self, points: [Point]) -> List<Distance> {
+  claim terminates
+  claim @has_distances(points, result)
+
   positions = Positions(points)
   found = positions.distinct.map(point => @distance(point))
   positions.of_item.map(index => found[index])
@@ -70,8 +73,15 @@ pub fn Bagplot.distances(self, points: [Point]) -> List<Distance> {
 
 // Returns the points' indexes from farthest to nearest. Ties go to the lower index.
 pub fn Bagplot.ranking(self, points: [Point]) -> List<Size> {
+  claim terminates
+  claim any distances: List<Distance> {
+    @has_distances(points, distances) and rankings.is_ranking(result, distances)
+  }
+
   positions = Positions(points)
-  rankings.farthest_first(positions.distinct.map(point => @distance(point)), positions.of_item)
+  found = positions.distinct.map(point => @distance(point))
+  prove @has_distances(points, positions.of_item.map(index => found[index]))
+  rankings.farthest_first(found, positions.of_item)
 }
 
 // Whether the point is beyond the fence, and so whether its distance exceeds the fence factor.
@@ -117,6 +127,11 @@ pub fn Bagplot.loop(self) -> Loop {
 
 internal spec fn Bagplot.has_distance(self, place: Place, distance: Distance) -> Bool {
   measure.is_distance(distance, @bag, @center.place(), place)
+}
+
+pub spec fn Bagplot.has_distances(self, points: [Point], distances: [Distance]) -> Bool {
+  distances.size == points.size
+    and every at, point in points { @has_distance(point.place(), distances[at]) }
 }
 
 // Whether the spot is in just the first `depth` regions.

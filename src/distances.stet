@@ -2,7 +2,7 @@
 
 import big { Integer }
 import ./balance { Ratio }
-import ./exact { Pair, scaling_keeps_sign, sign }
+import ./exact { Pair, headings_are_ordered, scaling_keeps_sign, sign }
 import ./plane { divide_exactly, fraction_text, nearest_float }
 
 // The least factor by which the bag must be scaled about the center to contain a spot. It's
@@ -56,6 +56,7 @@ internal fn Distance.from_big(numerator: Integer, denominator: Integer) -> Dista
 pub fn Distance.compare(self, other: Distance) -> Int {
   claim terminates
   claim result == sign(other.slope().cross(@slope()))
+  claim (result > 0) == @exceeds(other) and (result < 0) == other.exceeds(self)
 
   match (self, other) {
     (:finite(a), :finite(b)) =>
@@ -109,4 +110,18 @@ internal proof fn equal_fractions_compare_alike(
   prove own * denominator == other * x
   scaling_keeps_sign(own, denominator)
   scaling_keeps_sign(other, x)
+}
+
+internal spec fn Distance.exceeds(self, other: Distance) -> Bool {
+  opaque
+
+  other.slope().precedes(@slope())
+}
+
+internal proof fn distances_are_ordered(a: Distance, b: Distance, c: Distance) {
+  about a.exceeds(c), b.exceeds(c)
+  claim not (a.exceeds(c) and c.exceeds(a))
+  claim if a.exceeds(c) { a.exceeds(b) or b.exceeds(c) }
+
+  headings_are_ordered(c.slope(), b.slope(), a.slope())
 }
