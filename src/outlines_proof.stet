@@ -63,7 +63,7 @@ proof fn between_runs_along(half: Inequality, low: Place, middle: Place, high: P
   parallels_turn_alike(half.boundary(), first, second)
 }
 
-proof fn parallels_turn_alike(from: Pair, first: Pair, second: Pair) {
+internal proof fn parallels_turn_alike(from: Pair, first: Pair, second: Pair) {
   require first.is_up(), second.is_up(), first.cross(second) == 0
   claim sign(from.cross(first)) == sign(from.cross(second))
 
