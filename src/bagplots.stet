@@ -3,12 +3,12 @@
 
 import ./distances { Distance }
 import ./exact { Place }
-import ./fences { Fence }
+import ./fences { Fence, loop_is_between }
 import ./grid { Point }
 import ./levels { Region }
-import ./loops { Loop }
+import ./loops { Loop, surrounds }
 import ./measure
-import ./plane { HalfPlane, Spot }
+import ./plane { HalfPlane, Inequality, Spot }
 import ./rankings
 import ./scaling { enlarging_keeps_region }
 import ./sites { Positions }
@@ -122,7 +122,39 @@ pub fn Bagplot.depth_at(self, spot: Spot) -> Size {
 // Returns the convex hull of the bag and the items that aren't outliers. It's worked out on each
 // call, so keep it if you'll use it again.
 pub fn Bagplot.loop(self) -> Loop {
-  Loop.around(@bag, @distinct.filter(point => @fence.contains(point)))
+  claim terminates
+  claim every points: List<Point> {
+    if @has_items(points) { @has_loop(result, points) }
+  }
+
+  // The bag lies within the loop, and the loop within the fence.
+  claim every spot: Spot {
+    if @bag.holds(spot) { result.holds(spot) }
+  }
+
+  claim every spot: Spot {
+    if result.holds(spot) { @fence.holds(spot) }
+  }
+
+  ordinary = @distinct.filter(point => @fence.contains(point))
+  found = Loop.around(@bag, ordinary)
+  prove every spot: Spot {
+    (not @bag.holds(spot) or found.holds(spot)) and (not found.holds(spot) or @fence.holds(spot))
+  } by {
+    loop_is_between(@bag, found, @fence, ordinary, spot.place())
+  }
+
+  prove every points: List<Point> {
+    if @has_items(points) { @has_loop(found, points) }
+  } by {
+    held = points.filter(point => @fence.holds_point(point))
+    prove every point: Point { held.has(point) == ordinary.has(point) }
+    prove every half: Inequality {
+      surrounds(half, @bag, held) == surrounds(half, @bag, ordinary)
+    }
+  }
+
+  found
 }
 
 internal spec fn Bagplot.has_distance(self, place: Place, distance: Distance) -> Bool {
@@ -132,6 +164,15 @@ internal spec fn Bagplot.has_distance(self, place: Place, distance: Distance) ->
 pub spec fn Bagplot.has_distances(self, points: [Point], distances: [Distance]) -> Bool {
   distances.size == points.size
     and every at, point in points { @has_distance(point.place(), distances[at]) }
+}
+
+// Whether the plot was made from these points, leaving aside their order and repeats.
+pub spec fn Bagplot.has_items(self, points: [Point]) -> Bool {
+  every point: Point { @distinct.has(point) == points.has(point) }
+}
+
+pub spec fn Bagplot.has_loop(self, hull: Loop, points: [Point]) -> Bool {
+  hull.is_hull_of(@bag, points.filter(point => @fence.holds_point(point)))
 }
 
 // Whether the spot is in just the first `depth` regions.
@@ -151,6 +192,7 @@ pub spec fn Bagplot.is_sound(self, points: [Point]) -> Bool {
     and (@bag.level == @regions.size
       or 2 * items_within(@regions[@bag.level], points) < points.size)
     and are_outside(@outliers, @bag, points)
+    and @has_items(points)
 }
 
 // Whether the outliers are exactly the items beyond the fence, in rising order.

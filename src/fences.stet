@@ -2,9 +2,10 @@
 
 import ./exact { Place }
 import ./grid { Point }
-import ./levels { Region, same_place_same_region }
+import ./levels { Region, region_has_lines, same_place_same_region }
+import ./loops { Loop, surrounds }
 import ./plane { HalfPlane, Spot }
-import ./scaling { enlarging_keeps_region }
+import ./scaling { enlarged, enlarging_keeps_region, enlarging_undoes_pulling }
 
 // It's convex and includes its boundary. It's a segment or one spot if the bag is.
 pub type Fence {
@@ -81,4 +82,34 @@ pub fn Fence.corners(self) -> List<Spot> {
   claim @has_outline(result)
 
   @bag.corners().map(corner => corner.scaled(@center, @percent, 100))
+}
+
+// Each of the fence's sides is a half-plane that includes the bag and the points, and so their
+// hull.
+internal proof fn loop_is_between(
+  bag: Region,
+  hull: Loop,
+  fence: Fence,
+  points: [Point],
+  place: Place,
+) {
+  require identical(bag, fence.bag), hull.is_hull_of(bag, points)
+  require every point in points { fence.holds_point(point) }
+  claim if bag.includes(place) { hull.includes(place) }
+  claim if hull.includes(place) { fence.includes(place) }
+
+  (center, percent) = (fence.center.place(), fence.percent)
+  region_has_lines(bag)
+  prove every inner: Place {
+    if bag.includes(inner) { fence.includes(inner) }
+  } by {
+    enlarging_keeps_region(bag, center, percent, inner)
+  }
+
+  prove every line in bag.lines() {
+    if hull.includes(place) { line.includes(place.pulled(center, percent, 100)) }
+  } by {
+    enlarging_undoes_pulling(line, center, percent)
+    prove surrounds(enlarged(line, center, percent), bag, points)
+  }
 }

@@ -442,7 +442,17 @@ internal proof fn same_place_same_region(region: Region, place: Place, other: Pl
 }
 
 internal proof fn region_has_lines(region: Region) {
+  claim every line in region.lines() { line.is_half_plane() }
   claim every place: Place {
     region.includes(place) == every line in region.lines() { line.includes(place) }
   }
+}
+
+internal proof fn corners_span_region(region: Region, corners: [Spot], half: Inequality) {
+  require region.has_outline(corners), half.is_half_plane()
+  claim (every corner in corners { half.includes(corner.place()) }) == every place: Place {
+    if region.includes(place) { half.includes(place) }
+  }
+
+  prove every corner in corners { region.includes(corner.place()) }
 }

@@ -120,3 +120,23 @@ internal proof fn enlarging_keeps_region(
     mul_nonnegative((percent - 100) * place.scale, line.margin(center))
   }
 }
+
+// The half-plane, scaled by `percent` percent about `center`.
+internal spec fn enlarged(half: Inequality, center: Place, percent: Int) -> Inequality {
+  opaque
+
+  scale = 100 * center.scale
+  Inequality {
+    a: half.a * scale,
+    b: half.b * scale,
+    c: half.c * scale - (percent - 100) * half.margin(center),
+  }
+}
+
+internal proof fn enlarging_undoes_pulling(half: Inequality, center: Place, percent: Int) {
+  require percent > 0, half.is_half_plane()
+  claim enlarged(half, center, percent).is_half_plane()
+  claim every place: Place {
+    enlarged(half, center, percent).margin(place) == half.margin(place.pulled(center, percent, 100))
+  }
+}

@@ -74,11 +74,13 @@ internal spec fn Positions.are_of(self, points: [Point]) -> Bool {
 
 internal fn Positions.new(points: [Point]) -> Positions {
   claim result.are_of(points)
+  claim every point in result.distinct { points.has(point) }
 
   var indexes = Map<Point, Size>(), found = Positions { distinct: [], of_item: [] }
   for done, point in points {
     // A later position never moves an earlier one.
     invariant found.are_of(points[..done])
+    invariant every own in found.distinct { points.has(own) }
     invariant every key, index in indexes { found.distinct.get(index) == key }
 
     index = indexes.get_or_insert(point, found.distinct.size)
