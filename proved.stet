@@ -2,7 +2,10 @@
 
 import ./src/invariance { Distortion, depths_agree, exact_on_grid, spot_depths_agree }
 import ./src/levels { center_is_deepest, centers_agree, regions_agree_with_depth }
-import ./tukey { Depth, Point, Spot }
+import ./src/plot_laws {
+  bag_is_at_one, distances_agree, fence_is_at_factor, screened_depth_is_exact,
+}
+import ./tukey { Depth, Distance, FenceFactor, Point, Spot }
 
 // Stretching, shearing or shifting the data never changes any item's depth.
 pub fn both_depths(before: [Point], after: [Point], at: Size) -> (Depth, Depth) {
@@ -88,4 +91,78 @@ pub fn both_centers(before: [Point], after: [Point]) -> (Spot, Spot)? {
   }
 
   (center, moved)
+}
+
+// A spot is an outlier exactly when its distance exceeds the fence factor, and exactly when the
+// fence doesn't contain it. It's in the bag exactly when its distance is at most 1.
+pub fn outliers_match_distance(points: [Point], factor: FenceFactor, spot: Spot) -> Bool {
+  claim result
+
+  plot = tukey.bagplot(points, factor) else return points.is_empty()
+  (distance, limit, one) = (plot.distance_at(spot), Distance(factor.units, 100), Distance(1))
+  proof fence_is_at_factor(plot, factor.units, limit, spot, distance)
+  proof bag_is_at_one(plot, one, spot, distance)
+
+  plot.is_outlier_at(spot) == (distance.compare(limit) > 0)
+    and plot.is_outlier_at(spot) == not plot.fence.contains_spot(spot)
+    and plot.bag.contains_spot(spot) == (distance.compare(one) <= 0)
+}
+
+// The same holds of a point, and for the items, that's exactly the list of outliers.
+pub fn point_outliers_match_distance(
+  points: [Point],
+  factor: FenceFactor,
+  point: Point,
+  at: Size,
+) -> Bool {
+  claim result
+
+  plot = tukey.bagplot(points, factor) else return points.is_empty()
+  (distance, limit) = (plot.distance(point), Distance(factor.units, 100))
+  proof fence_is_at_factor(plot, factor.units, limit, Spot.at(point), distance)
+
+  plot.is_outlier(point) == (distance.compare(limit) > 0)
+    and plot.is_outlier(point) == not plot.fence.contains(point)
+    and (points.get(at) != point or plot.is_outlier(point) == plot.outliers.has(at))
+}
+
+// A plot gives a spot the same depth as its items do.
+pub fn screening_matches_depth(points: [Point], factor: FenceFactor, spot: Spot) -> Bool {
+  claim result
+
+  plot = tukey.bagplot(points, factor) else return points.is_empty()
+  (screened, depth) = (plot.depth_at(spot), tukey.depth_at(points, spot))
+  proof screened_depth_is_exact(plot, points, spot, screened, depth)
+
+  screened == depth.count
+}
+
+// A change of units never changes an item's distance. Nor does any other distortion, provided that
+// the center moves with the data. This returns the two centers, and how the two distances compare.
+pub fn compare_distances(before: [Point], after: [Point], at: Size) -> (Spot, Spot, Int)? {
+  require at < before.size, at < after.size
+  claim result is not none
+  claim every map: Distortion {
+    if result is some((center, moved, order)) and map.turns(before, after) {
+      if map.changes_units() or map.takes(center, moved) { order == 0 }
+    }
+  }
+
+  plots = (try tukey.bagplot(before), try tukey.bagplot(after))
+  distances = (plots.0.distance(before[at]), plots.1.distance(after[at]))
+  order = distances.0.compare(distances.1)
+  prove every map: Distortion {
+    if map.turns(before, after)
+        and (map.changes_units() or map.takes(plots.0.center, plots.1.center)) {
+      order == 0
+    }
+  } by {
+    if map.changes_units() {
+      centers_agree(map, before, after, plots.0.center, plots.1.center)
+    }
+
+    distances_agree(map, before, after, at, plots, distances)
+  }
+
+  (plots.0.center, plots.1.center, order)
 }

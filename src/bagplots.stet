@@ -222,7 +222,7 @@ spec fn lists_those_beyond(indexes: [Size], fence: Fence, points: [Point]) -> Bo
     and every at, point in points { indexes.has(at) == not fence.holds_point(point) }
 }
 
-spec fn items_within(region: Region, points: [Point]) -> Int {
+internal spec fn items_within(region: Region, points: [Point]) -> Int {
   points.count(point => region.holds_point(point))
 }
 

@@ -178,6 +178,13 @@ internal proof fn deep_places_move(
   }
 }
 
+internal proof fn item_is_carried(map: Distortion, before: [Point], after: [Point], at: Int) {
+  require map.turns(before, after), 0 <= at < before.size
+  claim map.carries(before[at].place(), after[at].place())
+
+  prove map.divisor > 0 and map.moves(before[at], after[at])
+}
+
 internal proof fn source_has_same_margin(map: Distortion, half: Inequality, place: Place) {
   require map.divisor > 0
   claim map.source(half).margin(place) == half.margin(map.forward(place))

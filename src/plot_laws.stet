@@ -1,0 +1,204 @@
+// Why a bagplot's answers agree with each other, and why its distances don't change when the data
+// is distorted. None of this is compiled.
+
+import ./bagplots { Bagplot, items_within }
+import ./balance { Ratio }
+import ./deep { depth_decides_levels, is_deep }
+import ./distances { Distance }
+import ./exact { Place, scaling_keeps_sign }
+import ./grid { Point }
+import ./invariance { Distortion, deep_places_move, item_is_carried }
+import ./levels { same_place_same_region }
+import ./plane { Spot }
+import ./scaling { reaches }
+import ./sweep { Depth }
+
+proof fn limit_is_a_factor(distance: Distance, limit: Distance, factor: Ratio) {
+  require limit.is_exactly(factor.top, factor.bottom)
+  claim distance.exceeds(limit) == not distance.is_at_most(factor)
+
+  (own, other) = (distance.slope(), limit.slope())
+  gap = own.y * factor.bottom - factor.top * own.x
+  prove other.cross(own) * factor.bottom == gap * other.x
+  scaling_keeps_sign(gap, other.x)
+  scaling_keeps_sign(other.cross(own), factor.bottom)
+}
+
+pub proof fn fence_is_at_factor(
+  plot: Bagplot,
+  percent: Int,
+  limit: Distance,
+  spot: Spot,
+  distance: Distance,
+) {
+  require plot.fence.has_percent(percent), limit.is_exactly(percent, 100)
+  require plot.has_distance(spot.place(), distance)
+  claim plot.fence.holds(spot) == not distance.exceeds(limit)
+
+  factor = Ratio { top: percent, bottom: 100 }
+  limit_is_a_factor(distance, limit, factor)
+  prove distance.is_at_most(factor) == reaches(plot.bag, plot.center.place(), factor, spot.place())
+}
+
+pub proof fn bag_is_at_one(plot: Bagplot, one: Distance, spot: Spot, distance: Distance) {
+  require one.is_exactly(1, 1), plot.has_distance(spot.place(), distance)
+  claim plot.bag.holds(spot) == not distance.exceeds(one)
+
+  factor = Ratio { top: 1, bottom: 1 }
+  limit_is_a_factor(distance, one, factor)
+  prove distance.is_at_most(factor) == reaches(plot.bag, plot.center.place(), factor, spot.place())
+  same_place_same_region(plot.bag, spot.place(), spot.place().pulled(plot.center.place(), 1, 1))
+}
+
+pub proof fn screened_depth_is_exact(
+  plot: Bagplot,
+  points: [Point],
+  spot: Spot,
+  count: Int,
+  depth: Depth,
+) {
+  require plot.is_sound(points), plot.has_depth(spot, count), depth.is_exact(points, spot)
+  claim count == depth.count
+
+  depth_decides_levels(depth, points, spot, count)
+  depth_decides_levels(depth, points, spot, count + 1)
+  if count > 0 {
+    prove plot.regions[count - 1].holds(spot) and plot.regions[count - 1].is_exact(points)
+  }
+
+  if count < plot.regions.size {
+    prove not plot.regions[count].holds(spot) and plot.regions[count].is_exact(points)
+  }
+}
+
+spec fn deep_items(points: [Point], level: Int) -> Int {
+  points.count(point => is_deep(points, point.place(), level))
+}
+
+proof fn bag_has_middle_level(plot: Bagplot, points: [Point], deeper: Int) {
+  require plot.is_sound(points), points.size > 0, deeper > plot.bag.level
+  claim 2 * deep_items(points, plot.bag.level) >= points.size
+  claim 2 * deep_items(points, deeper) < points.size
+
+  level = plot.bag.level
+  prove plot.bag.is_exact(points)
+  prove items_within(plot.bag, points) == deep_items(points, level)
+  prove deep_items(points, deeper) <= deep_items(points, level + 1)
+  if level < plot.regions.size {
+    prove plot.regions[level].is_exact(points) and plot.regions[level].level == level + 1
+    prove items_within(plot.regions[level], points) == deep_items(points, level + 1)
+  } else {
+    prove deep_items(points, level + 1) == 0
+  }
+}
+
+proof fn deep_items_stay(map: Distortion, before: [Point], after: [Point], level: Int) {
+  require map.turns(before, after)
+  claim deep_items(before, level) == deep_items(after, level)
+
+  prove every at in 0..before.size {
+    is_deep(before, before[at].place(), level) == is_deep(after, after[at].place(), level)
+  } by {
+    item_is_carried(map, before, after, at)
+    deep_places_move(map, before, after, before[at].place(), after[at].place(), level)
+  }
+}
+
+proof fn bags_have_one_level(
+  map: Distortion,
+  before: [Point],
+  after: [Point],
+  first: Bagplot,
+  second: Bagplot,
+) {
+  require map.turns(before, after), before.size > 0, first.is_sound(before), second.is_sound(after)
+  claim first.bag.level == second.bag.level
+
+  (own, other) = (first.bag.level, second.bag.level)
+  bag_has_middle_level(first, before, max(own + 1, other))
+  bag_has_middle_level(second, after, max(other + 1, own))
+  deep_items_stay(map, before, after, max(own, other))
+}
+
+proof fn pulling_is_carried(
+  map: Distortion,
+  center: Place,
+  new_center: Place,
+  from: Place,
+  to: Place,
+  factor: Ratio,
+) {
+  require map.carries(center, new_center), map.carries(from, to), factor.top > 0
+  claim map.carries(
+    from.pulled(center, factor.top, factor.bottom),
+    to.pulled(new_center, factor.top, factor.bottom),
+  )
+
+  Ratio { top, bottom } = factor
+  (middle, moved) = (map.forward(center), map.forward(from))
+  prove middle.to(new_center).is_zero() and moved.to(to).is_zero()
+  gap = map.forward(from.pulled(center, top, bottom)).to(to.pulled(new_center, top, bottom))
+  of_place = top * bottom * center.scale * new_center.scale
+  of_center = top * (top - bottom) * from.scale * to.scale
+  prove gap.x == of_place * moved.to(to).x + of_center * middle.to(new_center).x
+  prove gap.y == of_place * moved.to(to).y + of_center * middle.to(new_center).y
+}
+
+// If one distance exceeded the other, a factor between the two would tell them apart.
+proof fn factors_decide_order(first: Distance, second: Distance) {
+  require every factor: Ratio {
+    if factor.top > 0 { first.is_at_most(factor) == second.is_at_most(factor) }
+  }
+
+  claim not first.exceeds(second)
+
+  if first.exceeds(second) {
+    sum = first.slope().plus(second.slope())
+    prove sum.x > 0 and sum.y > 0
+    between = Ratio { top: sum.y, bottom: sum.x }
+    prove second.is_at_most(between) and not first.is_at_most(between)
+  }
+}
+
+pub proof fn distances_agree(
+  map: Distortion,
+  before: [Point],
+  after: [Point],
+  at: Int,
+  plots: (Bagplot, Bagplot),
+  distances: (Distance, Distance),
+) {
+  require map.turns(before, after), 0 <= at < before.size
+  require plots.0.is_sound(before),
+    plots.1.is_sound(after),
+    map.takes(plots.0.center, plots.1.center)
+  require plots.0.has_distance(before[at].place(), distances.0)
+  require plots.1.has_distance(after[at].place(), distances.1)
+  claim not distances.0.exceeds(distances.1) and not distances.1.exceeds(distances.0)
+
+  (first, second) = plots
+  (center, new_center) = (first.center.place(), second.center.place())
+  (from, to) = (before[at].place(), after[at].place())
+  bags_have_one_level(map, before, after, first, second)
+  item_is_carried(map, before, after, at)
+  prove first.bag.is_exact(before) and second.bag.is_exact(after)
+  prove every factor: Ratio {
+    if factor.top > 0 {
+      distances.0.is_at_most(factor) == distances.1.is_at_most(factor)
+    }
+  } by {
+    pulling_is_carried(map, center, new_center, from, to, factor)
+    deep_places_move(
+      map,
+      before,
+      after,
+      from.pulled(center, factor.top, factor.bottom),
+      to.pulled(new_center, factor.top, factor.bottom),
+      first.bag.level,
+    )
+    prove reaches(first.bag, center, factor, from) == reaches(second.bag, new_center, factor, to)
+  }
+
+  factors_decide_order(distances.0, distances.1)
+  factors_decide_order(distances.1, distances.0)
+}
