@@ -80,7 +80,6 @@ pub fn Bagplot.ranking(self, points: [Point]) -> List<Size> {
 
   positions = Positions(points)
   found = positions.distinct.map(point => @distance(point))
-  prove @has_distances(points, positions.of_item.map(index => found[index]))
   rankings.farthest_first(found, positions.of_item)
 }
 
@@ -114,7 +113,6 @@ pub fn Bagplot.depth_at(self, spot: Spot) -> Size {
   claim @has_depth(spot, result)
 
   depth = @regions.partition_point(region => region.contains_spot(spot))
-  prove depth == 0 or @regions[depth - 1].holds(spot)
   prove depth == @regions.size or not @regions[depth].holds(spot)
   depth
 }
@@ -148,7 +146,6 @@ pub fn Bagplot.loop(self) -> Loop {
     if @has_items(points) { @has_loop(found, points) }
   } by {
     held = points.filter(point => @fence.holds_point(point))
-    prove every point: Point { held.has(point) == ordinary.has(point) }
     prove every half: Inequality {
       surrounds(half, @bag, held) == surrounds(half, @bag, ordinary)
     }
@@ -281,8 +278,6 @@ fn beyond_fence(positions: Positions, fence: Fence, points: ProofOnly<[Point]>) 
   is_beyond = positions.distinct.map(point => not fence.contains(point))
   var outliers = List<Size>()
   for at, index in positions.of_item {
-    invariant lists_those_beyond(outliers, fence, points[..at])
-
     if is_beyond[index] { outliers.push(at) }
   }
 

@@ -103,13 +103,6 @@ internal proof fn equal_fractions_compare_alike(
 ) {
   require distance.is_exactly(numerator, denominator), denominator > 0
   claim distance.is_at_most(factor) == (numerator * factor.bottom <= factor.top * denominator)
-
-  Pair { x, y } = distance.slope()
-  (own, other) =
-    (factor.top * x - y * factor.bottom, factor.top * denominator - numerator * factor.bottom)
-  prove own * denominator == other * x
-  scaling_keeps_sign(own, denominator)
-  scaling_keeps_sign(other, x)
 }
 
 internal spec fn Distance.exceeds(self, other: Distance) -> Bool {

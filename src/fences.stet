@@ -57,7 +57,6 @@ pub fn Fence.contains(self, point: Point) -> Bool {
   claim result == @holds_point(point)
 
   proof enlarging_keeps_region(@bag, @center.place(), @percent, point.place())
-  prove point.place().pulled(@center.place(), @percent, 100) == @center.pull(point, @percent)
 
   // The bag is inside the fence, and is much quicker to test.
   @bag.contains(point) or @grid_sides.all(side => side.contains(point))

@@ -50,7 +50,6 @@ proof fn corner_turns_left(before: Place, corner: Place, after: Place) {
   require not before.is_at(corner), not corner.is_at(after), not before.is_at(after)
   claim area(before, corner, after) > 0
 
-  area_has_symmetry(before, corner, after)
   places_are_in_order(before, corner, after)
 }
 
@@ -73,9 +72,6 @@ proof fn wedge_leads_inward(
   to_place = half.margin(place) * corner.scale - half.margin(corner) * place.scale
   prove to_place * area(before, corner, after)
     == to_before * area(corner, after, place) + to_after * area(before, corner, place)
-  mul_nonnegative(to_before, area(corner, after, place))
-  mul_nonnegative(to_after, area(before, corner, place))
-  scaling_keeps_sign(to_place, area(before, corner, after))
 }
 
 proof fn corners_differ(outline: [Spot], first: Int, second: Int) {
@@ -84,8 +80,6 @@ proof fn corners_differ(outline: [Spot], first: Int, second: Int) {
     0 <= second < outline.size,
     first != second
   claim not outline[first].place().is_at(outline[second].place())
-
-  places_are_in_order(outline[first].place(), outline[second].place(), outline[second].place())
 }
 
 proof fn left_of_all_is_in_hull(outline: [Spot], place: Place, half: Inequality) {
@@ -98,10 +92,7 @@ proof fn left_of_all_is_in_hull(outline: [Spot], place: Place, half: Inequality)
   next = if at + 1 == outline.size { 0 } else { at + 1 }
   (before, own, after) = (outline[previous].place(), outline[at].place(), outline[next].place())
   prove following(outline, previous) == outline[at] and following(outline, at) == outline[next]
-  prove encloses(outline, before) and encloses(outline, after)
   corners_differ(outline, previous, at)
-  corners_differ(outline, at, next)
-  corners_differ(outline, previous, next)
   corner_turns_left(before, own, after)
   wedge_leads_inward(half, before, own, after, place)
   further_in_is_an_order(half, place, own, own)
@@ -122,11 +113,7 @@ proof fn flat_outline_is_segment(outline: [Spot], place: Place) {
 
   claim encloses(outline, place) == is_on_segment(low, high, place)
 
-  prove not high.is_below(low)
-  prove following(outline, 0).place() == high
-    and following(outline, outline.size - 1).place() == low
   prove encloses(outline, place) == (admits(low, high, place) and admits(high, low, place))
-  area_has_symmetry(low, high, place)
   places_are_in_order(low, high, place)
 }
 
@@ -134,14 +121,10 @@ proof fn segment_is_in_hull(low: Place, high: Place, place: Place, half: Inequal
   require is_on_segment(low, high, place), half.includes(low), half.includes(high)
   claim half.includes(place)
 
-  places_are_in_order(low, high, place)
   if place.is_at(low) {
     same_place_same_side(half, place, low)
-  } else if place.is_at(high) {
-    same_place_same_side(half, place, high)
-  } else {
+  } else if not place.is_at(high) {
     area_has_symmetry(low, high, place)
-    area_is_a_turn(low, place, high, true)
     (first, second) = (low.to(place), place.to(high))
     parallels_turn_alike(half.boundary(), first, second)
     prove half.boundary().cross(first)
@@ -158,10 +141,6 @@ proof fn across_tells_direction(along: Pair, step: Pair) {
 
   claim (across.cross(step) < 0) == step.is_up()
     and (across.cross(step) > 0) == step.negated().is_up()
-
-  prove across.cross(along) < 0
-  if step.is_up() { parallels_turn_alike(across, along, step) }
-  if step.negated().is_up() { parallels_turn_alike(across, along, step.negated()) }
 }
 
 proof fn flat_box_is_segment(low: Place, high: Place, along: Pair, place: Place) {
@@ -177,19 +156,13 @@ proof fn flat_box_is_segment(low: Place, high: Place, along: Pair, place: Place)
       and across.negated().cross(low.to(place)) >= 0)
 
   (from_low, from_high) = (along.cross(low.to(place)), along.cross(high.to(place)))
-  prove along.negated().cross(high.to(place)) == -from_high
-  prove across.negated().cross(low.to(place)) == -across.cross(low.to(place))
   prove place.is_below(low) == low.to(place).negated().is_up()
-  prove high.is_below(place) == high.to(place).is_up()
   places_are_in_order(low, high, place)
   if low.is_below(high) {
     area_is_a_turn(low, high, place, true)
   } else {
-    ends_are_in_line(low, high, place)
     prove low.to(high).is_zero()
     prove high.to(place).y * low.scale == low.to(place).y * high.scale
-    prove sign(from_low) == sign(from_high)
-    prove if is_on_segment(low, high, place) { low.to(place).is_zero() }
   }
 
   if from_low == 0 {
@@ -214,11 +187,7 @@ proof fn enclosed_is_inside(halves: [HalfPlane], outline: [Spot], place: Place) 
   require is_outline(outline), are_sides(halves, outline), encloses(outline, place)
   claim is_inside(halves, place)
 
-  if outline.size <= 2 {
-    flat_outline_is_segment(outline, place)
-  } else {
-    prove is_left_of_all(outline, place)
-  }
+  if outline.size <= 2 { flat_outline_is_segment(outline, place) }
 }
 
 proof fn inside_is_in_hull(halves: [HalfPlane], outline: [Spot], place: Place) {
@@ -239,7 +208,5 @@ proof fn inside_is_in_hull(halves: [HalfPlane], outline: [Spot], place: Place) {
     prove every corner in outline { is_inside(halves, corner.place()) } by {
       enclosed_is_inside(halves, outline, corner.place())
     }
-
-    prove every half in halves { half.inequality().is_half_plane() }
   }
 }

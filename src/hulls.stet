@@ -167,13 +167,11 @@ fn lowest(spots: [Spot]) -> Spot {
 
   var best = spots[0]
   for done, spot in spots {
+    // No spot so far is below the best one.
     invariant spots.has(best) and is_last(spots[..done], best.place(), false)
 
     prove every other in spots[..done + 1] {
-      is_in_order(other.place(), spot.place(), best.place())
-        and is_in_order(other.place(), best.place(), spot.place())
-        and is_in_order(spot.place(), other.place(), best.place())
-        and is_in_order(best.place(), other.place(), spot.place())
+      if spot.place().is_below(best.place()) { not other.place().is_below(spot.place()) }
     } by {
       places_are_in_order(other.place(), spot.place(), best.place())
     }
@@ -192,6 +190,7 @@ fn chain(spots: [Spot], start: Spot, is_rising: Bool) -> List<Spot> {
 
   var found: List<Spot> = [start]
   while next_corner(spots, found[found.size - 1], is_rising) is some(next) {
+    // Each corner so far is ahead of the last, and the side between them has no spot on its right.
     invariant is_chain(spots, found, is_rising) and found[0] == start
     decreases count_ahead(spots, found[found.size - 1].place(), is_rising)
 

@@ -15,13 +15,8 @@ proof fn places_are_in_order(a: Place, b: Place, c: Place) {
   claim is_in_order(a, b, c) and is_in_order(b, c, a) and is_in_order(c, a, b)
   claim is_in_order(c, b, a) and is_in_order(a, c, b) and is_in_order(b, a, c)
 
-  // It's the same fact, for each order of the three.
   below_is_an_order(a, b, c)
   below_is_an_order(b, c, a)
-  below_is_an_order(c, a, b)
-  below_is_an_order(c, b, a)
-  below_is_an_order(a, c, b)
-  below_is_an_order(b, a, c)
 }
 
 spec fn is_in_order(a: Place, b: Place, c: Place) -> Bool {
@@ -37,7 +32,6 @@ proof fn below_is_an_order(a: Place, b: Place, c: Place) {
 
   prove a.to(c).x * b.scale == a.to(b).x * c.scale + b.to(c).x * a.scale
   prove a.to(c).y * b.scale == a.to(b).y * c.scale + b.to(c).y * a.scale
-  prove c.to(a) == a.to(c).negated()
 }
 
 proof fn area_has_symmetry(a: Place, b: Place, c: Place) {
@@ -52,10 +46,7 @@ proof fn area_is_a_turn(a: Place, b: Place, c: Place, is_rising: Bool) {
   claim sign(heading(b, a, is_rising).cross(heading(c, a, is_rising))) == sign(area(a, b, c))
   claim sign(heading(a, b, is_rising).cross(heading(b, c, is_rising))) == sign(area(a, b, c))
 
-  prove a.to(b).cross(a.to(c)) == area(a, b, c) * a.scale
   prove b.to(a).cross(c.to(a)) == area(a, b, c) * a.scale
-  prove a.to(b).cross(b.to(c)) == area(a, b, c) * b.scale
-  prove b.to(a).cross(c.to(b)) == area(a, b, c) * b.scale
 
   scaling_keeps_sign(area(a, b, c), a.scale)
   scaling_keeps_sign(area(a, b, c), b.scale)
@@ -71,16 +62,12 @@ proof fn same_place_same_area(place: Place, same: Place, b: Place, c: Place) {
     c: b.y * c.x - b.x * c.y,
   }
 
-  prove line.margin(place) == area(place, b, c) and line.margin(same) == area(same, b, c)
   same_place_same_side(line, place, same)
 }
 
 proof fn ends_are_in_line(end: Place, same: Place, other: Place) {
   require end.is_at(same)
   claim area(end, same, other) == 0
-
-  same_place_same_area(end, same, same, other)
-  prove area(same, same, other) == 0
 }
 
 // Whether `other` would make a better next corner than `to`.
@@ -110,15 +97,9 @@ proof fn beating_is_an_order(from: Place, a: Place, b: Place, c: Place, is_risin
 
   claim not beats(from, b, b, is_rising)
 
-  turns_are_ordered(from, a, b, c, is_rising)
   turns_are_ordered(from, b, c, a, is_rising)
   turns_are_ordered(from, c, a, b, is_rising)
-  area_has_symmetry(from, a, b)
-  area_has_symmetry(from, b, c)
-  area_has_symmetry(from, a, c)
-  area_has_symmetry(from, b, b)
   places_are_in_order(a, b, c)
-  places_are_in_order(b, b, b)
 }
 
 // Whether no spot that's ahead would make a better next corner than `to`.
@@ -159,7 +140,6 @@ proof fn behind_stays_on_left(
   claim admits(from, to, place)
 
   places_are_in_order(before, from, to)
-  prove area(before, from, to) > 0 and area(before, from, place) >= 0
   headings_are_ordered(
     heading(before, from, is_rising),
     heading(place, from, is_rising),
@@ -168,8 +148,6 @@ proof fn behind_stays_on_left(
   area_is_a_turn(before, from, to, is_rising)
   area_is_a_turn(from, before, place, is_rising)
   area_is_a_turn(place, from, to, is_rising)
-  area_has_symmetry(before, from, place)
-  area_has_symmetry(place, from, to)
 }
 
 proof fn ahead_is_admitted(from: Place, to: Place, place: Place, is_rising: Bool) {
@@ -177,9 +155,7 @@ proof fn ahead_is_admitted(from: Place, to: Place, place: Place, is_rising: Bool
   require not leads(from, place, is_rising) or not beats(from, to, place, is_rising)
   claim admits(from, to, place)
 
-  places_are_in_order(from, to, place)
   if from.is_at(place) { ends_are_in_line(from, place, to) }
-  area_has_symmetry(from, to, place)
 }
 
 proof fn chain_grows(spots: [Spot], found: [Spot], next: Spot, is_rising: Bool) {
@@ -193,7 +169,6 @@ proof fn chain_grows(spots: [Spot], found: [Spot], next: Spot, is_rising: Bool) 
 
   prove every spot in spots { admits(from, next.place(), spot.place()) } by {
     if leads(spot.place(), from, is_rising) {
-      prove found.size > 1 and is_side(spots, found[found.size - 2].place(), from)
       behind_stays_on_left(
         found[found.size - 2].place(),
         from,
@@ -233,7 +208,6 @@ proof fn sides_start_apart(from: Place, up: Place, other: Place, down: Place) {
 
   if from.is_at(other) {
     same_place_same_area(from, other, up, down)
-    area_has_symmetry(other, up, down)
     places_are_in_order(from, other, down)
     places_are_in_order(from, up, down)
   }
@@ -244,8 +218,6 @@ proof fn same_end_admits(from: Place, to: Place, same: Place, place: Place) {
   claim admits(from, same, place)
 
   same_place_same_area(to, same, place, from)
-  area_has_symmetry(from, to, place)
-  area_has_symmetry(from, same, place)
   places_are_in_order(to, same, place)
 }
 
@@ -254,9 +226,7 @@ proof fn one_corner_wraps(spots: [Spot], only: [Spot]) {
   require is_last(spots, only[0].place(), true), is_last(spots, only[0].place(), false)
   claim wraps(only, spots)
 
-  prove every spot in spots { encloses(only, spot.place()) } by {
-    area_has_symmetry(only[0].place(), only[0].place(), spot.place())
-  }
+  prove every spot in spots { encloses(only, spot.place()) }
 }
 
 // The two chains, from the lowest spot to the highest and back.
@@ -275,7 +245,6 @@ proof fn halves_meet(spots: [Spot], rising: [Spot], falling: [Spot]) {
 
   (start, end) = (rising[0], falling[falling.size - 1])
   prove spots.has(start) and spots.has(end)
-  prove start.place().is_below(falling[0].place())
   places_are_in_order(start.place(), end.place(), end.place())
 }
 
@@ -290,15 +259,11 @@ proof fn halves_have_sides(spots: [Spot], rising: [Spot], falling: [Spot], at: I
 
   halves_meet(spots, rising, falling)
   on = at + 1 - rising.size
-  if on < 0 {
-    prove joined[at] == rising[at] and following(joined, at) == rising[at + 1]
-    prove is_side(spots, rising[at].place(), rising[at + 1].place())
-  } else {
-    prove joined[at] == falling[on]
+  if on >= 0 {
     prove is_side(spots, falling[on].place(), falling[on + 1].place())
-    if at + 1 < joined.size {
-      prove following(joined, at) == falling[on + 1]
-    } else {
+
+    // The last side ends at the first corner.
+    if at + 1 == joined.size {
       prove following(joined, at) == rising[0]
       prove every spot in spots {
         admits(falling[on].place(), rising[0].place(), spot.place())
@@ -331,7 +296,6 @@ proof fn halves_are_apart(spots: [Spot], rising: [Spot], falling: [Spot], early:
     prove joined[early] == falling[first] and joined[late] == falling[second]
   } else {
     (up, down) = (rising[early + 1], falling[second + 1])
-    prove joined[early] == rising[early] and joined[late] == falling[second]
     prove spots.has(up) and is_side(spots, rising[early].place(), up.place())
     prove spots.has(down) and is_side(spots, falling[second].place(), down.place())
     sides_start_apart(rising[early].place(), up.place(), falling[second].place(), down.place())
@@ -342,7 +306,6 @@ proof fn halves_wrap(spots: [Spot], rising: [Spot], falling: [Spot]) {
   require are_halves(spots, rising, falling)
   claim falling.size > 1 and wraps(rising + falling[1..falling.size - 1], spots)
 
-  halves_meet(spots, rising, falling)
   joined = rising + falling[1..falling.size - 1]
   prove every corner in joined { spots.has(corner) }
   prove every at in 0..joined.size {

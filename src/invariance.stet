@@ -181,8 +181,6 @@ internal proof fn deep_places_move(
 internal proof fn item_is_carried(map: Distortion, before: [Point], after: [Point], at: Int) {
   require map.turns(before, after), 0 <= at < before.size
   claim map.carries(before[at].place(), after[at].place())
-
-  prove map.divisor > 0 and map.moves(before[at], after[at])
 }
 
 internal proof fn source_has_same_margin(map: Distortion, half: Inequality, place: Place) {

@@ -407,7 +407,6 @@ internal proof fn region_is_bounded(region: Region, step: Pair) {
   rings.corner_is_inside(edges, at)
   wedges.margin_at_tip(before, own, own)
   step_leaves_wedge(before, own, last, step)
-  prove region.includes(last) and not region.includes(last.moved(step))
 }
 
 proof fn step_leaves_wedge(first: Inequality, second: Inequality, tip: Place, step: Pair) {
@@ -453,6 +452,4 @@ internal proof fn corners_span_region(region: Region, corners: [Spot], half: Ine
   claim (every corner in corners { half.includes(corner.place()) }) == every place: Place {
     if region.includes(place) { half.includes(place) }
   }
-
-  prove every corner in corners { region.includes(corner.place()) }
 }

@@ -47,7 +47,6 @@ internal fn Loop.around(bag: Region, points: [Point]) -> Loop {
   spots = candidates(bag, points)
   outline = hulls.corners(spots)
   sides = hulls.sides(outline)
-  prove every spot in spots { is_in_hull(outline, spot.place()) }
   prove every half: Inequality {
     if half.is_half_plane() {
       surrounds(half, bag, points) == every corner in outline { half.includes(corner.place()) }

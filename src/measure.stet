@@ -35,7 +35,6 @@ internal fn distance(
 
   // This stands for a factor of 0.
   var last = Reach { margin: spot.denominator, room: center.denominator }
-  proof first_reach_is_zero(last, center.place(), spot.place())
   for done, side in sides {
     invariant last.is_last_of(sides[..done], center.place(), spot.place())
 
@@ -113,11 +112,6 @@ spec fn Reach.is_last_of(self, sides: [HalfPlane], center: Place, place: Place) 
     }
 }
 
-proof fn first_reach_is_zero(first: Reach, center: Place, place: Place) {
-  require first.margin.value() == place.scale, first.room.value() == center.scale
-  claim every factor: Ratio { first.allows(factor, center, place) == (factor.top >= 0) }
-}
-
 proof fn later_reach_decides(
   early: Reach,
   late: Reach,
@@ -131,6 +125,8 @@ proof fn later_reach_decides(
 
   (of_margin, of_room) = (factor.bottom * center.scale, (factor.top - factor.bottom) * place.scale)
   prove of_margin > 0
+
+  // The spot is inside the earlier side by a sum of two terms, and neither is negative.
   own = of_margin * early.margin.value() + of_room * early.room.value()
   other = of_margin * late.margin.value() + of_room * late.room.value()
   gap = early.margin.value() * late.room.value() - late.margin.value() * early.room.value()
@@ -160,7 +156,6 @@ proof fn one_more_side(
   } by {
     if later.allows(factor, center, place) {
       later_reach_decides(last, later, factor, center, place)
-      later_reach_decides(reach, later, factor, center, place)
     }
   }
 
@@ -168,6 +163,4 @@ proof fn one_more_side(
     reach.allows(factor, center, place)
       == (scaled_margin(sides[at].inequality(), center, factor, place) >= 0)
   }
-
-  prove not later.allows(Ratio { top: -1, bottom: 1 }, center, place)
 }

@@ -16,12 +16,6 @@ import ./sweep { Depth }
 proof fn limit_is_a_factor(distance: Distance, limit: Distance, factor: Ratio) {
   require limit.is_exactly(factor.top, factor.bottom)
   claim distance.exceeds(limit) == not distance.is_at_most(factor)
-
-  (own, other) = (distance.slope(), limit.slope())
-  gap = own.y * factor.bottom - factor.top * own.x
-  prove other.cross(own) * factor.bottom == gap * other.x
-  scaling_keeps_sign(gap, other.x)
-  scaling_keeps_sign(other.cross(own), factor.bottom)
 }
 
 pub proof fn fence_is_at_factor(
@@ -44,9 +38,6 @@ pub proof fn bag_is_at_one(plot: Bagplot, one: Distance, spot: Spot, distance: D
   require one.is_exactly(1, 1), plot.has_distance(spot.place(), distance)
   claim plot.bag.holds(spot) == not distance.exceeds(one)
 
-  factor = Ratio { top: 1, bottom: 1 }
-  limit_is_a_factor(distance, one, factor)
-  prove distance.is_at_most(factor) == reaches(plot.bag, plot.center.place(), factor, spot.place())
   same_place_same_region(plot.bag, spot.place(), spot.place().pulled(plot.center.place(), 1, 1))
 }
 
@@ -62,13 +53,6 @@ pub proof fn screened_depth_is_exact(
 
   depth_decides_levels(depth, points, spot, count)
   depth_decides_levels(depth, points, spot, count + 1)
-  if count > 0 {
-    prove plot.regions[count - 1].holds(spot) and plot.regions[count - 1].is_exact(points)
-  }
-
-  if count < plot.regions.size {
-    prove not plot.regions[count].holds(spot) and plot.regions[count].is_exact(points)
-  }
 }
 
 spec fn deep_items(points: [Point], level: Int) -> Int {
@@ -81,14 +65,9 @@ proof fn bag_has_middle_level(plot: Bagplot, points: [Point], deeper: Int) {
   claim 2 * deep_items(points, deeper) < points.size
 
   level = plot.bag.level
-  prove plot.bag.is_exact(points)
   prove items_within(plot.bag, points) == deep_items(points, level)
-  prove deep_items(points, deeper) <= deep_items(points, level + 1)
   if level < plot.regions.size {
-    prove plot.regions[level].is_exact(points) and plot.regions[level].level == level + 1
     prove items_within(plot.regions[level], points) == deep_items(points, level + 1)
-  } else {
-    prove deep_items(points, level + 1) == 0
   }
 }
 
@@ -99,7 +78,6 @@ proof fn deep_items_stay(map: Distortion, before: [Point], after: [Point], level
   prove every at in 0..before.size {
     is_deep(before, before[at].place(), level) == is_deep(after, after[at].place(), level)
   } by {
-    item_is_carried(map, before, after, at)
     deep_places_move(map, before, after, before[at].place(), after[at].place(), level)
   }
 }
@@ -136,7 +114,6 @@ proof fn pulling_is_carried(
 
   Ratio { top, bottom } = factor
   (middle, moved) = (map.forward(center), map.forward(from))
-  prove middle.to(new_center).is_zero() and moved.to(to).is_zero()
   gap = map.forward(from.pulled(center, top, bottom)).to(to.pulled(new_center, top, bottom))
   of_place = top * bottom * center.scale * new_center.scale
   of_center = top * (top - bottom) * from.scale * to.scale
@@ -196,7 +173,6 @@ pub proof fn distances_agree(
       to.pulled(new_center, factor.top, factor.bottom),
       first.bag.level,
     )
-    prove reaches(first.bag, center, factor, from) == reaches(second.bag, new_center, factor, to)
   }
 
   factors_decide_order(distances.0, distances.1)

@@ -43,7 +43,6 @@ fn count_farther(distances: [Distance]) -> List<Int> {
   prove every i, first in distances {
     every j, second in distances { (counts[i] < counts[j]) == first.exceeds(second) }
   } by {
-    prove falling.has(first)
     counts_keep_order(falling, first, second, counts[i], counts[j])
   }
 
@@ -59,8 +58,6 @@ fn sorted_falling(distances: [Distance]) -> List<Distance> {
 
   // The sort's own claim would need a proof that no product is too large for memory.
   for at, next in falling {
-    invariant is_falling(falling[..at])
-
     if at > 0 and next.compare(falling[at - 1]) > 0 {
       panic("an exact sort leaves the distances in order")
     }
@@ -101,7 +98,4 @@ proof fn counts_keep_order(
     splits_at(falling, first, first_count),
     splits_at(falling, second, second_count)
   claim (first_count < second_count) == first.exceeds(second)
-
-  if first_count < second_count { distances_are_ordered(falling[first_count], first, second) }
-  distances_are_ordered(first, first, first)
 }

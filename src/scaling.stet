@@ -56,8 +56,6 @@ internal proof fn sides_scale_with_region(
     prove every side in sides {
       side.inequality().margin(place.pulled(center, factor.top, factor.bottom))
         == scaled_margin(side.inequality(), center, factor, place)
-    } by {
-      pulling_scales_margin(side.inequality(), center, factor, place)
     }
   } else if factor.top == 0 {
     step = center.to(place)
@@ -95,9 +93,6 @@ proof fn shrunk_side_faces_step(half: Inequality, center: Place, factor: Ratio, 
   spec rise = half.a * center.to(place).x + half.b * center.to(place).y
 
   claim (scaled_margin(half, center, factor, place) >= 0) == (rise >= 0)
-
-  prove scaled_margin(half, center, factor, place) == rise * factor.bottom
-  scaling_keeps_sign(rise, factor.bottom)
 }
 
 internal proof fn enlarging_keeps_region(
@@ -110,15 +105,6 @@ internal proof fn enlarging_keeps_region(
   claim if region.includes(place) { region.includes(place.pulled(center, percent, 100)) }
 
   region_has_lines(region)
-  prove every line in region.lines() {
-    if line.includes(center) and line.includes(place) {
-      line.includes(place.pulled(center, percent, 100))
-    }
-  } by {
-    pulling_scales_margin(line, center, Ratio { top: percent, bottom: 100 }, place)
-    mul_nonnegative(100 * center.scale, line.margin(place))
-    mul_nonnegative((percent - 100) * place.scale, line.margin(center))
-  }
 }
 
 // The half-plane, scaled by `percent` percent about `center`.

@@ -80,7 +80,6 @@ internal fn Positions.new(points: [Point]) -> Positions {
   for done, point in points {
     // A later position never moves an earlier one.
     invariant found.are_of(points[..done])
-    invariant every own in found.distinct { points.has(own) }
     invariant every key, index in indexes { found.distinct.get(index) == key }
 
     index = indexes.get_or_insert(point, found.distinct.size)
