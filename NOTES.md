@@ -1,7 +1,9 @@
 # Notes
 
 ## Open questions
-None.
+The ticket asks for exactly the number of outliers wanted, but sometimes no fence factor gives that many. Rules 7 and 8 then come first.
+- **Is it right to give fewer?** A factor can't separate items whose distances tie, or round up to the same hundredth, and it can't leave out an item in the bag. For now, such items all stay within the fence. So the README's ten items give just item 4 when they're asked for 2, and five outliers when they're asked for 6 or more.
+- **Is it right to give more, and not to refuse?** No factor reaches an item whose distance is infinite, or above the largest FenceFactor. For now, those items are outliers whatever the number. If there are more of them than were asked for, the factor is the least that leaves all the rest within the fence.
 
 ## Rules that must always hold
 1. A depth's witness half-plane contains the spot, and exactly that many items, counting duplicates.
@@ -14,11 +16,14 @@ None.
 8. A point or spot is called an outlier exactly when its distance exceeds the fence factor, and exactly when the fence doesn't contain it. For the items, that's exactly the list of outliers.
 9. The bag lies within the loop, and the loop within the fence.
 10. Stretching, shearing or shifting the data never changes any item's distance.
+11. An item that's an outlier when some number is asked for is still one when a larger number is.
+12. The number of outliers asked for never changes the regions, the center, the bag or any distance.
 
 ## Other rules
 - The bag is the deepest region that holds at least half of the items. It isn't interpolated between two regions, as the published bagplot's is.
 - The center is the center of gravity of the deepest region.
-- The fence factor is 3 unless the caller chooses another. It's at least 1, and has up to two decimal places.
+- The fence factor is 3 unless the caller chooses another, or asks for a number of outliers. It's from 1 to 92,233,720,368,547,758.07, and has up to two decimal places.
+- The number of outliers asked for may be any Int that's 0 or more, even one above the number of items.
 - Half-planes and regions include their boundaries. So an item counts itself and is at least 1 deep, and an item exactly on the fence isn't an outlier.
 - A spot outside the convex hull has depth 0, as does every spot when there are no items. Level 0 has no region.
 - Many half-planes could be a depth's witness. The one returned has no item on its boundary, apart from any at the spot.
