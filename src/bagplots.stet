@@ -29,6 +29,9 @@ pub type Bagplot {
   // The deepest region that holds at least half of the items.
   pub readonly bag: Region,
 
+  // How many times the bag was enlarged to make the fence.
+  pub readonly fence_factor: FenceFactor,
+
   // The bag, enlarged about the center by the fence factor.
   pub readonly fence: Fence,
 
@@ -42,6 +45,7 @@ pub type Bagplot {
   distinct: List<Point>,
 }
   claim @bag.holds(@center) and @bag.has_sides(@sides) and @fence.enlarges(@bag, @center)
+  claim @fence.has_percent(@fence_factor.units)
   claim levels.are_nested(@regions)
 
 // Returns the least factor by which the bag must be scaled about the center to contain the point.
@@ -195,6 +199,7 @@ pub spec fn Bagplot.is_sound(self, points: [Point]) -> Bool {
 // Whether the outliers are exactly the items beyond the fence, in rising order.
 pub spec fn Bagplot.has_exact_outliers(self, points: [Point], factor: FenceFactor) -> Bool {
   are_beyond_fence(@outliers, @bag, @center, factor, points)
+    and @fence_factor == factor
     and @fence.has_percent(factor.units)
     and every at, point in points { @outliers.has(at) == not @fence.holds_point(point) }
 }
@@ -250,7 +255,16 @@ pub fn bagplot(points: [Point], fence_factor: FenceFactor) -> Bagplot? {
       == center.pull(point, fence_factor.units)
   }
 
-  Bagplot { regions, center, bag, fence, outliers, sides, distinct: positions.distinct }
+  Bagplot {
+    regions,
+    center,
+    bag,
+    fence_factor,
+    fence,
+    outliers,
+    sides,
+    distinct: positions.distinct,
+  }
 }
 
 // The first region is the hull, which holds every item, and each after it holds no more than the

@@ -19,6 +19,14 @@ test "the ten's fence grows with the factor" {
   expect plot_of(the_ten(), 1.5).outliers == [0, 3, 4]
 }
 
+test "a plot tells its fence factor, which can be printed or passed on" {
+  expect tukey.bagplot(the_ten())?.fence_factor == 3
+
+  factor = plot_of(the_ten(), 1.5).fence_factor
+  expect factor == 1.5 and "{factor}" == "1.50"
+  expect tukey.bagplot(with_segment_bag(), factor)?.fence_factor == 1.5
+}
+
 test "a fence may be a segment or one spot, or have the center on its boundary" {
   expect fence_of(with_segment_bag()) == "[(-3, 0), (9, 0)]"
   expect plot_of(with_segment_bag()).outliers == [6, 7]
