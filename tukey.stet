@@ -8,6 +8,7 @@ pub module
 
 import ./src/bagplots
 import ./src/distances
+import ./src/factors
 import ./src/fences
 import ./src/grid
 import ./src/levels
@@ -22,7 +23,7 @@ pub type Depth = sweep.Depth
 pub type Region = levels.Region
 pub type Bagplot = bagplots.Bagplot
 pub type Fence = fences.Fence
-pub type FenceFactor = bagplots.FenceFactor
+pub type FenceFactor = factors.FenceFactor
 pub type Loop = loops.Loop
 pub type Distance = distances.Distance
 pub type Fraction = distances.Fraction

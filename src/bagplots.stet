@@ -3,6 +3,7 @@
 
 import ./distances { Distance }
 import ./exact { Place }
+import ./factors { FenceFactor }
 import ./fences { Fence, loop_is_between }
 import ./grid { Point }
 import ./levels { Region }
@@ -12,12 +13,6 @@ import ./plane { HalfPlane, Inequality, Spot }
 import ./rankings
 import ./scaling { enlarging_keeps_region }
 import ./sites { Positions }
-
-// How many times the bag is enlarged to make the fence. Below 1, the fence would be inside the bag.
-pub type FenceFactor = Decimal(2) where it >= 1
-
-// The fence and its claims both take a factor's units to be percent.
-claim every factor: FenceFactor { (factor.units == 100) == (factor == 1) }
 
 pub type Bagplot {
   // Every level's region, from the convex hull inward.

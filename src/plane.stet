@@ -235,7 +235,7 @@ internal fn HalfPlane.enlarged(self, center: Spot, percent: Int) -> HalfPlane {
   HalfPlane { ..self, c: divide_rounding_up(bound, scale) }
 }
 
-fn divide_rounding_up(number: Integer, divisor: Integer) -> Integer {
+internal fn divide_rounding_up(number: Integer, divisor: Integer) -> Integer {
   proved require divisor.value() > 0
   claim (result.value() - 1) * divisor.value() < number.value() <= result.value() * divisor.value()
 
