@@ -24,6 +24,7 @@ pub type Region = levels.Region
 pub type Bagplot = bagplots.Bagplot
 pub type Fence = fences.Fence
 pub type FenceFactor = factors.FenceFactor
+pub type OutlierCount = factors.OutlierCount
 pub type Loop = loops.Loop
 pub type Distance = distances.Distance
 pub type Fraction = distances.Fraction
@@ -81,5 +82,21 @@ pub fn bagplot(points: [Point], fence_factor: FenceFactor = 3) -> Bagplot? {
   claim if result is some(plot) { plot.is_sound(points) }
   claim if result is some(plot) { plot.has_exact_outliers(points, fence_factor) }
 
-  bagplots.bagplot(points, fence_factor)
+  bagplots.bagplot(points, :factor(fence_factor))
+}
+
+// Returns the bagplot whose outliers are the `count` farthest items, or none if there are no items.
+// Its `fence_factor` is the least that leaves all the others within the fence. It takes about as
+// long as `bagplot` and a ranking of the items.
+//
+// Sometimes no factor gives exactly that many. Then there are fewer, since a fence can't leave out
+// an item in the bag, or separate two whose distances round up to the same hundredth. But an item
+// that no factor reaches is always an outlier, even if that makes too many.
+pub fn bagplot_with_outliers(points: [Point], count: OutlierCount) -> Bagplot? {
+  claim terminates
+  claim (result is none) == points.is_empty()
+  claim if result is some(plot) { plot.is_sound(points) }
+  claim if result is some(plot) { plot.has_exact_outliers(points, plot.fence_factor) }
+
+  bagplots.bagplot(points, :outliers(count))
 }

@@ -3,7 +3,7 @@
 
 import ./distances { Distance }
 import ./exact { Place }
-import ./factors { FenceFactor }
+import ./factors { FenceFactor, OutlierCount }
 import ./fences { Fence, loop_is_between }
 import ./grid { Point }
 import ./levels { Region }
@@ -13,6 +13,9 @@ import ./plane { HalfPlane, Inequality, Spot }
 import ./rankings
 import ./scaling { enlarging_keeps_region }
 import ./sites { Positions }
+
+// A caller either gives the fence factor, or the number of outliers that it should leave.
+pub type FenceChoice = factor(FenceFactor) | outliers(OutlierCount)
 
 pub type Bagplot {
   // Every level's region, from the convex hull inward.
@@ -24,7 +27,7 @@ pub type Bagplot {
   // The deepest region that holds at least half of the items.
   pub readonly bag: Region,
 
-  // How many times the bag was enlarged to make the fence.
+  // How many times the bag was enlarged to make the fence, whether that was given or found.
   pub readonly fence_factor: FenceFactor,
 
   // The bag, enlarged about the center by the fence factor.
@@ -227,10 +230,11 @@ spec fn are_outside(indexes: [Size], region: Region, points: [Point]) -> Bool {
   every at in indexes { at < points.size and not region.holds_point(points[at]) }
 }
 
-pub fn bagplot(points: [Point], fence_factor: FenceFactor) -> Bagplot? {
+pub fn bagplot(points: [Point], choice: FenceChoice) -> Bagplot? {
   claim (result is none) == points.is_empty()
   claim if result is some(plot) { plot.is_sound(points) }
-  claim if result is some(plot) { plot.has_exact_outliers(points, fence_factor) }
+  claim if result is some(plot) { plot.has_exact_outliers(points, plot.fence_factor) }
+  claim if result is some(plot) and choice is :factor(given) { plot.fence_factor == given }
 
   if points.is_empty() { return none }
 
@@ -239,6 +243,11 @@ pub fn bagplot(points: [Point], fence_factor: FenceFactor) -> Bagplot? {
   positions = Positions(points)
   bag = regions[bag_index(positions, regions, proof_only(points))]
   sides = bag.half_planes()
+  fence_factor = match choice {
+    :factor(given) => given
+    :outliers(count) => factor_for(count, positions, sides, center, proof_only(bag))
+  }
+
   fence = Fence(bag, sides, center, percent: fence_factor.units)
   outliers = beyond_fence(positions, fence, proof_only(points))
   prove every point in points {
@@ -278,6 +287,22 @@ fn holds_half(region: Region, positions: Positions, points: ProofOnly<[Point]>) 
 
   is_held = positions.distinct.map(point => region.contains(point))
   2 * positions.of_item.count(index => is_held[index]) >= positions.of_item.size
+}
+
+fn factor_for(
+  count: OutlierCount,
+  positions: Positions,
+  sides: [HalfPlane],
+  center: Spot,
+  bag: ProofOnly<Region>,
+) -> FenceFactor {
+  proved require bag.has_sides(sides), bag.holds(center)
+
+  needs = positions.distinct.map(point => {
+    factors.least_reaching(measure.distance(sides, center, Spot.at(point), bag))
+  })
+
+  factors.least_leaving_out(positions.of_item.map(index => needs[index]), count)
 }
 
 fn beyond_fence(positions: Positions, fence: Fence, points: ProofOnly<[Point]>) -> List<Size> {

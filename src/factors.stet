@@ -9,6 +9,9 @@ pub type FenceFactor = Decimal(2) where it >= 1
 // The fence and its claims both take a factor's units to be percent.
 claim every factor: FenceFactor { (factor.units == 100) == (factor == 1) }
 
+// It may be more than there are items.
+pub type OutlierCount = Int where it >= 0
+
 // Returns the least factor whose fence reaches this far, or none if even the largest falls short.
 internal fn least_reaching(distance: Distance) -> FenceFactor? {
   :finite(fraction) = distance else return none
@@ -18,9 +21,7 @@ internal fn least_reaching(distance: Distance) -> FenceFactor? {
 
 // Returns the least factor that leaves out at most `count` items, given the least that reaches each
 // one. If more than that are out of any factor's reach, it leaves out just those.
-internal fn least_leaving_out(needs: [FenceFactor?], count: Int) -> FenceFactor {
-  proved require count >= 0
-
+internal fn least_leaving_out(needs: [FenceFactor?], count: OutlierCount) -> FenceFactor {
   var rising = needs.filter_map(need => need)
   rising.sort_by_int(factor => factor.units)
   within = min(needs.size - count, rising.size)

@@ -6,7 +6,7 @@ import tukey { Point, Spot }
 import ./model { Cell, circle, enlarged, huge, on_grid, random_scatter }
 import ./plots { plot_of }
 
-type Call = depth_at | depths | regions | center | bagplot
+type Call = depth_at | depths | regions | center | bagplot | bagplot_with_outliers
 type Few = List<Cell> where it.size <= 12
 type RingSize = Int where 1 <= it <= 30
 
@@ -18,6 +18,7 @@ fn cost_of(call: Call, points: [Point]) -> Int {
       :regions => _ = tukey.regions(points)
       :center => _ = tukey.center(points)
       :bagplot => _ = tukey.bagplot(points)
+      :bagplot_with_outliers => _ = tukey.bagplot_with_outliers(points, 5)
     }
   })
 }
@@ -35,6 +36,17 @@ fn cost_per_repeat(call: Call, points: [Point]) -> Int {
 test "a bagplot costs little more than its center, even if that has thousands of digits" {
   points = circle(101, 1e9) + circle(101, 6e8)
   expect cost_of(:bagplot, points) <= 2 * cost_of(:center, points)
+}
+
+test "asking by number costs about as much as a bagplot and a ranking, at most" {
+  points = each(
+    random_scatter(1, 200, 1_000_000),
+    circle(31, 1e17) + circle(31, 3e16),
+    repeated(random_scatter(2, 30, 1000), 100),
+  )
+  plot = plot_of(points)
+  both = cost_of(:bagplot, points) + sim.bytes_allocated(() => _ = plot.ranking(points))
+  expect 10 * cost_of(:bagplot_with_outliers, points) <= 11 * both
 }
 
 test "readings that repeat a few headings don't each cost an outline" {

@@ -1,7 +1,7 @@
 // The proofs only cover calls that return, so these tests look for one that panics instead.
 
 import tukey { Distance, FenceFactor, Point, Spot }
-import ./model { Cell, on_grid }
+import ./model { Cell, extreme, on_grid }
 
 type Scatter = List<Point> where 1 <= it.size <= 12
 
@@ -29,12 +29,6 @@ fn check_every_call(points: [Point], fence_factor: FenceFactor) {
 
   for corner in plot.bag.corners() { expect hull.contains_spot(corner) }
   for corner in hull.corners() + plot.fence.corners() { expect not plot.is_outlier_at(corner) }
-}
-
-// Each of the small grid's seven coordinates stands for one that's next to 0 or to an end of Int.
-fn extreme(small: Int) -> Int {
-  (low, high) = (Int.min_value(), Int.max_value())
-  [low, low + 1, -1, 0, 1, high - 1, high][small + 3]
 }
 
 test "no call panics, whatever the items and the fence are" (points: Scatter, factor: FenceFactor) {

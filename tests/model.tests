@@ -65,6 +65,12 @@ pub fn enlarged(points: [Point], scale: Int) -> List<Point> {
   points.map(point => Point(point.x * scale, point.y * scale))
 }
 
+// Each of the small grid's seven coordinates stands for one that's next to 0 or to an end of Int.
+pub fn extreme(small: Int) -> Int {
+  (low, high) = (Int.min_value(), Int.max_value())
+  [low, low + 1, -1, 0, 1, high - 1, high][small + 3]
+}
+
 // The spot at (x / denominator, y / denominator), in lowest terms.
 pub data Crossing { x: Int, y: Int, denominator: Int }
 

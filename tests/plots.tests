@@ -1,11 +1,15 @@
 // Scatters and helpers that the tests of a bagplot share.
 
 import big { Integer }
-import tukey { Bagplot, FenceFactor, Point, Spot }
+import tukey { Bagplot, FenceFactor, OutlierCount, Point, Spot }
 import ./model { Distortion, scatter }
 
 pub fn plot_of(points: [Point], fence_factor: FenceFactor = 3) -> Bagplot {
   tukey.bagplot(points, fence_factor) else panic("there are items")
+}
+
+pub fn plot_with_outliers(points: [Point], count: OutlierCount) -> Bagplot {
+  tukey.bagplot_with_outliers(points, count) else panic("there are items")
 }
 
 // The README's items.
