@@ -40,6 +40,10 @@ fn timed(name: Str, work: fn() -> Int) {
 }
 
 fn time_plot(plot: Bagplot, points: [Point], readings: Size) {
+  timed(
+    "outliers, asked for 10",
+    () => tukey.bagplot_with_outliers(points, 10)?.outliers.size else 0,
+  )
   timed("distances", () => plot.distances(points).size)
   timed("farthest item", () => plot.ranking(points)[0])
   timed("corners of the fence", () => plot.fence.corners().size)

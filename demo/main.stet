@@ -1,6 +1,6 @@
 // A program that uses the package. It ranks some parcels by how typical their size and weight are.
 // The kite is neither the longest nor the lightest, but it's far too light for its length.
-// It then screens the next day's parcels against the same plot.
+// It then screens the next day's parcels against the same plot, and picks a few to recheck.
 
 import tukey { Bagplot, Point, Spot }
 
@@ -24,6 +24,8 @@ const arrivals: List<Parcel> = [
   Parcel { name: "vase", centimeters: 40, grams: 1900 },
   Parcel { name: "anvil", centimeters: 25, grams: 9000 },
 ]
+
+const rechecks = 3
 
 fn Parcel.point(self) -> Point { Point(@centimeters, @grams) }
 
@@ -69,4 +71,8 @@ fn main() {
   for parcel in arrivals { screen(plot, parcel) }
   Console.print("loop: {drawn(plot.loop().corners())}")
   Console.print("fence: {drawn(plot.fence.corners())}")
+
+  tighter = tukey.bagplot_with_outliers(points, rechecks) else panic("there are parcels")
+  names = tighter.outliers.map(at => parcels[at].name).join(", ")
+  Console.print("recheck: {names}, at fence factor {tighter.fence_factor}")
 }
