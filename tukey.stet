@@ -97,6 +97,7 @@ pub fn bagplot_with_outliers(points: [Point], count: OutlierCount) -> Bagplot? {
   claim (result is none) == points.is_empty()
   claim if result is some(plot) { plot.is_sound(points) }
   claim if result is some(plot) { plot.has_exact_outliers(points, plot.fence_factor) }
+  claim if result is some(plot) { plot.has_least_factor(points, count) }
 
   bagplots.bagplot(points, :outliers(count))
 }

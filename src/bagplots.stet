@@ -1,9 +1,10 @@
 // Sums up a scatter as a box plot sums up a list of numbers: by its center, the region that holds
 // its inner half, and the items that lie far outside that.
 
+import ./balance { Ratio }
 import ./distances { Distance }
 import ./exact { Place }
-import ./factors { FenceFactor, OutlierCount }
+import ./factors { FenceFactor, OutlierCount, falls_short }
 import ./fences { Fence, loop_is_between }
 import ./grid { Point }
 import ./levels { Region }
@@ -11,7 +12,7 @@ import ./loops { Loop, surrounds }
 import ./measure
 import ./plane { HalfPlane, Inequality, Spot }
 import ./rankings
-import ./scaling { enlarging_keeps_region }
+import ./scaling { enlarging_keeps_region, reaches }
 import ./sites { Positions }
 
 // A caller either gives the fence factor, or the number of outliers that it should leave.
@@ -202,6 +203,35 @@ pub spec fn Bagplot.has_exact_outliers(self, points: [Point], factor: FenceFacto
     and every at, point in points { @outliers.has(at) == not @fence.holds_point(point) }
 }
 
+// Whether the factor is the least that leaves out at most `count` items, or if none does, the least
+// that leaves out no more than the largest factor would.
+pub spec fn Bagplot.has_least_factor(self, points: [Point], count: Int) -> Bool {
+  is_least_factor(@fence_factor, count, @bag, @center, points)
+}
+
+spec fn is_least_factor(
+  least: FenceFactor,
+  count: Int,
+  bag: Region,
+  center: Spot,
+  points: [Point],
+) -> Bool {
+  allowed = max(count, items_beyond(bag, center, Int.max_value(), points))
+  every factor: FenceFactor {
+    (items_beyond(bag, center, factor.units, points) <= allowed) == (factor >= least)
+  }
+}
+
+internal spec fn items_beyond(bag: Region, center: Spot, percent: Int, points: [Point]) -> Int {
+  points.count(point => is_left_out(bag, center, percent, point))
+}
+
+internal spec fn is_left_out(bag: Region, center: Spot, percent: Int, point: Point) -> Bool {
+  opaque
+
+  not reaches(bag, center.place(), Ratio { top: percent, bottom: 100 }, point.place())
+}
+
 spec fn are_beyond_fence(
   indexes: [Size],
   bag: Region,
@@ -235,6 +265,9 @@ pub fn bagplot(points: [Point], choice: FenceChoice) -> Bagplot? {
   claim if result is some(plot) { plot.is_sound(points) }
   claim if result is some(plot) { plot.has_exact_outliers(points, plot.fence_factor) }
   claim if result is some(plot) and choice is :factor(given) { plot.fence_factor == given }
+  claim if result is some(plot) and choice is :outliers(count) {
+    plot.has_least_factor(points, count)
+  }
 
   if points.is_empty() { return none }
 
@@ -245,7 +278,8 @@ pub fn bagplot(points: [Point], choice: FenceChoice) -> Bagplot? {
   sides = bag.half_planes()
   fence_factor = match choice {
     :factor(given) => given
-    :outliers(count) => factor_for(count, positions, sides, center, proof_only(bag))
+    :outliers(count) =>
+      factor_for(count, positions, sides, center, proof_only(bag), proof_only(points))
   }
 
   fence = Fence(bag, sides, center, percent: fence_factor.units)
@@ -295,14 +329,34 @@ fn factor_for(
   sides: [HalfPlane],
   center: Spot,
   bag: ProofOnly<Region>,
+  points: ProofOnly<[Point]>,
 ) -> FenceFactor {
+  proved require bag.has_sides(sides), bag.holds(center), positions.are_of(points)
+  claim is_least_factor(result, count, bag, center, points)
+
+  needs = positions.distinct.map(point => need_of(point, sides, center, bag))
+  of_items = positions.of_item.map(index => needs[index])
+  prove every factor: FenceFactor {
+    of_items.count(need => falls_short(factor, need))
+      == items_beyond(bag, center, factor.units, points)
+  } by {
+    prove every at, point in points {
+      falls_short(factor, of_items[at]) == is_left_out(bag, center, factor.units, point)
+    }
+  }
+
+  prove of_items.count(need => need is none)
+    == of_items.count(need => falls_short(FenceFactor.units(Int.max_value()), need))
+  factors.least_leaving_out(of_items, count)
+}
+
+fn need_of(point: Point, sides: [HalfPlane], center: Spot, bag: ProofOnly<Region>) -> FenceFactor? {
   proved require bag.has_sides(sides), bag.holds(center)
+  claim every factor: FenceFactor {
+    falls_short(factor, result) == is_left_out(bag, center, factor.units, point)
+  }
 
-  needs = positions.distinct.map(point => {
-    factors.least_reaching(measure.distance(sides, center, Spot.at(point), bag))
-  })
-
-  factors.least_leaving_out(positions.of_item.map(index => needs[index]), count)
+  factors.least_reaching(measure.distance(sides, center, Spot.at(point), bag))
 }
 
 fn beyond_fence(positions: Positions, fence: Fence, points: ProofOnly<[Point]>) -> List<Size> {

@@ -1,5 +1,6 @@
 // Finds the fence factor that gives a number of outliers.
 
+import ./balance { Ratio }
 import ./distances { Distance }
 import ./plane { divide_rounding_up }
 
@@ -12,8 +13,17 @@ claim every factor: FenceFactor { (factor.units == 100) == (factor == 1) }
 // It may be more than there are items.
 pub type OutlierCount = Int where it >= 0
 
+// What an item needs is the least factor that reaches it, if there is one.
+internal spec fn falls_short(factor: FenceFactor, need: FenceFactor?) -> Bool {
+  if need is some(least) { factor < least } else { true }
+}
+
 // Returns the least factor whose fence reaches this far, or none if even the largest falls short.
 internal fn least_reaching(distance: Distance) -> FenceFactor? {
+  claim every factor: FenceFactor {
+    falls_short(factor, result) == not distance.is_at_most(Ratio { top: factor.units, bottom: 100 })
+  }
+
   :finite(fraction) = distance else return none
   percent = try divide_rounding_up(fraction.numerator.mul_int(100), fraction.denominator).to_int()
   FenceFactor.units(max(percent, 100))
@@ -22,8 +32,46 @@ internal fn least_reaching(distance: Distance) -> FenceFactor? {
 // Returns the least factor that leaves out at most `count` items, given the least that reaches each
 // one. If more than that are out of any factor's reach, it leaves out just those.
 internal fn least_leaving_out(needs: [FenceFactor?], count: OutlierCount) -> FenceFactor {
+  claim every factor: FenceFactor {
+    (needs.count(need => falls_short(factor, need))
+        <= max(count, needs.count(need => need is none)))
+      == (factor >= result)
+  }
+
   var rising = needs.filter_map(need => need)
   rising.sort_by_int(factor => factor.units)
   within = min(needs.size - count, rising.size)
-  if within > 0 { rising[within - 1] } else { 1 }
+  least: FenceFactor = if within > 0 { rising[within - 1] } else { 1 }
+  prove every factor: FenceFactor {
+    (needs.count(need => falls_short(factor, need))
+        <= max(count, needs.count(need => need is none)))
+      == (factor >= least)
+  } by {
+    needs_are_met_or_not(needs, factor)
+    prove count_met(rising, factor) == count_met(needs.filter_map(need => need), factor)
+    lowest_are_met_first(rising, factor)
+    prove (count_met(rising, factor) >= within) == (factor >= least)
+  }
+
+  least
+}
+
+spec fn count_met(needs: [FenceFactor], factor: FenceFactor) -> Int {
+  needs.count(need => need <= factor)
+}
+
+proof fn needs_are_met_or_not(needs: [FenceFactor?], factor: FenceFactor) {
+  spec reachable = needs.filter_map(need => need)
+
+  claim needs.count(need => falls_short(factor, need)) + count_met(reachable, factor) == needs.size
+  claim needs.count(need => need is none) + reachable.size == needs.size
+
+  if needs.size > 0 { needs_are_met_or_not(needs[..needs.size - 1], factor) }
+}
+
+proof fn lowest_are_met_first(rising: [FenceFactor], factor: FenceFactor) {
+  require rising.sorted((a, b) => a.units < b.units)
+  claim every at, need in rising { (need <= factor) == (at < count_met(rising, factor)) }
+
+  if rising.size > 0 { lowest_are_met_first(rising[..rising.size - 1], factor) }
 }
