@@ -3,9 +3,11 @@
 import ./src/invariance { Distortion, depths_agree, exact_on_grid, spot_depths_agree }
 import ./src/levels { center_is_deepest, centers_agree, regions_agree_with_depth }
 import ./src/plot_laws {
-  bag_is_at_one, distances_agree, fence_is_at_factor, screened_depth_is_exact,
+  bag_is_at_one, bags_agree, distances_agree, factor_decides_plot, factor_separates,
+  fence_goes_by_distance, fence_is_at_factor, larger_count_lowers_factor, larger_fence_leaves_fewer,
+  screened_depth_is_exact,
 }
-import ./tukey { Depth, Distance, FenceFactor, Point, Spot }
+import ./tukey { Depth, Distance, FenceFactor, OutlierCount, Point, Spot }
 
 // Stretching, shearing or shifting the data never changes any item's depth.
 pub fn both_depths(before: [Point], after: [Point], at: Size) -> (Depth, Depth) {
@@ -165,4 +167,87 @@ pub fn compare_distances(before: [Point], after: [Point], at: Size) -> (Spot, Sp
   }
 
   (plots.0.center, plots.1.center, order)
+}
+
+// The number of outliers never changes the regions, the center, the bag or any distance.
+pub fn count_only_moves_fence(
+  points: [Point],
+  count: OutlierCount,
+  factor: FenceFactor,
+  spot: Spot,
+) -> ProofOnly<Bool> {
+  claim result
+
+  plot = tukey.bagplot_with_outliers(points, count) else return proof_only(points.is_empty())
+  other = tukey.bagplot(points, factor) else return proof_only(false)
+  proof bags_agree(plot, other, points)
+  distances = (plot.distance_at(spot), other.distance_at(spot))
+
+  proof_only(
+    identical(plot.regions, other.regions)
+      and plot.center == other.center
+      and identical(plot.bag, other.bag)
+      and distances.0 == distances.1
+  )
+}
+
+// Any lower factor than the one found gives too many outliers, and no higher one comes closer to
+// the number. So the plot has exactly that many if any factor gives them.
+pub fn found_factor_is_best(points: [Point], count: OutlierCount, factor: FenceFactor) -> Bool {
+  claim result
+
+  plot = tukey.bagplot_with_outliers(points, count) else return points.is_empty()
+  other = tukey.bagplot(points, factor) else return false
+  proof bags_agree(plot, other, points)
+  proof larger_fence_leaves_fewer(plot, points, plot.fence_factor.units, factor.units)
+  proof larger_fence_leaves_fewer(plot, points, factor.units, Int.max_value())
+  (found, given) = (plot.outliers.size, other.outliers.size)
+
+  if factor < plot.fence_factor {
+    given > max(count, found)
+  } else {
+    given <= found <= max(count, given)
+  }
+}
+
+// A plot that's asked for by number is just the one that its factor gives, so every law of those
+// holds of it.
+pub fn count_gives_ordinary_plot(points: [Point], count: OutlierCount) -> ProofOnly<Bool> {
+  claim result
+
+  plot = tukey.bagplot_with_outliers(points, count) else return proof_only(points.is_empty())
+  other = tukey.bagplot(points, plot.fence_factor) else return proof_only(false)
+  proof factor_decides_plot(plot, other, points)
+
+  proof_only(identical(plot, other))
+}
+
+// Each outlier is farther out than any item that isn't one.
+pub fn outliers_are_farthest(points: [Point], count: OutlierCount, at: Size, other: Size) -> Bool {
+  require at < points.size, other < points.size
+  claim result
+
+  plot = tukey.bagplot_with_outliers(points, count) else return false
+  (far, near) = (plot.distance(points[at]), plot.distance(points[other]))
+  proof fence_goes_by_distance(plot, points[at], far)
+  proof fence_goes_by_distance(plot, points[other], near)
+  proof factor_separates(far, near, plot.fence_factor.units)
+
+  not plot.outliers.has(at) or plot.outliers.has(other) or far.compare(near) > 0
+}
+
+// An item that's an outlier when some number is asked for is still one when a larger number is.
+pub fn outliers_stay(points: [Point], fewer: OutlierCount, more: OutlierCount, at: Size) -> Bool {
+  require fewer <= more, at < points.size
+  claim result
+
+  first = tukey.bagplot_with_outliers(points, fewer) else return false
+  second = tukey.bagplot_with_outliers(points, more) else return false
+  distance = first.distance(points[at])
+  proof bags_agree(first, second, points)
+  proof larger_count_lowers_factor(first, second, points, fewer, more)
+  proof fence_goes_by_distance(first, points[at], distance)
+  proof fence_goes_by_distance(second, points[at], distance)
+
+  not first.outliers.has(at) or second.outliers.has(at)
 }

@@ -80,6 +80,7 @@ pub fn bagplot(points: [Point], fence_factor: FenceFactor = 3) -> Bagplot? {
   claim terminates
   claim (result is none) == points.is_empty()
   claim if result is some(plot) { plot.is_sound(points) }
+  claim if result is some(plot) { plot.is_derived_from(points) }
   claim if result is some(plot) { plot.has_exact_outliers(points, fence_factor) }
 
   bagplots.bagplot(points, :factor(fence_factor))
@@ -96,6 +97,7 @@ pub fn bagplot_with_outliers(points: [Point], count: OutlierCount) -> Bagplot? {
   claim terminates
   claim (result is none) == points.is_empty()
   claim if result is some(plot) { plot.is_sound(points) }
+  claim if result is some(plot) { plot.is_derived_from(points) }
   claim if result is some(plot) { plot.has_exact_outliers(points, plot.fence_factor) }
   claim if result is some(plot) { plot.has_least_factor(points, count) }
 

@@ -195,9 +195,21 @@ pub spec fn Bagplot.is_sound(self, points: [Point]) -> Bool {
     and @has_items(points)
 }
 
+// Whether each part was worked out from the items alone, or for the fence, from those and the
+// factor.
+pub spec fn Bagplot.is_derived_from(self, points: [Point]) -> Bool {
+  identical(@regions, levels.regions(points))
+    and @regions.size > 0
+    and identical(@center, @regions[@regions.size - 1].centroid())
+    and identical(@sides, @bag.half_planes())
+    and identical(@fence, Fence(@bag, @sides, @center, @fence_factor.units))
+    and @distinct == Positions(points).distinct
+}
+
 // Whether the outliers are exactly the items beyond the fence, in rising order.
 pub spec fn Bagplot.has_exact_outliers(self, points: [Point], factor: FenceFactor) -> Bool {
   are_beyond_fence(@outliers, @bag, @center, factor, points)
+    and @outliers.size == items_beyond(@bag, @center, factor.units, points)
     and @fence_factor == factor
     and @fence.has_percent(factor.units)
     and every at, point in points { @outliers.has(at) == not @fence.holds_point(point) }
@@ -263,6 +275,7 @@ spec fn are_outside(indexes: [Size], region: Region, points: [Point]) -> Bool {
 pub fn bagplot(points: [Point], choice: FenceChoice) -> Bagplot? {
   claim (result is none) == points.is_empty()
   claim if result is some(plot) { plot.is_sound(points) }
+  claim if result is some(plot) { plot.is_derived_from(points) }
   claim if result is some(plot) { plot.has_exact_outliers(points, plot.fence_factor) }
   claim if result is some(plot) and choice is :factor(given) { plot.fence_factor == given }
   claim if result is some(plot) and choice is :outliers(count) {
@@ -291,6 +304,14 @@ pub fn bagplot(points: [Point], choice: FenceChoice) -> Bagplot? {
     enlarging_keeps_region(bag, center.place(), fence_factor.units, point.place())
     prove point.place().pulled(center.place(), fence_factor.units, 100)
       == center.pull(point, fence_factor.units)
+  }
+
+  prove outliers.size == items_beyond(bag, center, fence_factor.units, points) by {
+    count_same(
+      points,
+      point => not fence.holds_point(point),
+      point => is_left_out(bag, center, fence_factor.units, point),
+    )
   }
 
   Bagplot {
@@ -362,10 +383,13 @@ fn need_of(point: Point, sides: [HalfPlane], center: Spot, bag: ProofOnly<Region
 fn beyond_fence(positions: Positions, fence: Fence, points: ProofOnly<[Point]>) -> List<Size> {
   proved require positions.are_of(points)
   claim lists_those_beyond(result, fence, points)
+  claim result.size == points.count(point => not fence.holds_point(point))
 
   is_beyond = positions.distinct.map(point => not fence.contains(point))
   var outliers = List<Size>()
   for at, index in positions.of_item {
+    invariant outliers.size == points[..at].count(point => not fence.holds_point(point))
+
     if is_beyond[index] { outliers.push(at) }
   }
 

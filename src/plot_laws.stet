@@ -1,7 +1,7 @@
 // Why a bagplot's answers agree with each other, and why its distances don't change when the data
 // is distorted. None of this is compiled.
 
-import ./bagplots { Bagplot, items_within }
+import ./bagplots { Bagplot, is_left_out, items_beyond, items_within }
 import ./balance { Ratio }
 import ./deep { depth_decides_levels, is_deep }
 import ./distances { Distance }
@@ -10,7 +10,7 @@ import ./grid { Point }
 import ./invariance { Distortion, deep_places_move, item_is_carried }
 import ./levels { same_place_same_region }
 import ./plane { Spot }
-import ./scaling { reaches }
+import ./scaling { larger_factor_reaches, reaches }
 import ./sweep { Depth }
 
 proof fn limit_is_a_factor(distance: Distance, limit: Distance, factor: Ratio) {
@@ -177,4 +177,71 @@ pub proof fn distances_agree(
 
   factors_decide_order(distances.0, distances.1)
   factors_decide_order(distances.1, distances.0)
+}
+
+pub proof fn bags_agree(first: Bagplot, second: Bagplot, points: [Point]) {
+  require points.size > 0, first.is_sound(points), second.is_sound(points)
+  require first.is_derived_from(points), second.is_derived_from(points)
+  claim identical(first.regions, second.regions) and identical(first.center, second.center)
+  claim identical(first.bag, second.bag)
+
+  (own, other) = (first.bag.level, second.bag.level)
+  bag_has_middle_level(first, points, max(own + 1, other))
+  bag_has_middle_level(second, points, max(other + 1, own))
+}
+
+pub proof fn factor_decides_plot(first: Bagplot, second: Bagplot, points: [Point]) {
+  require points.size > 0, first.is_sound(points), second.is_sound(points)
+  require first.is_derived_from(points), second.is_derived_from(points)
+  require first.has_exact_outliers(points, first.fence_factor),
+    second.has_exact_outliers(points, first.fence_factor)
+  claim identical(first, second)
+
+  bags_agree(first, second, points)
+  same_members_sorted(first.outliers, second.outliers, (a, b) => a < b)
+}
+
+// A fence holds all that's up to some distance.
+pub proof fn fence_goes_by_distance(plot: Bagplot, point: Point, distance: Distance) {
+  require plot.has_distance(point.place(), distance)
+  claim plot.fence.holds_point(point)
+    == distance.is_at_most(Ratio { top: plot.fence_factor.units, bottom: 100 })
+}
+
+pub proof fn larger_count_lowers_factor(
+  first: Bagplot,
+  second: Bagplot,
+  points: [Point],
+  fewer: Int,
+  more: Int,
+) {
+  require identical(first.bag, second.bag), identical(first.center, second.center)
+  require first.has_least_factor(points, fewer),
+    second.has_least_factor(points, more),
+    fewer <= more
+  claim second.fence_factor <= first.fence_factor
+}
+
+pub proof fn larger_fence_leaves_fewer(plot: Bagplot, points: [Point], low: Int, high: Int) {
+  require low > 0
+  claim if low <= high {
+    items_beyond(plot.bag, plot.center, high, points)
+      <= items_beyond(plot.bag, plot.center, low, points)
+  }
+
+  if low <= high {
+    prove every point in points {
+      if is_left_out(plot.bag, plot.center, high, point) {
+        is_left_out(plot.bag, plot.center, low, point)
+      }
+    } by {
+      larger_factor_reaches(plot.bag, plot.center.place(), low, high, point.place())
+    }
+  }
+}
+
+pub proof fn factor_separates(far: Distance, near: Distance, percent: Int) {
+  spec factor = Ratio { top: percent, bottom: 100 }
+
+  claim if near.is_at_most(factor) and not far.is_at_most(factor) { far.exceeds(near) }
 }

@@ -107,6 +107,30 @@ internal proof fn enlarging_keeps_region(
   region_has_lines(region)
 }
 
+internal proof fn larger_factor_reaches(
+  region: Region,
+  center: Place,
+  low: Int,
+  high: Int,
+  place: Place,
+) {
+  require region.includes(center), 0 < low <= high
+
+  spec small = Ratio { top: low, bottom: 100 }
+  spec large = Ratio { top: high, bottom: 100 }
+
+  claim if reaches(region, center, small, place) { reaches(region, center, large, place) }
+
+  region_has_lines(region)
+  prove every line in region.lines() {
+    line.margin(place.pulled(center, low, 100)) <= line.margin(place.pulled(center, high, 100))
+  } by {
+    pulling_scales_margin(line, center, small, place)
+    pulling_scales_margin(line, center, large, place)
+    prove (high - low) * place.scale * line.margin(center) >= 0
+  }
+}
+
 // The half-plane, scaled by `percent` percent about `center`.
 internal spec fn enlarged(half: Inequality, center: Place, percent: Int) -> Inequality {
   opaque
