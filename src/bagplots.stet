@@ -360,17 +360,16 @@ fn factor_for(
   prove every factor: FenceFactor {
     of_items.count(need => falls_short(factor, need))
       == items_beyond(bag, center, factor.units, points)
-  } by {
-    prove every at, point in points {
-      falls_short(factor, of_items[at]) == is_left_out(bag, center, factor.units, point)
-    }
   }
 
-  prove of_items.count(need => need is none)
-    == of_items.count(need => falls_short(FenceFactor.units(Int.max_value()), need))
+  // The items that no factor reaches are those that the largest leaves out.
+  spec largest = FenceFactor.units(Int.max_value())
+  prove of_items.count(need => need is none) == of_items.count(need => falls_short(largest, need))
+
   factors.least_leaving_out(of_items, count)
 }
 
+// Returns the least factor whose fence would contain the point, if any would.
 fn need_of(point: Point, sides: [HalfPlane], center: Spot, bag: ProofOnly<Region>) -> FenceFactor? {
   proved require bag.has_sides(sides), bag.holds(center)
   claim every factor: FenceFactor {

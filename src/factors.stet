@@ -48,9 +48,7 @@ internal fn least_leaving_out(needs: [FenceFactor?], count: OutlierCount) -> Fen
       == (factor >= least)
   } by {
     needs_are_met_or_not(needs, factor)
-    prove count_met(rising, factor) == count_met(needs.filter_map(need => need), factor)
     lowest_are_met_first(rising, factor)
-    prove (count_met(rising, factor) >= within) == (factor >= least)
   }
 
   least

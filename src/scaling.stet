@@ -121,13 +121,11 @@ internal proof fn larger_factor_reaches(
 
   claim if reaches(region, center, small, place) { reaches(region, center, large, place) }
 
-  region_has_lines(region)
   prove every line in region.lines() {
     line.margin(place.pulled(center, low, 100)) <= line.margin(place.pulled(center, high, 100))
   } by {
     pulling_scales_margin(line, center, small, place)
     pulling_scales_margin(line, center, large, place)
-    prove (high - low) * place.scale * line.margin(center) >= 0
   }
 }
 
