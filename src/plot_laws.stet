@@ -180,7 +180,7 @@ pub proof fn distances_agree(
 }
 
 pub proof fn bags_agree(first: Bagplot, second: Bagplot, points: [Point]) {
-  require points.size > 0, first.is_sound(points), second.is_sound(points)
+  require 0 < points.size <= Size.max_items(), first.is_sound(points), second.is_sound(points)
   require first.is_derived_from(points), second.is_derived_from(points)
   claim identical(first.regions, second.regions) and identical(first.center, second.center)
   claim identical(first.bag, second.bag)
@@ -191,7 +191,7 @@ pub proof fn bags_agree(first: Bagplot, second: Bagplot, points: [Point]) {
 }
 
 pub proof fn factor_decides_plot(first: Bagplot, second: Bagplot, points: [Point]) {
-  require points.size > 0, first.is_sound(points), second.is_sound(points)
+  require 0 < points.size <= Size.max_items(), first.is_sound(points), second.is_sound(points)
   require first.is_derived_from(points), second.is_derived_from(points)
   require first.has_exact_outliers(points, first.fence_factor),
     second.has_exact_outliers(points, first.fence_factor)
