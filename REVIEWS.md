@@ -40,3 +40,36 @@ These follow the rules as they're written, but could hurt a user.
 2. **Should a wild value that's repeated often be missed?** With 12 of those stuck readings, `bagplot` reports all 12. With 13, they're in the bag, and it reports none. With 20, asking for 20 gives 20 ordinary points and no stuck one. The bag's level is 13 or more, so README.md's warning about small scatters and level 1 doesn't cover it.
 3. **Should a number be exceeded without a refusal?** With 60 items at (0, 0) and 40 elsewhere, asking for 0 or for 3 gives all 40, at a factor of 1.00. This is the second open question in NOTES.md.
 4. **Should asking by number miss a wild item when the bag is the hull?** Asked for 1, (0, 0), (4, 0), (4, 4), (0, 4), (2, 2), (9000, 2) give none. That was settled for `bagplot` before a caller could ask by number.
+
+## 2027-01-08, at f263d0f
+
+This review looked where the one above didn't, and its numbers carry on from that one's. I found no wrong answer and no panic in the package. There's one more bug of cost, which widens bug 1 to ordinary data. The code hasn't changed, so bugs 1 and 2 are still open.
+
+### What I tried
+All of it went through separate programs that add the package.
+- 327 scatters of 41 items or more, asked for by number. They had headings too close for floats to tell apart, powers of two, the ends of Int among small readings, very long centers, items mostly in line, and uneven repeats of up to 900. Depths, witnesses, bags, deepest regions, centers, distances, rankings, factors, outliers, fences and loops all agreed with a new exact model.
+- Lowest terms, `to_floats()` and printing, which aren't proved, on 60,000 spots with up to thousands of digits. They were built to be hard for gcd, or to fall halfway between two floats, including the smallest and the largest. All agreed with Python's.
+- A plot worked out in a `const`, one plot shared by `parallel.map`, ranking no readings, and releasing a program that uses the package.
+- The cost of screening 100,000 readings against nine kinds of scatter, of readings whose low bits are all 0, and of the loop and the center's depth along a curve. None of those took over 6 s.
+- The cost of a million readings or more that repeat, with no curve.
+
+### Bugs
+**3. Uneven repeats take gigabytes in a plain grid or cloud too.**
+- Input: `bagplot` of 1,000,000 readings whose x and y are each drawn at random from 0 to 99, as two whole percentages might be.
+- Right answer: a plot in about 250 MB. The 10,000 distinct points alone take 49 MB, and README.md says that a repeat costs up to about 200 bytes. It does say that each different region keeps an outline, but it and tukey.stet only warn of the cost along a curve.
+- What it did: it took 1.8 GB, or 1,800 bytes for each repeat. That's 12 times the memory of even repeats, and twice the time (28 s against 13 s). `center` took as much.
+
+| Items | Distinct points alone | Repeated evenly | Drawn at random |
+|-|-:|-:|-:|
+| 1,000,000 on a 100 by 100 grid | 49 MB | 148 MB | 1,830 MB |
+| 4,000,000 on the same grid | 49 MB | 502 MB | 2,990 MB |
+| 1,000,000 from a cloud of 5,000 points | 22 MB | 131 MB | 1,160 MB |
+| 1,000,000 rounded from a normal cloud, with a deviation of 15 | 54 MB | not tried | 1,270 MB |
+
+### For the owner to decide
+These follow the rules as they're written, but could hurt a user.
+
+5. **Should ordinary items outrank a wild one when the center is on the bag's boundary?** Take the 100 points from (0, 0) to (9, 9), 60 idle readings at (0, 0), and (900, 900). The bag has an area, but the center is its corner. So 50 of the ordinary points are at an infinite distance, and (0, 1) ranks farthest of all. Asked for 1, the plot gives those 50 but not (900, 900), at a factor of 154.69. Unlike in question 3, under 40% of the items are alike, and asking by number loses a wild item that `bagplot` reports.
+6. **Should a steady reading's jitter hide a wild one?** Take (x, 20) for x from 0 to 99, but with y at 21 where x ends in 3, and 19 where it ends in 7. Add (50, 9000) and (9000, 20). The bag is a segment, so the 20 readings that are off by one rank ahead of both wild ones. Asked for 2, the plot gives 21 outliers, and (9000, 20) isn't one of them.
+7. **Should README.md warn of what `centroid()` costs along a curve?** For `circle(2001, 10⁹)`, the centroids of all the regions took 132 s, against 4 s for the plot. I don't call that a bug, since nothing promises less, and each took about 0.13 s.
+8. **Should there be a checked way to read a factor back from a report?** `FenceFactor.read(text)` doesn't compile, and nor does `FenceFactor.of` on the caller's own Decimal, which is what the compiler advises. `FenceFactor.units(hundredths)` works, but for 0.99 it panics unless the caller tests first.
