@@ -5,8 +5,20 @@ import big { Integer }
 import math { tau }
 import random
 import tukey { Bagplot, Point, Spot }
+import unix
 
-type Shape = cloud | timestamps | whole_range | coarse_grid | line | circle | rings | compass
+type Shape =
+  | cloud
+  | timestamps
+  | whole_range
+  | coarse_grid
+  | percentages
+  | rounded_normal
+  | line
+  | circle
+  | rings
+  | wide_rings
+  | compass
 
 fn scatter(shape: Shape, size: Size) -> List<Point> {
   var rng = random.new(1)
@@ -16,10 +28,13 @@ fn scatter(shape: Shape, size: Size) -> List<Point> {
       Point(1_800_000_000_000_000_000 + bell(edit rng, 1 << 55), bell(edit rng, 10_000))
     :whole_range => Point(bell(edit rng, Int.max_value()), bell(edit rng, Int.max_value()))
     :coarse_grid => Point(bell(edit rng, 15), bell(edit rng, 15))
+    :percentages => Point(rng.below(100), rng.below(100))
+    :rounded_normal => on_circle(tau * rng.float(), 15.0 * (-2.0 * (1.0 - rng.float()).ln()).sqrt())
     :line => Point(3 * at, -2 * at)
     :circle => on_circle(tau * F64(at) / F64(size), 1e9)
-    :rings => on_circle(2.0 * tau * F64(at) / F64(size), if 2 * at < size { 6e8 } else { 1e9 })
-    :compass => on_circle(F64(rng.below(360)).to_radians(), 1e9)
+    :rings => on_rings(at, size, 1e9)
+    :wide_rings => on_rings(at, size, 1e18)
+    :compass => on_circle(tau * F64(rng.below(720)) / 720.0, 1e9)
   })
 }
 
@@ -31,12 +46,21 @@ fn on_circle(angle: F64, radius: F64) -> Point {
   Point(rounded(radius * angle.cos()), rounded(radius * angle.sin()))
 }
 
+fn on_rings(at: Int, size: Size, radius: F64) -> Point {
+  on_circle(2.0 * tau * F64(at) / F64(size), if 2 * at < size { 0.6 * radius } else { radius })
+}
+
 fn rounded(x: F64) -> Int { x.round().to_int() else panic("the radius fits in an Int") }
 
 fn timed(name: Str, work: fn() -> Int) {
   start = Clock.monotonic()
   answer = work()
   Console.print("  {name}: {answer} in {(Clock.monotonic() - start).ms()} ms")
+}
+
+fn peak_megabytes() -> Int {
+  :ok(_, _, bytes) = Process.resource_usage() else panic("a process can read its own usage")
+  bytes / 1_000_000
 }
 
 fn time_plot(plot: Bagplot, points: [Point], readings: Size) {
@@ -78,14 +102,15 @@ fn main() -> u8 {
   readings = Size.of(screened.to_int() else return usage()) else return usage()
 
   points = scatter(shape, size)
-  timed("depth of the origin", () => tukey.depth_at(points, Spot(0, 0)).count)
-  timed("sum of all depths", () => tukey.depths(points).sum(depth => depth.count))
   var plot: Bagplot? = none
   timed("level of the bag", () => {
     plot = tukey.bagplot(points)
     plot?.bag.level else 0
   })
 
+  Console.print("  peak memory: {peak_megabytes()} MB")
+  timed("depth of the origin", () => tukey.depth_at(points, Spot(0, 0)).count)
+  timed("sum of all depths", () => tukey.depths(points).sum(depth => depth.count))
   if plot is some(made) { time_plot(made, points, readings) }
   0
 }
