@@ -1,0 +1,70 @@
+// Checks that repeats cost no more memory than the README says, as in `repeats grid random 100 1`.
+// A process only has one peak, so each run plots a scatter's distinct points, and then their
+// repeats.
+
+import math { tau }
+import random
+import tukey { Point }
+import unix
+
+type Shape = cloud | grid | circle | parabola
+type Pattern = even | nearly_even | random | long_tailed | few_stuck | one_stuck
+
+fn distinct_points(shape: Shape, edit rng: random.Rng) -> List<Point> {
+  match shape {
+    :cloud => List.filled_by(1600, _ => Point(rng.below(1_000_000), rng.below(1_000_000)))
+    :grid => List.filled_by(1600, at => Point(at / 40, at % 40))
+    :circle => List.filled_by(500, at => on_circle(tau * F64(at) / 500.0))
+    :parabola => List.filled_by(500, x => Point(x, x * x))
+  }
+}
+
+fn on_circle(angle: F64) -> Point {
+  Point(rounded(1e6 * angle.cos()), rounded(1e6 * angle.sin()))
+}
+
+fn rounded(x: F64) -> Int { x.round().to_int() else panic("the radius fits in an Int") }
+
+// Returns how often the point at `rank` among `size` is repeated. The mean is roughly `mean`.
+fn repeats(pattern: Pattern, mean: Size, rank: Size, size: Size, edit rng: random.Rng) -> Size {
+  match pattern {
+    :even => mean
+    :nearly_even => mean + rng.below(2)
+    :random => rng.below(2 * mean + 1)
+    :long_tailed => mean * size / (8 * (rank + 1))
+    :few_stuck => if rank % 50 == 0 { rng.below(100 * mean + 1) } else { 0 }
+    :one_stuck => if rank == 0 { mean * size } else { 0 }
+  }
+}
+
+fn peak_after_plotting(points: [Point]) -> Int {
+  _ = tukey.bagplot(points) else panic("there are items")
+  :ok(_, _, peak) = Process.resource_usage() else panic("a process can read its own usage")
+  peak
+}
+
+fn usage() -> u8 {
+  Log.line("usage: repeats SHAPE PATTERN MEAN SEED, with one each of {Shape.all} and {Pattern.all}")
+  2
+}
+
+fn main() -> u8 {
+  [shape_name, pattern_name, mean_text, seed] = Env.args() else return usage()
+  shape = Shape.from_name(shape_name) else return usage()
+  pattern = Pattern.from_name(pattern_name) else return usage()
+  mean = Size.of(mean_text.to_int() else return usage()) else return usage()
+  var rng = random.new(seed.to_u64() else return usage())
+
+  var points = distinct_points(shape, edit rng)
+  rng.shuffle(edit points)
+  (size, alone) = (points.size, peak_after_plotting(points))
+  for rank in 0..size {
+    points.grow_by(repeats(pattern, mean, rank, size, edit rng), points[rank])
+  }
+
+  (peak, limit) = (peak_after_plotting(points), 4 * alone + 200 * (points.size - size))
+  Console.print(
+    "{shape} {pattern} {mean}: {alone / 1000} KB alone, {peak / 1000} of {limit / 1000} KB with repeats"
+  )
+  if peak <= limit { 0 } else { 1 }
+}
