@@ -16,11 +16,13 @@ import ./edges { Edge, line_through }
 import ./exact { Pair, Place }
 import ./grid { Point }
 import ./invariance { Distortion, deep_places_move }
-import ./outlines { is_outline }
+import ./layers { Stack }
+import ./outlines { is_outline, same_polygon_same_outline }
 import ./plane { HalfPlane, Inequality, Spot }
 import ./polygons { Polygon }
 import ./rings
 import ./separation { innermost, within_lines_is_deep }
+import ./shapes { Shape }
 import ./sites { Site, in_strips, items_outside, tally, weight_outside }
 import ./sweep { Depth, Divider, has_divider, is_lowest_in_line }
 import ./units
@@ -28,19 +30,21 @@ import ./wedges
 
 // The spots whose depth is at least `level`. It's convex, includes its boundary, and is never
 // empty.
-pub type Region { pub readonly level: Size, polygon: Frozen<Polygon> }
+pub type Region { pub readonly level: Size, shape: Shape }
 
 // What `contains` and `contains_spot` return, for claims to use.
-pub spec fn Region.holds_point(self, point: Point) -> Bool { @polygon.holds(point.place()) }
-pub spec fn Region.holds(self, spot: Spot) -> Bool { @polygon.holds(spot.place()) }
+pub spec fn Region.holds_point(self, point: Point) -> Bool { @shape.polygon.holds(point.place()) }
+pub spec fn Region.holds(self, spot: Spot) -> Bool { @shape.polygon.holds(spot.place()) }
 
-internal spec fn Region.includes(self, place: Place) -> Bool { @polygon.holds(place) }
+internal spec fn Region.includes(self, place: Place) -> Bool { @shape.polygon.holds(place) }
 
-internal spec fn Region.lines(self) -> [Inequality] { @polygon.edges.map(edge => edge.line()) }
+internal spec fn Region.lines(self) -> [Inequality] {
+  @shape.polygon.edges.map(edge => edge.line())
+}
 
 // Whether the region is exactly the convex hull of these corners, and they're in order.
 pub spec fn Region.has_outline(self, corners: [Spot]) -> Bool {
-  is_outline(corners, @polygon.edges)
+  is_outline(corners, @shape.polygon.edges)
 }
 
 // Whether the spot is the region's center of gravity.
@@ -66,7 +70,9 @@ pub spec fn are_exact(regions: [Region], points: [Point]) -> Bool {
 }
 
 pub spec fn Region.is_exact(self, points: [Point]) -> Bool {
-  every place: Place { @polygon.holds(place) == is_deep(points, place, @level) }
+  every place: Place {
+    @shape.polygon.holds(place) == is_deep(points, place, @level)
+  }
 }
 
 // Whether the spot is in the deepest region, at its center of gravity.
@@ -87,14 +93,14 @@ pub fn Region.contains(self, point: Point) -> Bool {
     if spot.is_point(point) { result == @holds(spot) }
   }
 
-  @polygon.contains(point)
+  @shape.contains(point)
 }
 
 pub fn Region.contains_spot(self, spot: Spot) -> Bool {
   claim terminates
   claim result == @holds(spot)
 
-  @polygon.contains_spot(spot)
+  @shape.contains_spot(spot)
 }
 
 // Returns the outline, counterclockwise from the leftmost of its lowest corners. A region that's
@@ -103,7 +109,10 @@ pub fn Region.corners(self) -> List<Spot> {
   claim terminates
   claim @has_outline(result)
 
-  @polygon.corners()
+  polygon = @shape.to_polygon()
+  corners = polygon.corners()
+  proof same_polygon_same_outline(corners, polygon.edges, @shape.polygon.edges)
+  corners
 }
 
 // Returns the region's center of gravity, which for a segment is its midpoint.
@@ -113,7 +122,7 @@ pub fn Region.centroid(self) -> Spot {
 
   corners = @corners()
   center = centroid.of(corners)
-  proof center_is_inside(corners, @polygon.edges, center.place())
+  proof center_is_inside(corners, @shape.polygon.edges, center.place())
   center
 }
 
@@ -127,7 +136,7 @@ internal spec fn Region.has_sides(self, sides: [HalfPlane]) -> Bool {
 internal fn Region.half_planes(self) -> List<HalfPlane> {
   claim @has_sides(result)
 
-  @polygon.edges.map(edge => edge.half_plane())
+  @shape.to_polygon().edges.map(edge => edge.half_plane())
 }
 
 pub fn regions(points: [Point]) -> List<Region> {
@@ -135,7 +144,7 @@ pub fn regions(points: [Point]) -> List<Region> {
   claim are_exact(result, points)
   claim result.is_empty() == points.is_empty() by { any_item_makes_a_region(result, points) }
 
-  // The polygon at index k is cut by the edges that leave out exactly k items.
+  // The polygon at index k is cut by the edges that leave out at most k items.
   var cut = boxes(points)
   proof boxes_are_bounds(cut, points)
   sites = tally(points)
@@ -148,13 +157,13 @@ pub fn regions(points: [Point]) -> List<Region> {
   }
 
   spec finished = cut
-  nested = nest(cut)
+  nested = numbered(shapes.of(cut))
   proof intersections_are_exact(nested, finished, points, sites)
   nested
 }
 
 // Cuts the polygons by both sides of each line on which `pivot` is the lowest site.
-fn cut_around(edit cut: List<Polygon>, sites: [Site], pivot: Point, points: ProofOnly<[Point]>) {
+fn cut_around(edit cut: Stack, sites: [Site], pivot: Point, points: ProofOnly<[Point]>) {
   proved require are_bounds(cut, points)
   proved require every half: Inequality {
     weight_outside(sites, half) == items_outside(points, half)
@@ -175,7 +184,7 @@ fn cut_around(edit cut: List<Polygon>, sites: [Site], pivot: Point, points: Proo
   proof dividers_are_enough(cut, points, sites, pivot, dividers)
 }
 
-fn clip_level(edit cut: List<Polygon>, edge: Edge, left_out: Int, points: ProofOnly<[Point]>) {
+fn clip_level(edit cut: Stack, edge: Edge, left_out: Int, points: ProofOnly<[Point]>) {
   proved require left_out == items_outside(points, edge.line()), are_bounds(cut, points)
   claim are_bounds(cut, points) and obeys(cut, points, edge.line())
   claim is_cut_from(cut, old cut, points)
@@ -186,27 +195,20 @@ fn clip_level(edit cut: List<Polygon>, edge: Edge, left_out: Int, points: ProofO
     deep_is_inside(points, place, edge.line())
   }
 
-  // Once a level is empty, so are all the deeper ones.
-  if left_out < cut.size and not cut[left_out].clip(edge) { cut.truncate(left_out) }
+  cut.clip(left_out, edge)
 }
 
 // Returns the tightest boxes whose sides each leave out at most 0, 1, 2, … items.
-fn boxes(points: [Point]) -> List<Polygon> {
-  claim every at, box in result {
-    every place: Place { box.holds(place) == is_boxed(points, place, at + 1) }
-  }
-
-  claim every place: Place { not is_boxed(points, place, result.size + 1) }
+fn boxes(points: [Point]) -> Stack {
+  claim are_boxes(result, points)
+  claim every place: Place { not is_boxed(points, place, result.height() + 1) }
 
   xs = points.map(point => point.x).sorted()
   ys = points.map(point => point.y).sorted()
   prove are_sorted_coordinates(xs, ys, points)
-  var found = List<Polygon>()
+  var found = Stack()
   for low in 0..points.size {
-    invariant found.size == low
-    invariant every at, box in found {
-      every place: Place { box.holds(place) == is_boxed(points, place, at + 1) }
-    }
+    invariant found.height() == low and are_boxes(found, points)
 
     high = points.size - 1 - low
     prove every place: Place {
@@ -218,40 +220,21 @@ fn boxes(points: [Point]) -> List<Polygon> {
     }
 
     if xs[low] > xs[high] or ys[low] > ys[high] { break }
+    prove every place: Place {
+      if is_boxed(points, place, low + 1) { low == 0 or found.holds(low - 1, place) }
+    }
+
     found.push(Polygon.box(Point(xs[low], ys[low]), Point(xs[high], ys[high])))
   }
 
   found
 }
 
-// Intersects each polygon with the region before it, which adds the edges that leave out fewer
-// items.
-fn nest(take cut: List<Polygon>) -> List<Region> {
-  claim are_nested(result)
-  claim are_intersections(result, old cut)
-  claim result.size == (old cut).size
-    or every place: Place { not are_all_around(old cut, result.size, place) }
-
-  var nested = List<Region>()
-  for own in take cut {
-    polygon = if nested.last() is some(outer) {
-      overlap(own, outer.polygon) else break
-    } else {
-      Frozen.of(own)
-    }
-
-    nested.push(Region { level: nested.size + 1, polygon })
+fn numbered(found: [Shape]) -> List<Region> {
+  claim result.size == found.size
+  claim every at, region in result {
+    region.level == at + 1 and identical(region.shape, found[at])
   }
 
-  nested
-}
-
-// Repeated items make long runs of levels that are all the same, so those share one polygon.
-fn overlap(take own: Polygon, outer: Frozen<Polygon>) -> Frozen<Polygon>? {
-  claim every place: Place {
-    (result is some(both) and both.holds(place)) == ((old own).holds(place) and outer.holds(place))
-  }
-
-  if outer.is_within(own) { return outer }
-  if own.intersect(outer.value) { Frozen.of(own) } else { none }
+  List.filled_by(found.size, at => Region { level: at + 1, shape: found[at] })
 }

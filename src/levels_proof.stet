@@ -7,42 +7,49 @@ part of levels
 
 // Whether each polygon is within its box, and no place is missing from a level that it's deep
 // enough for.
-spec fn are_bounds(cut: [Polygon], points: [Point]) -> Bool {
+spec fn are_bounds(cut: Stack, points: [Point]) -> Bool {
   opaque
 
-  every place: Place {
-    not is_deep(points, place, cut.size + 1) and every at, polygon in cut {
-      if polygon.holds(place) {
+  every at: Int {
+    every place: Place {
+      if cut.holds(at, place) {
         is_boxed(points, place, at + 1)
       } else {
-        not is_deep(points, place, at + 1)
+        at < 0 or not is_deep(points, place, at + 1)
       }
     }
   }
 }
 
-// Whether the half-plane includes all of the polygon that it's meant to cut, if that's still there.
-spec fn obeys(cut: [Polygon], points: [Point], half: Inequality) -> Bool {
-  opaque
-
-  left_out = items_outside(points, half)
-  left_out >= cut.size or every place: Place {
-    if cut[left_out].holds(place) { half.includes(place) }
+spec fn are_boxes(cut: Stack, points: [Point]) -> Bool {
+  every at in 0..cut.height() {
+    every place: Place { cut.holds(at, place) == is_boxed(points, place, at + 1) }
   }
 }
 
-spec fn obeys_line(cut: [Polygon], points: [Point], half: Inequality) -> Bool {
+// Whether the half-plane includes all of the polygons that it's meant to cut.
+spec fn obeys(cut: Stack, points: [Point], half: Inequality) -> Bool {
+  opaque
+
+  every at: Int {
+    every place: Place {
+      if at >= items_outside(points, half) and cut.holds(at, place) { half.includes(place) }
+    }
+  }
+}
+
+spec fn obeys_line(cut: Stack, points: [Point], half: Inequality) -> Bool {
   obeys(cut, points, half) and obeys(cut, points, half.flipped())
 }
 
 // Whether every cut that had been made before still has.
-spec fn is_cut_from(cut: [Polygon], before: [Polygon], points: [Point]) -> Bool {
+spec fn is_cut_from(cut: Stack, before: Stack, points: [Point]) -> Bool {
   every half: Inequality {
     if obeys(before, points, half) { obeys(cut, points, half) }
   }
 }
 
-spec fn is_swept_from(cut: [Polygon], points: [Point], sites: [Site], pivot: Point) -> Bool {
+spec fn is_swept_from(cut: Stack, points: [Point], sites: [Site], pivot: Point) -> Bool {
   every site in sites {
     if is_lowest_in_line(sites, pivot, site.point) {
       obeys_line(cut, points, line_through(pivot, site.point))
@@ -50,40 +57,19 @@ spec fn is_swept_from(cut: [Polygon], points: [Point], sites: [Site], pivot: Poi
   }
 }
 
-// Whether each polygon up to index `last` holds the place.
-spec fn are_all_around(cut: [Polygon], last: Int, place: Place) -> Bool {
-  last < cut.size and every at in 0..last + 1 { cut[at].holds(place) }
-}
-
-spec fn are_intersections(regions: [Region], cut: [Polygon]) -> Bool {
-  regions.size <= cut.size and every at, region in regions {
-    every place: Place {
-      region.polygon.holds(place) == are_all_around(cut, at, place)
-    }
-  }
-}
-
-proof fn boxes_are_bounds(cut: [Polygon], points: [Point]) {
-  require every at, box in cut {
-    every place: Place { box.holds(place) == is_boxed(points, place, at + 1) }
-  }
-
-  require every place: Place { not is_boxed(points, place, cut.size + 1) }
+proof fn boxes_are_bounds(cut: Stack, points: [Point]) {
+  require are_boxes(cut, points)
+  require every place: Place { not is_boxed(points, place, cut.height() + 1) }
   claim are_bounds(cut, points)
 
-  prove every place: Place {
-    every at in 0..cut.size + 1 {
-      if is_deep(points, place, at + 1) { is_boxed(points, place, at + 1) }
+  prove every at: Int {
+    every place: Place {
+      if is_deep(points, place, at + 1) { is_boxed(points, place, min(at, cut.height()) + 1) }
     }
   }
 }
 
-proof fn same_half_is_obeyed(
-  cut: [Polygon],
-  points: [Point],
-  first: Inequality,
-  second: Inequality,
-) {
+proof fn same_half_is_obeyed(cut: Stack, points: [Point], first: Inequality, second: Inequality) {
   require every place: Place { first.includes(place) == second.includes(place) }
   claim obeys(cut, points, first) == obeys(cut, points, second)
 
@@ -94,7 +80,7 @@ proof fn same_half_is_obeyed(
 
 // It doesn't matter which two of a line's points it's drawn through.
 proof fn same_line_is_obeyed(
-  cut: [Polygon],
+  cut: Stack,
   points: [Point],
   origin: Point,
   first: Point,
@@ -123,7 +109,7 @@ proof fn same_line_is_obeyed(
 }
 
 proof fn multiples_are_obeyed(
-  cut: [Polygon],
+  cut: Stack,
   points: [Point],
   first: Inequality,
   second: Inequality,
@@ -142,7 +128,7 @@ proof fn multiples_are_obeyed(
 }
 
 proof fn dividers_are_enough(
-  cut: [Polygon],
+  cut: Stack,
   points: [Point],
   sites: [Site],
   pivot: Point,
@@ -168,7 +154,7 @@ proof fn dividers_are_enough(
   }
 }
 
-spec fn is_all_swept(cut: [Polygon], points: [Point], sites: [Site]) -> Bool {
+spec fn is_all_swept(cut: Stack, points: [Point], sites: [Site]) -> Bool {
   (every point in points {
     any site in sites { site.point == point }
   })
@@ -177,13 +163,7 @@ spec fn is_all_swept(cut: [Polygon], points: [Point], sites: [Site]) -> Bool {
 }
 
 // The line through any two items was found from the lowest item on it.
-proof fn every_line_is_obeyed(
-  cut: [Polygon],
-  points: [Point],
-  sites: [Site],
-  from: Point,
-  to: Point,
-) {
+proof fn every_line_is_obeyed(cut: Stack, points: [Point], sites: [Site], from: Point, to: Point) {
   require is_all_swept(cut, points, sites), points.has(from), points.has(to), from != to
   claim obeys_line(cut, points, line_through(from, to))
 
@@ -221,17 +201,11 @@ proof fn staying_in_line(from: Point, to: Point, lowest: Point, other: Point, po
   }
 }
 
-proof fn all_around_is_deep(
-  cut: [Polygon],
-  points: [Point],
-  sites: [Site],
-  last: Int,
-  place: Place,
-) {
-  require are_bounds(cut, points), is_all_swept(cut, points, sites), 0 <= last < cut.size
-  claim are_all_around(cut, last, place) == is_deep(points, place, last + 1)
+proof fn polygon_is_level(cut: Stack, points: [Point], sites: [Site], last: Int, place: Place) {
+  require are_bounds(cut, points), is_all_swept(cut, points, sites), last >= 0
+  claim cut.holds(last, place) == is_deep(points, place, last + 1)
 
-  if are_all_around(cut, last, place) {
+  if cut.holds(last, place) {
     prove every from in points {
       every to in points {
         if from != to and items_outside(points, line_through(from, to)) <= last {
@@ -246,24 +220,16 @@ proof fn all_around_is_deep(
   }
 }
 
-proof fn intersections_are_exact(
-  regions: [Region],
-  cut: [Polygon],
-  points: [Point],
-  sites: [Site],
-) {
+proof fn intersections_are_exact(regions: [Region], cut: Stack, points: [Point], sites: [Site]) {
   require are_bounds(cut, points), is_all_swept(cut, points, sites)
-  require are_intersections(regions, cut), every at, region in regions { region.level == at + 1 }
-  require regions.size == cut.size
-    or every place: Place { not are_all_around(cut, regions.size, place) }
-  claim are_exact(regions, points)
+  require cut.has_polygons(regions.map(region => region.shape.polygon))
+  require every at, region in regions { region.level == at + 1 }
+  claim are_exact(regions, points) and are_nested(regions)
 
-  prove every last in 0..cut.size {
-    every place: Place {
-      are_all_around(cut, last, place) == is_deep(points, place, last + 1)
-    }
+  prove every last in 0..regions.size + 1 {
+    every place: Place { cut.holds(last, place) == is_deep(points, place, last + 1) }
   } by {
-    all_around_is_deep(cut, points, sites, last, place)
+    polygon_is_level(cut, points, sites, last, place)
   }
 }
 
@@ -286,7 +252,7 @@ proof fn any_item_makes_a_region(regions: [Region], points: [Point]) {
 
   if points.size > 0 { item_is_deep(points, points[0]) }
   if regions.size > 0 {
-    edges = regions[0].polygon.edges
+    edges = regions[0].shape.polygon.edges
     rings.corner_is_inside(edges, 0)
   }
 }
@@ -346,10 +312,10 @@ pub proof fn centers_agree(
       units.center_of_gravity_moves(
         map,
         corners,
-        region.polygon.edges,
+        region.shape.polygon.edges,
         center.place(),
         new_corners,
-        moved.polygon.edges,
+        moved.shape.polygon.edges,
         new_center.place(),
       )
     }
@@ -367,13 +333,14 @@ proof fn deepest_regions_are_alike(
     map.turns(before, after),
     region.is_deepest(before),
     moved.is_deepest(after)
-  claim units.are_alike(map, region.polygon.edges, moved.polygon.edges)
+  claim units.are_alike(map, region.shape.polygon.edges, moved.shape.polygon.edges)
 
-  (first, second) = (rings.corner(region.polygon.edges, 0), rings.corner(moved.polygon.edges, 0))
+  (first, second) =
+    (rings.corner(region.shape.polygon.edges, 0), rings.corner(moved.shape.polygon.edges, 0))
 
   // Neither region is empty, so each scatter has a place that's as deep as the other's deepest.
-  rings.corner_is_inside(region.polygon.edges, 0)
-  rings.corner_is_inside(moved.polygon.edges, 0)
+  rings.corner_is_inside(region.shape.polygon.edges, 0)
+  rings.corner_is_inside(moved.shape.polygon.edges, 0)
   units.carries_both_ways(map, first)
   units.carries_both_ways(map, second)
   deep_places_move(map, before, after, first, map.forward(first), region.level)
@@ -397,7 +364,7 @@ internal proof fn region_is_bounded(region: Region, step: Pair) {
     region.includes(last) and not region.includes(last.moved(step))
   }
 
-  edges = region.polygon.edges
+  edges = region.shape.polygon.edges
   facing = Inequality { a: -step.x, b: -step.y, c: 0 }
   index = edges.find_where(edge => not wedges.heads_before(edge.line(), facing)) else edges.size
   rings.fitting_heads_between(edges, index, facing)
@@ -435,7 +402,7 @@ internal proof fn same_place_same_region(region: Region, place: Place, other: Pl
   require place.is_at(other)
   claim region.includes(place) == region.includes(other)
 
-  prove every edge in region.polygon.edges { edge.holds(place) == edge.holds(other) } by {
+  prove every edge in region.shape.polygon.edges { edge.holds(place) == edge.holds(other) } by {
     wedges.same_place_same_side(edge.line(), place, other)
   }
 }

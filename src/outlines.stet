@@ -81,3 +81,9 @@ internal spec fn is_on_left(edges: [Edge], from: Place, to: Place) -> Bool {
     if is_inside(edges, place) { area(from, to, place) >= 0 }
   }
 }
+
+internal proof fn same_polygon_same_outline(corners: [Spot], edges: [Edge], others: [Edge]) {
+  require is_outline(corners, edges)
+  require every place: Place { is_inside(edges, place) == is_inside(others, place) }
+  claim is_outline(corners, others)
+}

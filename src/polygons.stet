@@ -62,13 +62,13 @@ internal fn Polygon.contains_spot(self, spot: Spot) -> Bool {
   @edges.all(edge => edge.contains_spot(spot))
 }
 
-// Whether intersecting this with `other` would cut off nothing.
-internal fn Polygon.is_within(self, other: Polygon) -> Bool {
+// Whether `edge` would cut off nothing.
+internal fn Polygon.is_within(self, edge: Edge) -> Bool {
   claim every place: Place {
-    if result and @holds(place) { other.holds(place) }
+    if result and @holds(place) { edge.holds(place) }
   }
 
-  other.edges.all(edge => corner_before(@edges, place_for(@edges, edge)).implies(edge))
+  cuts_nothing(@edges, place_for(@edges, edge), edge)
 }
 
 // Cuts off all that's outside `edge`. If that would leave nothing, it returns false instead.
@@ -86,7 +86,7 @@ internal fn Polygon.clip(edit self, edge: Edge) -> Bool {
   // The corner at which an edge's heading belongs is the first that it would cut off, and the
   // corner for the opposite heading is the last.
   at = place_for(@edges, edge)
-  if corner_before(@edges, at).implies(edge) { return true }
+  if cuts_nothing(@edges, at, edge) { return true }
 
   opposite = place_for(@edges, edge.reversed())
   proof last_corner_decides(@edges, opposite, edge)
@@ -103,19 +103,20 @@ internal fn Polygon.clip(edit self, edge: Edge) -> Bool {
   true
 }
 
-// Cuts off all that's outside `other`. If that would leave nothing, it stops and returns false.
-internal fn Polygon.intersect(edit self, other: Polygon) -> Bool {
+// Cuts off all that's outside any of `others`. If that would leave nothing, it stops and returns
+// false.
+internal fn Polygon.intersect(edit self, others: [Edge]) -> Bool {
   claim if result {
     every place: Place {
-      @holds(place) == ((old self).holds(place) and other.holds(place))
+      @holds(place) == ((old self).holds(place) and is_inside(others, place))
     }
   }
 
   claim if not result {
-    every place: Place { not ((old self).holds(place) and other.holds(place)) }
+    every place: Place { not ((old self).holds(place) and is_inside(others, place)) }
   }
 
-  for edge in other.edges {
+  for edge in others {
     if not @clip(edge) { return false }
   }
 
@@ -166,6 +167,24 @@ fn place_for(edges: [Edge], edge: Edge) -> Int {
   claim fits_at(edges, result, edge.line())
 
   edges.partition_point(other => other.heads_before(edge))
+}
+
+// `at` is the place for the edge's heading, so only the corner there has to be tested.
+fn cuts_nothing(edges: [Edge], at: Int, edge: Edge) -> Bool {
+  proved require is_convex(edges), fits_at(edges, at, edge.line())
+
+  spec before = edges[wrap(edges, at - 1)].line()
+  spec after = edges[wrap(edges, at)].line()
+
+  claim result == implies(before, after, edge.line())
+  claim every place: Place {
+    if result and is_inside(edges, place) { edge.holds(place) }
+  } by {
+    wedge_is_inside(before, after, edge.line(), place)
+  }
+
+  proof fitting_heads_between(edges, at, edge.line())
+  corner_before(edges, at).is_inside(edge)
 }
 
 // Removes the neighbors of a new edge, on both sides, for as long as it has cut them off.

@@ -18,7 +18,8 @@ fn rounded(x: F64) -> Int { x.round().to_int() else panic("the radius fits in an
 
 fn is_plotted_as(points: [Point], expected: Str) -> Bool {
   plot = tukey.bagplot(points) else panic("there are items")
-  held = points.count(point => plot.bag.contains(point))
+  in_bag = Set.of(Set.of(points).keys().filter(point => plot.bag.contains(point)))
+  held = points.count(point => in_bag.has(point))
   found = "{plot.regions.size} regions about {plot.center}, {held} of {points.size} items "
     + "at level {plot.bag.level}, outliers {plot.outliers}"
 

@@ -19,6 +19,12 @@ pub fn random_scatter(seed: u64, size: Size, reach: Int) -> List<Point> {
   List.filled_by(size, _ => Point(rng.below(width) - reach, rng.below(width) - reach))
 }
 
+// Returns each point from 1 to `most` times.
+pub fn repeated_unevenly(points: [Point], seed: u64, most: Size) -> List<Point> {
+  var rng = random.new(seed)
+  points.flat_map(point => List.filled(1 + rng.below(most), point))
+}
+
 // Points that are evenly spaced on a circle have regions with very many corners.
 pub fn circle(size: Size, radius: F64) -> List<Point> {
   List.filled_by(size, at => {

@@ -1,7 +1,8 @@
 import big
 import tukey { Point, Spot }
 import ./model {
-  Cell, Crossing, crossings, enlarged, huge, on_grid, plain_depth, random_scatter, scatter,
+  Cell, Crossing, circle, crossings, enlarged, huge, on_grid, plain_depth, random_scatter,
+  repeated_unevenly, scatter,
 }
 
 fn outlines(points: [Point]) -> List<List<Spot>> {
@@ -66,6 +67,18 @@ fn check_against_model(points: [Point]) {
   }
 }
 
+fn check_against_depths(points: [Point]) {
+  regions = tukey.regions(points)
+  depths = tukey.depths(points)
+  for at, region in regions {
+    expect points.map(point => region.contains(point)) == depths.map(depth => depth.count > at)
+    for corner in region.corners() {
+      expect tukey.depth_at(points, corner).count > at
+      expect at == 0 or regions[at - 1].contains_spot(corner)
+    }
+  }
+}
+
 test "a square's second level is where its diagonals cross" {
   expect outlines(scatter([(0, 0), (1, 1), (1, 0), (0, 1)]))
     == [[Spot(0, 0), Spot(1, 0), Spot(1, 1), Spot(0, 1)], [Spot(1, 1, 2)]]
@@ -80,6 +93,28 @@ test "items in line have segments for regions" {
 
 test "one repeated point has a level for each copy" {
   expect outlines(scatter([(2, 7), (2, 7)])) == [[Spot(2, 7)], [Spot(2, 7)]]
+}
+
+test "uneven repeats give each level an outline of its own" {
+  points = scatter([
+    (0, 0),
+    (6, 0),
+    (6, 0),
+    (6, 6),
+    (6, 6),
+    (6, 6),
+    (0, 6),
+    (0, 6),
+    (0, 6),
+    (0, 6),
+    (3, 2),
+  ])
+  expect outlines(points) == [
+    [Spot(0, 0), Spot(6, 0), Spot(6, 6), Spot(0, 6)],
+    [Spot(6, 0), Spot(6, 6), Spot(0, 6), Spot(3, 2)],
+    [Spot(24, 18, 7), Spot(6, 6), Spot(0, 6)],
+    [Spot(3, 3), Spot(0, 6)],
+  ]
 }
 
 test "no items have no regions" { expect tukey.regions([]).is_empty() }
@@ -108,17 +143,17 @@ test "regions match the model when every item is a corner of the hull" {
   check_against_model(List.filled_by(each(5, 8, 11), x => Point(x, x * x)))
 }
 
+test "regions match the model when items repeat unevenly" (cells: List<Cell>, seed: u64) {
+  check_against_model(repeated_unevenly(on_grid(cells.first_items(7)), seed, 4))
+}
+
 test "a larger scatter's regions are nested, and hold the items that are deep enough" {
-  points = random_scatter(5, 100, each(4, 1000, 1 << 60))
-  regions = tukey.regions(points)
-  depths = tukey.depths(points)
-  for at, region in regions {
-    expect points.map(point => region.contains(point)) == depths.map(depth => depth.count > at)
-    for corner in region.corners() {
-      expect tukey.depth_at(points, corner).count > at
-      expect at == 0 or regions[at - 1].contains_spot(corner)
-    }
-  }
+  check_against_depths(random_scatter(5, 100, each(4, 1000, 1 << 60)))
+}
+
+test "regions that differ by an edge or two are nested, and hold the items that are deep enough" {
+  distinct = each(random_scatter(6, 40, 1000), random_scatter(7, 40, 4), circle(20, 1e6))
+  check_against_depths(repeated_unevenly(distinct, 8, each(2, 30)))
 }
 
 test "outlines scale up to the whole range of Int" (cells: List<Cell>) {
