@@ -5,7 +5,7 @@ import big { Integer }
 import math { tau }
 import random
 import tukey { Bagplot, Point, Spot }
-import unix
+import ./common { on_circle, peak_bytes }
 
 type Shape =
   | cloud
@@ -40,27 +40,14 @@ fn scatter(shape: Shape, size: Size) -> List<Point> {
 
 fn bell(edit rng: random.Rng, reach: Int) -> Int { rng.below(reach) - rng.below(reach) }
 
-// An odd number of these gives the deepest region a corner for each item, and so a very long
-// center.
-fn on_circle(angle: F64, radius: F64) -> Point {
-  Point(rounded(radius * angle.cos()), rounded(radius * angle.sin()))
-}
-
 fn on_rings(at: Int, size: Size, radius: F64) -> Point {
   on_circle(2.0 * tau * F64(at) / F64(size), if 2 * at < size { 0.6 * radius } else { radius })
 }
-
-fn rounded(x: F64) -> Int { x.round().to_int() else panic("the radius fits in an Int") }
 
 fn timed(name: Str, work: fn() -> Int) {
   start = Clock.monotonic()
   answer = work()
   Console.print("  {name}: {answer} in {(Clock.monotonic() - start).ms()} ms")
-}
-
-fn peak_megabytes() -> Int {
-  :ok(_, _, bytes) = Process.resource_usage() else panic("a process can read its own usage")
-  bytes / 1_000_000
 }
 
 fn time_plot(plot: Bagplot, points: [Point], readings: Size) {
@@ -108,7 +95,7 @@ fn main() -> u8 {
     plot?.bag.level else 0
   })
 
-  Console.print("  peak memory: {peak_megabytes()} MB")
+  Console.print("  peak memory: {peak_bytes() / 1_000_000} MB")
   timed("depth of the origin", () => tukey.depth_at(points, Spot(0, 0)).count)
   timed("sum of all depths", () => tukey.depths(points).sum(depth => depth.count))
   if plot is some(made) { time_plot(made, points, readings) }

@@ -2,10 +2,9 @@
 // A process only has one peak, so each run plots a scatter's distinct points, and then their
 // repeats.
 
-import math { tau }
 import random
 import tukey { Point }
-import unix
+import ./common { circle, peak_bytes }
 
 type Shape = cloud | grid | circle | parabola
 type Pattern = even | nearly_even | random | long_tailed | few_stuck | one_stuck
@@ -14,16 +13,10 @@ fn distinct_points(shape: Shape, edit rng: random.Rng) -> List<Point> {
   match shape {
     :cloud => List.filled_by(1600, _ => Point(rng.below(1_000_000), rng.below(1_000_000)))
     :grid => List.filled_by(1600, at => Point(at / 40, at % 40))
-    :circle => List.filled_by(500, at => on_circle(tau * F64(at) / 500.0))
+    :circle => circle(500, 1e6)
     :parabola => List.filled_by(500, x => Point(x, x * x))
   }
 }
-
-fn on_circle(angle: F64) -> Point {
-  Point(rounded(1e6 * angle.cos()), rounded(1e6 * angle.sin()))
-}
-
-fn rounded(x: F64) -> Int { x.round().to_int() else panic("the radius fits in an Int") }
 
 // Returns how often the point at `rank` among `size` is repeated. The mean is roughly `mean`.
 fn repeats(pattern: Pattern, mean: Size, rank: Size, size: Size, edit rng: random.Rng) -> Size {
@@ -39,8 +32,7 @@ fn repeats(pattern: Pattern, mean: Size, rank: Size, size: Size, edit rng: rando
 
 fn peak_after_plotting(points: [Point]) -> Int {
   _ = tukey.bagplot(points) else panic("there are items")
-  :ok(_, _, peak) = Process.resource_usage() else panic("a process can read its own usage")
-  peak
+  peak_bytes()
 }
 
 fn usage() -> u8 {

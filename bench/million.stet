@@ -1,20 +1,13 @@
 // A million readings that repeat unevenly are plotted in 500 MB, on a grid or along a curve.
 
-import math { tau }
 import tukey { Point }
-import unix
+import ./common { circle, peak_bytes }
 
 fn repeated(distinct: [Point], least: Size, spread: Size) -> List<Point> {
   var points = List<Point>()
   for at, point in distinct { points.grow_by(least + at * at % 10_007 % spread, point) }
   points
 }
-
-fn on_circle(angle: F64) -> Point {
-  Point(rounded(1e9 * angle.cos()), rounded(1e9 * angle.sin()))
-}
-
-fn rounded(x: F64) -> Int { x.round().to_int() else panic("the radius fits in an Int") }
 
 fn is_plotted_as(points: [Point], expected: Str) -> Bool {
   plot = tukey.bagplot(points) else panic("there are items")
@@ -23,21 +16,20 @@ fn is_plotted_as(points: [Point], expected: Str) -> Bool {
   found = "{plot.regions.size} regions about {plot.center}, {held} of {points.size} items "
     + "at level {plot.bag.level}, outliers {plot.outliers}"
 
-  :ok(_, _, peak) = Process.resource_usage() else panic("a process can read its own usage")
+  peak = peak_bytes()
   Console.print("{found}, in {peak / 1_000_000} MB")
   found == expected and peak <= 500_000_000
 }
 
 fn main() -> u8 {
   grid = List.filled_by(10_000, at => Point(at / 100, at % 100))
-  circle = List.filled_by(720, at => on_circle(tau * F64(at) / 720.0))
   passes = [
     is_plotted_as(
       repeated(grid, 80, 41),
       "498111 regions about (99/2, 99/2), 498689 of 997375 items at level 93144, outliers []",
     ),
     is_plotted_as(
-      repeated(circle, 1350, 79),
+      repeated(circle(720, 1e9), 1350, 79),
       "499237 regions about (0, 0), 505714 of 999940 items at level 1389, outliers []",
     ),
   ]

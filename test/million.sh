@@ -1,0 +1,6 @@
+#!/bin/sh
+# A million readings that repeat unevenly are plotted in 500 MB.
+set -e
+
+stet build bench/million.stet -o tmp/million
+tmp/million
