@@ -4,7 +4,7 @@
 import sim
 import tukey { Point, Spot }
 import ./model { Cell, circle, enlarged, huge, on_grid, random_scatter }
-import ./plots { plot_of }
+import ./plots { plot_of, plot_with_outliers }
 
 type Call = depth_at | depths | regions | center | bagplot | bagplot_with_outliers
 type Few = List<Cell> where it.size <= 12
@@ -91,4 +91,20 @@ test "the cost of screening a reading grows more slowly than the items do" {
   })
 
   expect costs[1] <= 3 * costs[0] and costs[1] <= 20_000 * readings.size
+}
+
+test "against two circles of large points, a ranking or a number costs at most ten bagplots" {
+  points = circle(101, 1e18) + circle(101, 6e17)
+  (plot, limit) = (plot_with_outliers(points, 10), 10 * cost_of(:bagplot, points))
+  expect plot.outliers.is_empty() and plot.fence_factor == 1.67
+  expect sim.bytes_allocated(() => _ = plot.ranking(points)) <= limit
+  expect cost_of(:bagplot_with_outliers, points) <= limit
+}
+
+test "against two circles of large points, screening a spot for each item costs at most a bagplot" {
+  points = circle(101, 1e18) + circle(101, 6e17)
+  (plot, nudge) = (plot_of(points), each(0, 1))
+  spots = points.map(point => Spot(2 * point.x + nudge, 2 * point.y, 2))
+  expect sim.bytes_allocated(() => _ = spots.count(spot => plot.is_outlier_at(spot)))
+    <= cost_of(:bagplot, points)
 }
