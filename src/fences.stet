@@ -2,7 +2,7 @@
 
 import ./exact { Place }
 import ./grid { Point }
-import ./levels { Region, region_has_lines, same_place_same_region }
+import ./levels { Region, region_has_lines }
 import ./loops { Loop, surrounds }
 import ./plane { HalfPlane, Spot }
 import ./scaling { enlarged, enlarging_keeps_region, enlarging_undoes_pulling }
@@ -12,11 +12,14 @@ pub type Fence {
   bag: Region,
   center: Spot,
   percent: Int,
+  bag_sides: List<HalfPlane>,
 
-  // Its sides, rounded in a way that's exact for points, but not for the spots between them.
+  // Its own sides, rounded in a way that's exact for points, but not for the spots between them.
   grid_sides: List<HalfPlane>,
 } where percent >= 100
-  claim @bag.holds(@center)
+  claim @bag.holds(@center) and @bag.has_sides(@bag_sides)
+  claim @grid_sides.size == @bag_sides.size
+    and every at, side in @grid_sides { side.rounds(@bag_sides[at], @center, @percent) }
   claim every point: Point {
     @bag.includes(@center.pull(point, @percent))
       == every side in @grid_sides { side.inequality().holds(point) }
@@ -49,7 +52,8 @@ internal fn Fence.new(bag: Region, sides: [HalfPlane], center: Spot, percent: In
   proved require bag.has_sides(sides), bag.holds(center), percent >= 100
   claim result.enlarges(bag, center) and result.has_percent(percent)
 
-  Fence { bag, center, percent, grid_sides: sides.map(side => side.enlarged(center, percent)) }
+  grid_sides = sides.map(side => side.enlarged(center, percent))
+  Fence { bag, center, percent, bag_sides: sides, grid_sides }
 }
 
 pub fn Fence.contains(self, point: Point) -> Bool {
@@ -66,13 +70,11 @@ pub fn Fence.contains_spot(self, spot: Spot) -> Bool {
   claim terminates
   claim result == @holds(spot)
 
-  pulled = spot.scaled(@center, 100, @percent)
-  proof same_place_same_region(
-    @bag,
-    pulled.place(),
-    spot.place().pulled(@center.place(), @percent, 100),
-  )
-  @bag.contains_spot(pulled)
+  for at, side in @bag_sides {
+    if not side.enlarged_contains(@grid_sides[at], @center, @percent, spot) { return false }
+  }
+
+  true
 }
 
 // Returns the outline, just as a Region's `corners` does. It may reach beyond the range of Int.

@@ -42,7 +42,14 @@ pub fn Spot.from_big(x: Integer, y: Integer, denominator: Integer) -> Spot {
   claim terminates
   claim result.is_at(x.value(), y.value(), denominator.value())
 
-  divisor = common_divisor(x, y, denominator)
+  reduced(x, y, denominator, common_divisor(x, y, denominator))
+}
+
+// `divisor` has to be the greatest that the other three have in common.
+fn reduced(x: Integer, y: Integer, denominator: Integer, divisor: Integer) -> Spot {
+  proved require denominator.value() > 0, divisor.value() >= 0
+  claim result.is_at(x.value(), y.value(), denominator.value())
+
   x_numerator = divide_exactly(x, divisor)
   y_numerator = divide_exactly(y, divisor)
   lowest = divide_exactly(denominator, divisor)
@@ -96,11 +103,17 @@ internal fn Spot.scaled(self, center: Spot, above: Int, below: Int) -> Spot {
 
   of_spot = center.denominator.mul_int(above)
   of_center = @denominator.mul_int(below - above)
-  Spot.from_big(
-    @x_numerator.mul(of_spot).add(center.x_numerator.mul(of_center)),
-    @y_numerator.mul(of_spot).add(center.y_numerator.mul(of_center)),
-    @denominator.mul(center.denominator).mul_int(below),
-  )
+  x = @x_numerator.mul(of_spot).add(center.x_numerator.mul(of_center))
+  y = @y_numerator.mul(of_spot).add(center.y_numerator.mul(of_center))
+  widening = @denominator.mul_int(below)
+  denominator = center.denominator.mul(widening)
+  prove @place().pulled(center.place(), below, above)
+    == Place { x: x.value(), y: y.value(), scale: denominator.value() }
+
+  // A gcd is slow if both numbers are as long as a center's can be. But the center is in lowest
+  // terms, so any common divisor also divides this short product, which goes first.
+  short = widening.mul(of_center).magnitude
+  reduced(x, y, denominator, common_divisor(short.gcd(x.magnitude).to_integer(), y, denominator))
 }
 
 // Looking from this spot at `first`, returns 1 if `second` is to the left, -1 if it's to the right,
@@ -201,20 +214,21 @@ pub fn HalfPlane.contains_spot(self, spot: Spot) -> Bool {
   claim terminates
   claim result == (@inequality().margin_at(spot) >= 0)
 
-  @a.mul(spot.x_numerator).add(@b.mul(spot.y_numerator)).compare(@c.mul(spot.denominator)) >= 0
+  @dot(spot).compare(@c.mul(spot.denominator)) >= 0
 }
 
 // Returns a multiple of how far inside the spot is.
 internal fn HalfPlane.margin(self, spot: Spot) -> Integer {
   claim result.value() == @inequality().margin(spot.place())
 
-  @a.mul(spot.x_numerator).add(@b.mul(spot.y_numerator)).sub(@c.mul(spot.denominator))
+  @dot(spot).sub(@c.mul(spot.denominator))
 }
 
 // Moves the boundary to `percent` percent of its distance from `center`. The result is exact for
-// points, but not for the spots between them.
+// points, but leaves out a sliver of the spots between them.
 internal fn HalfPlane.enlarged(self, center: Spot, percent: Int) -> HalfPlane {
   proved require percent > 0
+  claim result.rounds(self, center, percent)
   claim every point: Point {
     result.inequality().holds(point) == @inequality().includes(center.pull(point, percent))
   }
@@ -222,10 +236,7 @@ internal fn HalfPlane.enlarged(self, center: Spot, percent: Int) -> HalfPlane {
   // A center's numbers can have thousands of digits, and testing a point mustn't pay for them.
   claim result.inequality().boundary() == @inequality().boundary()
 
-  at_center = @a.mul(center.x_numerator).add(@b.mul(center.y_numerator))
-  margin = at_center.sub(@c.mul(center.denominator))
-  bound = at_center.mul_int(100).sub(margin.mul_int(percent))
-  scale = center.denominator.mul_int(100)
+  (bound, scale) = @enlarged_bound(center, percent)
   prove every point: Point {
     @inequality().margin(center.pull(point, percent))
       == (@a.value() * point.x + @b.value() * point.y) * scale.value() - bound.value()
@@ -233,6 +244,45 @@ internal fn HalfPlane.enlarged(self, center: Spot, percent: Int) -> HalfPlane {
 
   // At a point, a x + b y is a whole number, so rounding the bound up leaves none out.
   HalfPlane { ..self, c: divide_rounding_up(bound, scale) }
+}
+
+// Whether the spot is inside this half-plane once it's enlarged exactly. `rounded` is what
+// `enlarged` returned, so that only a spot in the sliver pays for the center's digits.
+internal fn HalfPlane.enlarged_contains(
+  self,
+  rounded: HalfPlane,
+  center: Spot,
+  percent: Int,
+  spot: Spot,
+) -> Bool {
+  proved require percent > 0, rounded.rounds(self, center, percent)
+  claim result == @inequality().includes(spot.place().pulled(center.place(), percent, 100))
+
+  proof rounding_leaves_sliver(self, rounded, center, percent, spot.place())
+  margin = rounded.margin(spot)
+  if margin.sign() >= 0 { return true }
+  if margin.add(spot.denominator).sign() <= 0 { return false }
+
+  (bound, scale) = @enlarged_bound(center, percent)
+  @dot(spot).mul(scale).compare(bound.mul(spot.denominator)) >= 0
+}
+
+// Returns the enlarged half-plane's c, as a numerator and a denominator.
+fn HalfPlane.enlarged_bound(self, center: Spot, percent: Int) -> (Integer, Integer) {
+  claim result.0.value() == @exact_bound(center, percent)
+  claim result.1.value() == 100 * center.denominator.value()
+
+  (
+    @c.mul_int(percent).mul(center.denominator).sub(@dot(center).mul_int(percent - 100)),
+    center.denominator.mul_int(100),
+  )
+}
+
+// Returns a x + b y at the spot, multiplied by its denominator.
+fn HalfPlane.dot(self, spot: Spot) -> Integer {
+  claim result.value() == @a.value() * spot.place().x + @b.value() * spot.place().y
+
+  @a.mul(spot.x_numerator).add(@b.mul(spot.y_numerator))
 }
 
 internal fn divide_rounding_up(number: Integer, divisor: Integer) -> Integer {
@@ -357,6 +407,46 @@ internal spec fn Inequality.covers(self, spot: Spot) -> Bool {
 
 internal spec fn HalfPlane.inequality(self) -> Inequality {
   Inequality { a: @a.value(), b: @b.value(), c: @c.value() }
+}
+
+spec fn HalfPlane.exact_bound(self, center: Spot, percent: Int) -> Int {
+  Place { x, y, scale } = center.place()
+  @c.value() * percent * scale - (@a.value() * x + @b.value() * y) * (percent - 100)
+}
+
+// Whether this is `side`, enlarged about the center, with its c rounded up to a whole number.
+internal spec fn HalfPlane.rounds(self, side: HalfPlane, center: Spot, percent: Int) -> Bool {
+  opaque
+
+  scale = 100 * center.denominator.value()
+  @a == side.a
+    and @b == side.b
+    and (@c.value() - 1) * scale < side.exact_bound(center, percent) <= @c.value() * scale
+}
+
+proof fn rounding_leaves_sliver(
+  side: HalfPlane,
+  rounded: HalfPlane,
+  center: Spot,
+  percent: Int,
+  place: Place,
+) {
+  require percent > 0, rounded.rounds(side, center, percent)
+
+  spec along = side.a.value() * place.x + side.b.value() * place.y
+  spec scale = 100 * center.place().scale
+  spec bound = side.exact_bound(center, percent)
+  spec inside = side.inequality().margin(place.pulled(center.place(), percent, 100))
+  spec roughly = rounded.inequality().margin(place)
+
+  claim inside == along * scale - bound * place.scale
+  claim if roughly >= 0 { inside >= 0 }
+  claim if roughly + place.scale <= 0 { inside < 0 }
+
+  excess = rounded.c.value() * scale - bound
+  prove 0 <= excess < scale
+  prove inside == along * scale - bound * place.scale
+  prove inside == roughly * scale + excess * place.scale
 }
 
 proof fn offsets_turn_alike(spot: Spot, pivot: Point, first: Point, second: Point) {

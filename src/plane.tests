@@ -44,3 +44,14 @@ test "a spot rounds as the division of two floats does" (x: i32, y: i32, below: 
   expect Spot(x, y, denominator).to_floats()
     == (F64(x) / F64(denominator), F64(y) / F64(denominator))
 }
+
+test "a scaled spot is in lowest terms" (
+  spot: (i8, i8, u8),
+  center: (i8, i8, u8),
+  above: u8,
+  below: u8,
+) {
+  scaled = Spot(spot.0, spot.1, Int(spot.2) + 1)
+    .scaled(Spot(center.0, center.1, Int(center.2) + 1), Int(above) + 1, Int(below) + 1)
+  expect scaled == Spot.from_big(scaled.x_numerator, scaled.y_numerator, scaled.denominator)
+}

@@ -1,6 +1,6 @@
 import big { Integer }
 import tukey { Distance, FenceFactor, Point, Spot }
-import ./model { Cell, Small, on_grid, scatter }
+import ./model { Cell, Small, circle, on_grid, random_scatter, scatter }
 import ./plots {
   check_outline, encloses, plot_of, the_ten, with_center_on_boundary, with_one_spot_bag,
   with_segment_bag,
@@ -63,6 +63,20 @@ test "a fence contains just what its corners enclose" (
     expect plot.fence.contains(Point(x, y)) == encloses(corners, Spot(x, y))
     for spot in corners + [Spot(x, y), Spot(x, y, 2), Spot(5 * x, 5 * y, 3)] {
       expect plot.fence.contains_spot(spot) == encloses(corners, spot)
+    }
+  }
+}
+
+test "a fence's corners are in lowest terms, and a hair beyond one is outside" {
+  points = each(circle(15, 1e18) + circle(15, 6e17), random_scatter(1, 30, 12), the_ten())
+  plot = plot_of(points, FenceFactor.units(each(100, 101, 150, 200, 1100, Int.max_value())))
+  corners = plot.fence.corners()
+  for corner in corners {
+    (x, y, denominator) = (corner.x_numerator, corner.y_numerator, corner.denominator)
+    expect corner == Spot.from_big(x, y, denominator) and plot.fence.contains_spot(corner)
+    for (dx, dy) in [(1, 0), (-1, 0), (0, 1), (0, -1)] {
+      near = Spot.from_big(x.shl(9).add_int(dx), y.shl(9).add_int(dy), denominator.shl(9))
+      expect plot.fence.contains_spot(near) == encloses(corners, near)
     }
   }
 }
