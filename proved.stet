@@ -4,10 +4,10 @@ import ./src/invariance { Distortion, depths_agree, exact_on_grid, spot_depths_a
 import ./src/levels { center_is_deepest, centers_agree, regions_agree_with_depth }
 import ./src/plot_laws {
   bag_is_at_one, bags_agree, distances_agree, factor_decides_plot, factor_separates,
-  fence_goes_by_distance, fence_is_at_factor, larger_count_lowers_factor, larger_fence_leaves_fewer,
-  screened_depth_is_exact,
+  fence_goes_by_distance, fence_is_at_factor, larger_count_lowers_factor, larger_factor_is_enough,
+  larger_fence_leaves_fewer, screened_depth_is_exact,
 }
-import ./tukey { Depth, Distance, FenceFactor, OutlierCount, Point, Spot }
+import ./tukey { Bagplot, Depth, Distance, FenceFactor, OutlierCount, Point, Spot }
 
 // Stretching, shearing or shifting the data never changes any item's depth.
 pub fn both_depths(before: [Point], after: [Point], at: Size) -> (Depth, Depth) {
@@ -126,6 +126,19 @@ pub fn point_outliers_match_distance(
   plot.is_outlier(point) == (distance.compare(limit) > 0)
     and plot.is_outlier(point) == not plot.fence.contains(point)
     and (points.get(at) != point or plot.is_outlier(point) == plot.outliers.has(at))
+}
+
+// A ranking doesn't work out the distances, but it lists each index once, in their order.
+pub fn ranking_matches_distances(plot: Bagplot, points: [Point], early: Size, late: Size) -> Bool {
+  require early <= late < points.size
+  claim result
+
+  (ranking, distances) = (plot.ranking(points), plot.distances(points))
+  if ranking.size != points.size or not ranking.has(late) { return false }
+
+  (first, second) = (ranking[early], ranking[late])
+  order = distances[first].compare(distances[second])
+  early == late or order > 0 or (order == 0 and first < second)
 }
 
 // A plot gives a spot the same depth as its items do.
@@ -248,6 +261,7 @@ pub fn outliers_stay(points: [Point], fewer: OutlierCount, more: OutlierCount, a
   proof larger_count_lowers_factor(first, second, points, fewer, more)
   proof fence_goes_by_distance(first, points[at], distance)
   proof fence_goes_by_distance(second, points[at], distance)
+  proof larger_factor_is_enough(distance, second.fence_factor.units, first.fence_factor.units)
 
   not first.outliers.has(at) or second.outliers.has(at)
 }

@@ -9,8 +9,8 @@ import ./fences { Fence, loop_is_between }
 import ./grid { Point }
 import ./levels { Region }
 import ./loops { Loop, surrounds }
-import ./measure
-import ./plane { HalfPlane, Inequality, Spot }
+import ./measure { Ruler, mark_stands_for_distance }
+import ./plane { Inequality, Spot }
 import ./rankings
 import ./scaling { enlarging_keeps_region, reaches }
 import ./sites { Positions }
@@ -37,13 +37,14 @@ pub type Bagplot {
   // The indexes of the items that are beyond the fence, in rising order.
   pub readonly outliers: List<Size>,
 
-  // The half-planes whose intersection is the bag.
-  sides: List<HalfPlane>,
+  // What distances are measured with.
+  ruler: Ruler,
 
   // The items without their repeats, for the loop.
   distinct: List<Point>,
 }
-  claim @bag.holds(@center) and @bag.has_sides(@sides) and @fence.enlarges(@bag, @center)
+  claim @bag.holds(@center) and @fence.enlarges(@bag, @center)
+  claim identical(@ruler.bag, @bag) and @ruler.center == @center
   claim @fence.has_percent(@fence_factor.units)
   claim levels.are_nested(@regions)
 
@@ -61,7 +62,7 @@ pub fn Bagplot.distance_at(self, spot: Spot) -> Distance {
   claim terminates
   claim @has_distance(spot.place(), result)
 
-  measure.distance(@sides, @center, spot, proof_only(@bag))
+  @ruler.distance(spot).reduced()
 }
 
 // Returns each point's distance, in order. The points may be the plot's items or new readings.
@@ -77,13 +78,25 @@ pub fn Bagplot.distances(self, points: [Point]) -> List<Distance> {
 // Returns the points' indexes from farthest to nearest. Ties go to the lower index.
 pub fn Bagplot.ranking(self, points: [Point]) -> List<Size> {
   claim terminates
-  claim any distances: List<Distance> {
-    @has_distances(points, distances) and rankings.is_ranking(result, distances)
+  claim every distances: List<Distance> {
+    if @has_distances(points, distances) { rankings.is_ranking(result, distances) }
   }
 
   positions = Positions(points)
-  found = positions.distinct.map(point => @distance(point))
-  rankings.farthest_first(found, positions.of_item)
+  marks = positions.distinct.map(point => @ruler.mark(Spot.at(point)))
+  prove every distances: List<Distance> {
+    if @has_distances(points, distances) {
+      rankings.are_marked(distances, @ruler, marks, positions.of_item)
+    }
+  } by {
+    prove every at, index in positions.of_item {
+      @ruler.stands_for(marks[index], distances[at])
+    } by {
+      mark_stands_for_distance(@ruler, points[at], marks[index], distances[at])
+    }
+  }
+
+  rankings.farthest_first(@ruler, marks, positions.of_item)
 }
 
 // Whether the point is beyond the fence, and so whether its distance exceeds the fence factor.
@@ -158,7 +171,7 @@ pub fn Bagplot.loop(self) -> Loop {
 }
 
 internal spec fn Bagplot.has_distance(self, place: Place, distance: Distance) -> Bool {
-  measure.is_distance(distance, @bag, @center.place(), place)
+  measure.is_distance(distance.slope(), @bag, @center.place(), place)
 }
 
 pub spec fn Bagplot.has_distances(self, points: [Point], distances: [Distance]) -> Bool {
@@ -201,8 +214,9 @@ pub spec fn Bagplot.is_derived_from(self, points: [Point]) -> Bool {
   identical(@regions, levels.regions(points))
     and @regions.size > 0
     and identical(@center, @regions[@regions.size - 1].centroid())
-    and identical(@sides, @bag.half_planes())
-    and identical(@fence, Fence(@bag, @sides, @center, @fence_factor.units))
+    and identical(@ruler.sides, @bag.half_planes())
+    and identical(@ruler, Ruler(@bag, @ruler.sides, @center))
+    and identical(@fence, Fence(@bag, @ruler.sides, @center, @fence_factor.units))
     and @distinct == Positions(points).distinct
 }
 
@@ -289,10 +303,10 @@ pub fn bagplot(points: [Point], choice: FenceChoice) -> Bagplot? {
   positions = Positions(points)
   bag = regions[bag_index(positions, regions, proof_only(points))]
   sides = bag.half_planes()
+  ruler = Ruler(bag, sides, center)
   fence_factor = match choice {
     :factor(given) => given
-    :outliers(count) =>
-      factor_for(count, positions, sides, center, proof_only(bag), proof_only(points))
+    :outliers(count) => factor_for(count, positions, ruler, proof_only(points))
   }
 
   fence = Fence(bag, sides, center, percent: fence_factor.units)
@@ -321,7 +335,7 @@ pub fn bagplot(points: [Point], choice: FenceChoice) -> Bagplot? {
     fence_factor,
     fence,
     outliers,
-    sides,
+    ruler,
     distinct: positions.distinct,
   }
 }
@@ -347,19 +361,17 @@ fn holds_half(region: Region, positions: Positions, points: ProofOnly<[Point]>) 
 fn factor_for(
   count: OutlierCount,
   positions: Positions,
-  sides: [HalfPlane],
-  center: Spot,
-  bag: ProofOnly<Region>,
+  ruler: Ruler,
   points: ProofOnly<[Point]>,
 ) -> FenceFactor {
-  proved require bag.has_sides(sides), bag.holds(center), positions.are_of(points)
-  claim is_least_factor(result, count, bag, center, points)
+  proved require positions.are_of(points)
+  claim is_least_factor(result, count, ruler.bag, ruler.center, points)
 
-  needs = positions.distinct.map(point => need_of(point, sides, center, bag))
+  needs = positions.distinct.map(point => need_of(point, ruler))
   of_items = positions.of_item.map(index => needs[index])
   prove every factor: FenceFactor {
     of_items.count(need => falls_short(factor, need))
-      == items_beyond(bag, center, factor.units, points)
+      == items_beyond(ruler.bag, ruler.center, factor.units, points)
   }
 
   // The items that no factor reaches are those that the largest leaves out.
@@ -370,13 +382,12 @@ fn factor_for(
 }
 
 // Returns the least factor whose fence would contain the point, if any would.
-fn need_of(point: Point, sides: [HalfPlane], center: Spot, bag: ProofOnly<Region>) -> FenceFactor? {
-  proved require bag.has_sides(sides), bag.holds(center)
+fn need_of(point: Point, ruler: Ruler) -> FenceFactor? {
   claim every factor: FenceFactor {
-    falls_short(factor, result) == is_left_out(bag, center, factor.units, point)
+    falls_short(factor, result) == is_left_out(ruler.bag, ruler.center, factor.units, point)
   }
 
-  factors.least_reaching(measure.distance(sides, center, Spot.at(point), bag))
+  factors.least_reaching(ruler.distance(Spot.at(point)))
 }
 
 fn beyond_fence(positions: Positions, fence: Fence, points: ProofOnly<[Point]>) -> List<Size> {

@@ -15,6 +15,10 @@ pub type Fraction { pub readonly numerator: Integer, pub readonly denominator: I
   where numerator.sign() >= 0, denominator.sign() > 0
   claim @numerator.value() >= 0 and @denominator.value() > 0
 
+// A distance that hasn't been put in lowest terms, which is slow if its numbers are long. It's
+// infinite if the denominator is 0.
+internal data Quotient { numerator: Integer, denominator: Integer }
+
 pub Fraction is Equal
 
 pub Fraction is Shown {
@@ -40,7 +44,18 @@ pub fn Distance.new(numerator: Int, denominator: Int = 1) -> Distance {
   Distance.from_big(Integer.from_int(numerator), Integer.from_int(denominator))
 }
 
-internal fn Distance.from_big(numerator: Integer, denominator: Integer) -> Distance {
+internal fn Quotient.reduced(self) -> Distance {
+  proved require is_slope(@slope())
+  claim every factor: Ratio { result.is_at_most(factor) == is_at_most(@slope(), factor) } by {
+    if result is :finite(_) {
+      equal_fractions_compare_alike(result, @numerator.value(), @denominator.value(), factor)
+    }
+  }
+
+  if @denominator.is_zero() { :infinite } else { Distance.from_big(@numerator, @denominator) }
+}
+
+fn Distance.from_big(numerator: Integer, denominator: Integer) -> Distance {
   proved require numerator.value() >= 0, denominator.value() > 0
   claim result.is_exactly(numerator.value(), denominator.value())
 
@@ -91,11 +106,19 @@ internal spec fn Distance.is_exactly(self, numerator: Int, denominator: Int) -> 
   self is :finite(_) and @slope().y * denominator == numerator * @slope().x
 }
 
-internal spec fn Distance.is_at_most(self, factor: Ratio) -> Bool {
-  @slope().y * factor.bottom <= factor.top * @slope().x
+internal spec fn Quotient.slope(self) -> Pair {
+  Pair { x: @denominator.value(), y: @numerator.value() }
 }
 
-internal proof fn equal_fractions_compare_alike(
+internal spec fn is_slope(slope: Pair) -> Bool { slope.x >= 0 and slope.is_up() }
+
+internal spec fn is_at_most(slope: Pair, factor: Ratio) -> Bool {
+  slope.y * factor.bottom <= factor.top * slope.x
+}
+
+internal spec fn Distance.is_at_most(self, factor: Ratio) -> Bool { is_at_most(@slope(), factor) }
+
+proof fn equal_fractions_compare_alike(
   distance: Distance,
   numerator: Int,
   denominator: Int,
@@ -111,10 +134,19 @@ internal spec fn Distance.exceeds(self, other: Distance) -> Bool {
   other.slope().precedes(@slope())
 }
 
-internal proof fn distances_are_ordered(a: Distance, b: Distance, c: Distance) {
-  about a.exceeds(c), b.exceeds(c)
-  claim not (a.exceeds(c) and c.exceeds(a))
-  claim if a.exceeds(c) { a.exceeds(b) or b.exceeds(c) }
+// If one slope exceeded the other, a factor between the two would tell them apart.
+internal proof fn factors_decide_order(first: Pair, second: Pair) {
+  require is_slope(first), is_slope(second)
+  require every factor: Ratio {
+    if factor.top > 0 { is_at_most(first, factor) == is_at_most(second, factor) }
+  }
 
-  headings_are_ordered(c.slope(), b.slope(), a.slope())
+  claim not second.precedes(first)
+
+  if second.precedes(first) {
+    sum = first.plus(second)
+    prove sum.x > 0 and sum.y > 0
+    between = Ratio { top: sum.y, bottom: sum.x }
+    prove is_at_most(second, between) and not is_at_most(first, between)
+  }
 }

@@ -1,7 +1,7 @@
 // Finds the fence factor that gives a number of outliers.
 
 import ./balance { Ratio }
-import ./distances { Distance }
+import ./distances { Quotient, is_at_most, is_slope }
 import ./plane { divide_rounding_up }
 
 // How many times the bag is enlarged to make the fence. Below 1, the fence would be inside the bag.
@@ -19,13 +19,15 @@ internal spec fn falls_short(factor: FenceFactor, need: FenceFactor?) -> Bool {
 }
 
 // Returns the least factor whose fence reaches this far, or none if even the largest falls short.
-internal fn least_reaching(distance: Distance) -> FenceFactor? {
+internal fn least_reaching(distance: Quotient) -> FenceFactor? {
+  proved require is_slope(distance.slope())
   claim every factor: FenceFactor {
-    falls_short(factor, result) == not distance.is_at_most(Ratio { top: factor.units, bottom: 100 })
+    falls_short(factor, result)
+      == not is_at_most(distance.slope(), Ratio { top: factor.units, bottom: 100 })
   }
 
-  :finite(fraction) = distance else return none
-  percent = try divide_rounding_up(fraction.numerator.mul_int(100), fraction.denominator).to_int()
+  if distance.denominator.is_zero() { return none }
+  percent = try divide_rounding_up(distance.numerator.mul_int(100), distance.denominator).to_int()
   FenceFactor.units(max(percent, 100))
 }
 

@@ -3,113 +3,179 @@
 // Scaling the bag moves each side on its own. A side that's `room` from the center reaches a spot
 // that's `margin` inside it at a factor of 1 - margin / room, so the distance is decided by the
 // side where margin / room is least.
+//
+// Along a curve, a center's numbers can have a hundred thousand digits, and so does each room. So
+// the rooms are rounded once, and an exact one is only worked out when that's too close to call.
 
-import big { Integer }
+import big { Integer, power }
 import ./balance { Ratio }
-import ./distances { Distance, equal_fractions_compare_alike }
-import ./exact { Place }
+import ./distances { Distance, Quotient, factors_decide_order, is_at_most, is_slope }
+import ./exact { Pair, Place, headings_are_ordered, scaling_keeps_sign }
+import ./grid { Point }
 import ./levels { Region }
 import ./plane { HalfPlane, Spot }
 import ./scaling { reaches, scaled_margin, sides_scale_with_region }
 
-// How far inside one side the spot and the center are, each multiplied by its own denominator.
-data Reach { margin: Integer, room: Integer }
+internal type Ruler {
+  internal readonly bag: Region,
+  internal readonly sides: List<HalfPlane>,
+  internal readonly center: Spot,
+
+  // Each side's room, without its lowest `dropped_bits`. There's one more at the end, for a side
+  // that's infinitely far away and stands for a factor of 0.
+  rough_rooms: List<Integer>,
+  dropped_bits: Size,
+}
+  claim @bag.has_sides(@sides) and @bag.holds(@center)
+  claim every side, rough in @rough_rooms {
+    is_rough(rough.value(), room_in(@sides, side, @center), power(2, @dropped_bits))
+  }
+
+// The index of a side, and how far inside it a spot is, multiplied by the spot's denominator.
+internal data Mark { side: Size, margin: Integer }
+
+// Points on a circle can have distances that agree to 64 bits, so a room keeps twice that.
+const kept_bits = 128
 
 // The definition of distance: the factors that are enough are exactly those from this one up.
-internal spec fn is_distance(distance: Distance, bag: Region, center: Place, place: Place) -> Bool {
+internal spec fn is_distance(slope: Pair, bag: Region, center: Place, place: Place) -> Bool {
   opaque
 
   every factor: Ratio {
-    distance.is_at_most(factor) == reaches(bag, center, factor, place)
+    is_at_most(slope, factor) == reaches(bag, center, factor, place)
   }
 }
 
-internal fn distance(
-  sides: [HalfPlane],
-  center: Spot,
-  spot: Spot,
-  bag: ProofOnly<Region>,
-) -> Distance {
+internal fn Ruler.new(bag: Region, sides: [HalfPlane], center: Spot) -> Ruler {
   proved require bag.has_sides(sides), bag.holds(center)
-  claim is_distance(result, bag, center.place(), spot.place())
+  claim identical(result.bag, bag) and result.sides == sides and result.center == center
 
-  // This stands for a factor of 0.
-  var last = Reach { margin: spot.denominator, room: center.denominator }
-  for done, side in sides {
-    invariant last.is_last_of(sides[..done], center.place(), spot.place())
-
-    reach = Reach { margin: side.margin(spot), room: side.margin(center) }
-    proof one_more_side(last, reach, sides, done, center.place(), spot.place())
-    if last.is_before(reach) { last = reach }
-  }
-
-  found = last.factor(center, spot)
-  prove every factor: Ratio {
-    found.is_at_most(factor) == reaches(bag, center.place(), factor, spot.place())
-  } by {
-    sides_scale_with_region(bag, sides, center.place(), factor, spot.place())
-  }
-
-  found
+  dropped_bits = max(center.denominator.magnitude.bit_length() - kept_bits, 0)
+  rough_rooms =
+    List.filled_by(sides.size + 1, side => exact_room(sides, side, center).shr(dropped_bits))
+  Ruler { bag, sides, center, rough_rooms, dropped_bits }
 }
 
-// A center's numbers can have thousands of digits, so this avoids multiplying two of them together.
-fn Reach.is_before(self, other: Reach) -> Bool {
-  claim result == @precedes(other)
+internal fn Ruler.distance(self, spot: Spot) -> Quotient {
+  claim is_slope(result.slope())
+    and is_distance(result.slope(), @bag, @center.place(), spot.place())
 
-  other.margin.mul(@room).compare(@margin.mul(other.room)) < 0
+  mark = @mark(spot)
+  proof mark_gives_distance(self, mark, spot.place())
+  room = @room(mark).mul(spot.denominator)
+  Quotient { numerator: room.sub(mark.margin.mul(@center.denominator)), denominator: room }
 }
 
-fn Reach.factor(self, center: Spot, spot: Spot) -> Distance {
-  proved require @is_limit(),
-    @margin.value() * center.denominator.value() <= @room.value() * spot.denominator.value()
-  claim every factor: Ratio {
-    result.is_at_most(factor) == @allows(factor, center.place(), spot.place())
-  } by {
-    if result is :finite(_) {
-      equal_fractions_compare_alike(
-        result,
-        @room.value() * spot.denominator.value() - @margin.value() * center.denominator.value(),
-        @room.value() * spot.denominator.value(),
-        factor,
-      )
-    }
+// Returns the side that's the last to reach the spot.
+internal fn Ruler.mark(self, spot: Spot) -> Mark {
+  claim @is_mark(result, spot.place())
+  claim if spot.denominator.value() == 1 { @heading(result).is_up() }
+
+  var last = Mark { side: @sides.size, margin: spot.denominator }
+  for side, half in @sides {
+    invariant @reach(last).is_last_of(@sides[..side], @center.place(), spot.place())
+
+    mark = Mark { side, margin: half.margin(spot) }
+    proof one_more_side(@reach(last), @reach(mark), @sides, side, @center.place(), spot.place())
+    if @is_before(last, mark) { last = mark }
   }
 
-  // A side that runs through the center never moves.
-  if @room.is_zero() { return :infinite }
-  room = @room.mul(spot.denominator)
-  Distance.from_big(room.sub(@margin.mul(center.denominator)), room)
+  last
+}
+
+// Whether the first is reached at a lower factor. Their spots have to have the same denominator.
+internal fn Ruler.is_before(self, first: Mark, second: Mark) -> Bool {
+  claim result == @reach(first).precedes(@reach(second))
+  claim result == @heading(first).precedes(@heading(second)) by {
+    headings_follow_reaches(self, first, second)
+  }
+
+  first_rough = @rough_rooms[first.side]
+  second_rough = @rough_rooms[second.side]
+  proof wide_gap_decides(
+    @reach(first),
+    @reach(second),
+    first_rough.value(),
+    second_rough.value(),
+    power(2, @dropped_bits),
+  )
+  gap = first.margin.mul(second_rough).sub(second.margin.mul(first_rough))
+  error = first.margin.magnitude.add(second.margin.magnitude)
+  if gap.magnitude.compare(error) >= 0 { return gap.sign() > 0 }
+
+  first.margin.mul(@room(second)).compare(second.margin.mul(@room(first))) > 0
+}
+
+fn Ruler.room(self, mark: Mark) -> Integer { exact_room(@sides, mark.side, @center) }
+
+fn exact_room(sides: [HalfPlane], side: Size, center: Spot) -> Integer {
+  claim result.value() == room_in(sides, side, center)
+
+  if sides.get(side) is some(half) { half.margin(center) } else { center.denominator }
 }
 
 // The claims above are written in terms of these definitions, which are never compiled.
 
-spec fn Reach.precedes(self, other: Reach) -> Bool {
-  other.margin.value() * @room.value() < @margin.value() * other.room.value()
+// How far inside one side the spot and the center are, each multiplied by its own denominator.
+spec data Reach { margin: Int, room: Int }
+
+spec fn room_in(sides: [HalfPlane], side: Int, center: Spot) -> Int {
+  opaque
+
+  if sides.get(side) is some(half) {
+    half.inequality().margin(center.place())
+  } else {
+    center.place().scale
+  }
+}
+
+spec fn is_rough(rough: Int, exact: Int, unit: Int) -> Bool {
+  opaque
+
+  rough * unit <= exact < (rough + 1) * unit
+}
+
+spec fn Ruler.reach(self, mark: Mark) -> Reach {
+  Reach { margin: mark.margin.value(), room: room_in(@sides, mark.side, @center) }
+}
+
+// Whether the mark decides the place's distance.
+internal spec fn Ruler.is_mark(self, mark: Mark, place: Place) -> Bool {
+  opaque
+
+  @reach(mark).is_last_of(@sides, @center.place(), place)
+}
+
+// If the mark is a point's, this is a vector whose slope is its distance.
+internal spec fn Ruler.heading(self, mark: Mark) -> Pair {
+  opaque
+
+  @reach(mark).slope(@center.place(), Place { x: 0, y: 0, scale: 1 })
+}
+
+spec fn Reach.precedes(self, other: Reach) -> Bool { other.margin * @room < @margin * other.room }
+
+// A vector whose slope is the least factor that this allows.
+spec fn Reach.slope(self, center: Place, place: Place) -> Pair {
+  Pair { x: @room * place.scale, y: @room * place.scale - @margin * center.scale }
 }
 
 // A side that runs through the center sets no limit for a spot that's inside it.
-spec fn Reach.is_limit(self) -> Bool {
-  @room.value() > 0 or (@room.value() == 0 and @margin.value() < 0)
-}
+spec fn Reach.is_limit(self) -> Bool { @room > 0 or (@room == 0 and @margin < 0) }
 
 spec fn Reach.allows(self, factor: Ratio, center: Place, place: Place) -> Bool {
   opaque
 
-  factor.bottom * center.scale * @margin.value()
-      + (factor.top - factor.bottom) * place.scale * @room.value()
-    >= 0
+  factor.bottom * center.scale * @margin + (factor.top - factor.bottom) * place.scale * @room >= 0
 }
 
 // Whether this allows just the factors that all of these sides do.
 spec fn Reach.is_last_of(self, sides: [HalfPlane], center: Place, place: Place) -> Bool {
-  @is_limit()
-    and @margin.value() * center.scale <= @room.value() * place.scale
-    and every factor: Ratio {
-      @allows(factor, center, place)
-        == (factor.top >= 0
-          and every side in sides { scaled_margin(side.inequality(), center, factor, place) >= 0 })
-    }
+  @is_limit() and @margin * center.scale <= @room * place.scale and every factor: Ratio {
+    @allows(factor, center, place)
+      == (factor.top >= 0
+        and every side in sides { scaled_margin(side.inequality(), center, factor, place) >= 0 })
+  }
 }
 
 proof fn later_reach_decides(
@@ -119,7 +185,7 @@ proof fn later_reach_decides(
   center: Place,
   place: Place,
 ) {
-  require late.is_limit(), early.room.value() >= 0, not late.precedes(early)
+  require late.is_limit(), early.room >= 0, not late.precedes(early)
   require late.allows(factor, center, place)
   claim early.allows(factor, center, place)
 
@@ -127,10 +193,10 @@ proof fn later_reach_decides(
   prove of_margin > 0
 
   // The spot is inside the earlier side by a sum of two terms, and neither is negative.
-  own = of_margin * early.margin.value() + of_room * early.room.value()
-  other = of_margin * late.margin.value() + of_room * late.room.value()
-  gap = early.margin.value() * late.room.value() - late.margin.value() * early.room.value()
-  prove own * late.room.value() == other * early.room.value() + of_margin * gap
+  own = of_margin * early.margin + of_room * early.room
+  other = of_margin * late.margin + of_room * late.room
+  gap = early.margin * late.room - late.margin * early.room
+  prove own * late.room == other * early.room + of_margin * gap
 }
 
 proof fn one_more_side(
@@ -142,8 +208,8 @@ proof fn one_more_side(
   place: Place,
 ) {
   require 0 <= at < sides.size, last.is_last_of(sides[..at], center, place)
-  require reach.margin.value() == sides[at].inequality().margin(place)
-  require reach.room.value() == sides[at].inequality().margin(center), reach.room.value() >= 0
+  require reach.margin == sides[at].inequality().margin(place)
+  require reach.room == sides[at].inequality().margin(center), reach.room >= 0
 
   spec later = if last.precedes(reach) { reach } else { last }
 
@@ -163,4 +229,94 @@ proof fn one_more_side(
     reach.allows(factor, center, place)
       == (scaled_margin(sides[at].inequality(), center, factor, place) >= 0)
   }
+}
+
+// Rounding takes less than one unit from each room.
+proof fn wide_gap_decides(
+  first: Reach,
+  second: Reach,
+  first_rough: Int,
+  second_rough: Int,
+  unit: Int,
+) {
+  require is_rough(first_rough, first.room, unit), is_rough(second_rough, second.room, unit)
+
+  spec gap = first.margin * second_rough - second.margin * first_rough
+  spec first_size = max(first.margin, -first.margin)
+  spec second_size = max(second.margin, -second.margin)
+
+  claim if max(gap, -gap) >= first_size + second_size { first.precedes(second) == (gap > 0) }
+
+  first_error = first.margin * (second.room - second_rough * unit)
+  second_error = second.margin * (first.room - first_rough * unit)
+  prove first.margin * second.room - second.margin * first.room
+    == gap * unit + first_error - second_error
+  prove max(first_error, -first_error) <= first_size * (unit - 1)
+  prove max(second_error, -second_error) <= second_size * (unit - 1)
+}
+
+proof fn headings_follow_reaches(ruler: Ruler, first: Mark, second: Mark) {
+  spec near = ruler.reach(first)
+  spec far = ruler.reach(second)
+
+  claim ruler.heading(first).precedes(ruler.heading(second)) == near.precedes(far)
+
+  turn = near.margin * far.room - far.margin * near.room
+  prove ruler.heading(first).cross(ruler.heading(second)) == turn * ruler.center.place().scale
+  scaling_keeps_sign(turn, ruler.center.place().scale)
+}
+
+proof fn mark_gives_distance(ruler: Ruler, mark: Mark, place: Place) {
+  require ruler.is_mark(mark, place)
+
+  spec center = ruler.center.place()
+  spec slope = ruler.reach(mark).slope(center, place)
+
+  claim is_slope(slope) and is_distance(slope, ruler.bag, center, place)
+
+  prove every factor: Ratio {
+    is_at_most(slope, factor) == reaches(ruler.bag, center, factor, place)
+  } by {
+    prove is_at_most(slope, factor) == ruler.reach(mark).allows(factor, center, place)
+    sides_scale_with_region(ruler.bag, ruler.sides, center, factor, place)
+  }
+}
+
+// Whether the mark and the distance are those of one point.
+internal spec fn Ruler.stands_for(self, mark: Mark, distance: Distance) -> Bool {
+  opaque
+
+  slope = @heading(mark)
+  is_slope(slope) and not slope.precedes(distance.slope()) and not distance.slope().precedes(slope)
+}
+
+internal proof fn mark_stands_for_distance(
+  ruler: Ruler,
+  point: Point,
+  mark: Mark,
+  distance: Distance,
+) {
+  require ruler.is_mark(mark, point.place())
+  require is_distance(distance.slope(), ruler.bag, ruler.center.place(), point.place())
+  claim ruler.stands_for(mark, distance)
+
+  slope = ruler.reach(mark).slope(ruler.center.place(), point.place())
+  mark_gives_distance(ruler, mark, point.place())
+  factors_decide_order(slope, distance.slope())
+  factors_decide_order(distance.slope(), slope)
+}
+
+internal proof fn marks_keep_order(
+  ruler: Ruler,
+  marks: (Mark, Mark),
+  distances: (Distance, Distance),
+) {
+  require ruler.stands_for(marks.0, distances.0), ruler.stands_for(marks.1, distances.1)
+  claim distances.1.exceeds(distances.0) == ruler.heading(marks.0).precedes(ruler.heading(marks.1))
+
+  (near, far) = (ruler.heading(marks.0), ruler.heading(marks.1))
+  headings_are_ordered(near, distances.0.slope(), far)
+  headings_are_ordered(distances.0.slope(), distances.1.slope(), far)
+  headings_are_ordered(distances.0.slope(), near, distances.1.slope())
+  headings_are_ordered(near, far, distances.1.slope())
 }

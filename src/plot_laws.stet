@@ -4,7 +4,7 @@
 import ./bagplots { Bagplot, is_left_out, items_beyond, items_within }
 import ./balance { Ratio }
 import ./deep { depth_decides_levels, is_deep }
-import ./distances { Distance }
+import ./distances { Distance, factors_decide_order }
 import ./exact { Place, scaling_keeps_sign }
 import ./grid { Point }
 import ./invariance { Distortion, deep_places_move, item_is_carried }
@@ -121,22 +121,6 @@ proof fn pulling_is_carried(
   prove gap.y == of_place * moved.to(to).y + of_center * middle.to(new_center).y
 }
 
-// If one distance exceeded the other, a factor between the two would tell them apart.
-proof fn factors_decide_order(first: Distance, second: Distance) {
-  require every factor: Ratio {
-    if factor.top > 0 { first.is_at_most(factor) == second.is_at_most(factor) }
-  }
-
-  claim not first.exceeds(second)
-
-  if first.exceeds(second) {
-    sum = first.slope().plus(second.slope())
-    prove sum.x > 0 and sum.y > 0
-    between = Ratio { top: sum.y, bottom: sum.x }
-    prove second.is_at_most(between) and not first.is_at_most(between)
-  }
-}
-
 pub proof fn distances_agree(
   map: Distortion,
   before: [Point],
@@ -175,8 +159,8 @@ pub proof fn distances_agree(
     )
   }
 
-  factors_decide_order(distances.0, distances.1)
-  factors_decide_order(distances.1, distances.0)
+  factors_decide_order(distances.0.slope(), distances.1.slope())
+  factors_decide_order(distances.1.slope(), distances.0.slope())
 }
 
 pub proof fn bags_agree(first: Bagplot, second: Bagplot, points: [Point]) {
@@ -244,4 +228,11 @@ pub proof fn factor_separates(far: Distance, near: Distance, percent: Int) {
   spec factor = Ratio { top: percent, bottom: 100 }
 
   claim if near.is_at_most(factor) and not far.is_at_most(factor) { far.exceeds(near) }
+}
+
+pub proof fn larger_factor_is_enough(distance: Distance, low: Int, high: Int) {
+  require low <= high
+  claim if distance.is_at_most(Ratio { top: low, bottom: 100 }) {
+    distance.is_at_most(Ratio { top: high, bottom: 100 })
+  }
 }

@@ -1,8 +1,19 @@
-import tukey { Point }
-import ./model { Cell, on_grid, scatter }
+import tukey { Bagplot, Point }
+import ./model { Cell, circle, on_grid, random_scatter, scatter }
 import ./plots { plot_of, the_ten, the_ten_sheared, with_one_spot_bag, with_segment_bag }
 
 fn ranking_of(points: [Point]) -> List<Size> { plot_of(points).ranking(points) }
+
+fn check_ranking(plot: Bagplot, points: [Point]) {
+  (distances, ranking) = (plot.distances(points), plot.ranking(points))
+  expect distances == points.map(point => plot.distance(point))
+  expect ranking.sorted() == List.filled_by(points.size, at => Size(at))
+  for at in 1..ranking.size {
+    (early, late) = (ranking[at - 1], ranking[at])
+    order = distances[early].compare(distances[late])
+    expect order > 0 or (order == 0 and early < late)
+  }
+}
 
 test "the ten are ranked alike when they're sheared, and under another fence" {
   points = each(the_ten(), the_ten_sheared())
@@ -32,13 +43,15 @@ test "no readings have no distances and no ranking" {
 
 test "a ranking lists each index once, from farthest to nearest" (first: Cell, rest: List<Cell>) {
   points = on_grid([first] + rest)
+  check_ranking(plot_of(points), points)
+}
+
+test "a ranking follows the distances when the center is very long" {
+  points = circle(each(21, 30), 1e18) + circle(21, 6e17)
   plot = plot_of(points)
-  (distances, ranking) = (plot.distances(points), plot.ranking(points))
-  expect distances == points.map(point => plot.distance(point))
-  expect ranking.sorted() == List.filled_by(points.size, at => Size(at))
-  for at in 1..ranking.size {
-    (early, late) = (ranking[at - 1], ranking[at])
-    order = distances[early].compare(distances[late])
-    expect order > 0 or (order == 0 and early < late)
-  }
+  expect plot.center.denominator.magnitude.bit_length() > 256
+  check_ranking(
+    plot,
+    points + points.map(point => Point(point.x + 1, point.y)) + random_scatter(1, 20, 3),
+  )
 }
