@@ -22,6 +22,9 @@ internal type Stack { layers: List<Layer>, allowance: Int }
 // More sieves would each fit more tightly, but wouldn't stay in the cache.
 const max_sieves = 256
 
+// So few edges take well under a megabyte, and aren't worth the time to tidy.
+const least_allowance = 10_000
+
 internal spec fn Stack.height(self) -> Int { @layers.size }
 
 // Whether the polygon at this index holds the place. Those past the end are empty.
@@ -32,7 +35,7 @@ internal spec fn Stack.holds(self, at: Int, place: Place) -> Bool {
 internal fn Stack.new() -> Stack {
   claim result.height() == 0
 
-  Stack { layers: [], allowance: 0 }
+  Stack { layers: [], allowance: least_allowance }
 }
 
 // Adds the intersection of `polygon` and the last one.
@@ -159,7 +162,7 @@ fn Stack.tidy(edit self) -> ProofOnly<List<Polygon>> {
   }
 
   // This keeps the work of tidying in proportion to the edges that are added.
-  @allowance = needed / 2 + @layers.size
+  @allowance = max(needed / 2 + @layers.size, least_allowance)
   proof_only(polygons)
 }
 
