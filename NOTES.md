@@ -18,11 +18,14 @@ The ticket asks for exactly the number of outliers wanted, but sometimes no fenc
 10. Stretching, shearing or shifting the data never changes any item's distance.
 11. An item that's an outlier when some number is asked for is still one when a larger number is.
 12. The number of outliers asked for never changes the regions, the center, the bag or any distance.
+13. Any factor that's printed reads back as the same factor.
+14. Repeats, even or not, cost no more memory than README.md says.
 
 ## Other rules
 - The bag is the deepest region that holds at least half of the items. It isn't interpolated between two regions, as the published bagplot's is.
 - The center is the center of gravity of the deepest region.
 - The fence factor is 3 unless the caller chooses another, or asks for a number of outliers. It's from 1 to 92,233,720,368,547,758.07, and has up to two decimal places.
+- A factor's text may have a plus sign, extra zeros or an exponent of up to three digits, as in "+1.050" or "105e-2", but no spaces or commas.
 - The number of outliers asked for may be any Int that's 0 or more, even one above the number of items.
 - Half-planes and regions include their boundaries. So an item counts itself and is at least 1 deep, and an item exactly on the fence isn't an outlier.
 - A spot outside the convex hull has depth 0, as does every spot when there are no items. Level 0 has no region.

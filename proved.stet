@@ -265,3 +265,10 @@ pub fn outliers_stay(points: [Point], fewer: OutlierCount, more: OutlierCount, a
 
   not first.outliers.has(at) or second.outliers.has(at)
 }
+
+// Any factor that's printed reads back as the same factor.
+pub fn read_back(factor: FenceFactor) -> FenceFactor? {
+  claim result == factor
+
+  FenceFactor.read("{factor}")
+}

@@ -1,4 +1,4 @@
-// Finds the fence factor that gives a number of outliers.
+// Fence factors, and how to find the one that gives a number of outliers.
 
 import ./balance { Ratio }
 import ./distances { Quotient, is_at_most, is_slope }
@@ -9,6 +9,21 @@ pub type FenceFactor = Decimal(2) where it >= 1
 
 // The fence and its claims both take a factor's units to be percent.
 claim every factor: FenceFactor { (factor.units == 100) == (factor == 1) }
+
+// A factor's text, before it's known to be at least 1.
+type Hundredths = Decimal(2)
+
+// Reads a decimal number, such as "1.05". Returns none unless that's exactly some factor.
+pub fn FenceFactor.read(text: Str) -> FenceFactor? {
+  claim terminates
+  claim never panics
+  claim every factor: FenceFactor {
+    (result == factor) == (Hundredths.read(text)?.units == factor.units)
+  }
+
+  number = try Hundredths.read(text)
+  if number >= 1 { FenceFactor.units(number.units) } else { none }
+}
 
 // It may be more than there are items.
 pub type OutlierCount = Int where it >= 0
