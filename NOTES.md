@@ -1,9 +1,7 @@
 # Notes
 
 ## Open questions
-The ticket asks for exactly the number of outliers wanted, but sometimes no fence factor gives that many. Rules 7 and 8 then come first.
-- **Is it right to give fewer?** A factor can't separate items whose distances tie, or round up to the same hundredth, and it can't leave out an item in the bag. For now, such items all stay within the fence. So the README's ten items give just item 4 when they're asked for 2, and five outliers when they're asked for 6 or more.
-- **Is it right to give more, and not to refuse?** No factor reaches an item whose distance is infinite, or above the largest FenceFactor. For now, those items are outliers whatever the number. If there are more of them than were asked for, the factor is the least that leaves all the rest within the fence.
+There are none.
 
 ## Rules that must always hold
 1. A depth's witness half-plane contains the spot, and exactly that many items, counting duplicates.
@@ -27,6 +25,8 @@ The ticket asks for exactly the number of outliers wanted, but sometimes no fenc
 - The fence factor is 3 unless the caller chooses another, or asks for a number of outliers. It's from 1 to 92,233,720,368,547,758.07, and has up to two decimal places.
 - A factor's text may have a plus sign, extra zeros or an exponent of up to three digits, as in "+1.050" or "105e-2", but no spaces or commas.
 - The number of outliers asked for may be any Int that's 0 or more, even one above the number of items.
+- A plot has fewer outliers than were asked for at a tie or at the bag. Items whose distances tie at the cut, or round up to the same hundredth, all stay within the fence, as do the items in the bag.
+- A plot has more outliers than were asked for when no factor reaches them, because their distances are infinite or above the largest factor. The factor is then the least that leaves all the rest within the fence.
 - Half-planes and regions include their boundaries. So an item counts itself and is at least 1 deep, and an item exactly on the fence isn't an outlier.
 - A spot outside the convex hull has depth 0, as does every spot when there are no items. Level 0 has no region.
 - Many half-planes could be a depth's witness. The one returned has no item on its boundary, apart from any at the spot.
