@@ -51,7 +51,7 @@ pub fn depths(points: [Point]) -> List<Depth> {
 
 // Returns the region of each level that any spot reaches, from level 1, which is the convex hull,
 // to the deepest. It usually takes n² log n time for n distinct points, but up to n³ time and n²
-// memory if they lie along a curve. Uneven repeats can take a few times as much.
+// memory if they lie along a curve. Uneven repeats can take a few times the memory.
 pub fn regions(points: [Point]) -> List<Region> {
   claim terminates
   claim levels.are_nested(result)

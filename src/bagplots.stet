@@ -66,6 +66,7 @@ pub fn Bagplot.distance_at(self, spot: Spot) -> Distance {
 }
 
 // Returns each point's distance, in order. The points may be the plot's items or new readings.
+// Along a curve, this is much slower than `ranking`.
 pub fn Bagplot.distances(self, points: [Point]) -> List<Distance> {
   claim terminates
   claim @has_distances(points, result)

@@ -115,7 +115,8 @@ pub fn Region.corners(self) -> List<Spot> {
   corners
 }
 
-// Returns the region's center of gravity, which for a segment is its midpoint.
+// Returns the region's center of gravity, which for a segment is its midpoint. It's slow if there
+// are thousands of corners.
 pub fn Region.centroid(self) -> Spot {
   claim terminates
   claim @has_center(result) and @holds(result)
