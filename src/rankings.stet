@@ -87,13 +87,24 @@ fn sorted_falling(ruler: Ruler, marks: [Mark]) -> List<Mark> {
   falling.sort_with((a, b) => ruler.is_before(b, a))
 
   // The sort's own claim would need a proof that no product is too large for memory.
-  for at, next in falling {
-    if at > 0 and ruler.is_before(falling[at - 1], next) {
-      panic("an exact sort leaves the distances in order")
+  if not is_in_order(ruler, falling) { panic("an exact sort leaves the distances in order") }
+  falling
+}
+
+fn is_in_order(ruler: Ruler, marks: [Mark]) -> Bool {
+  proved require are_comparable(ruler, marks)
+  claim if result { is_falling(ruler, marks) }
+
+  for at in 1..marks.size {
+    invariant every late in 0..min(at, marks.size) {
+      every early in 0..late { not exceeds(ruler, marks[late], marks[early]) }
     }
+
+    if ruler.is_before(marks[at - 1], marks[at]) { return false }
+    prove not exceeds(ruler, marks[at], marks[at - 1])
   }
 
-  falling
+  true
 }
 
 fn count_exceeding(ruler: Ruler, falling: [Mark], own: Mark) -> Int {
