@@ -46,11 +46,7 @@ pub fn Distance.new(numerator: Int, denominator: Int = 1) -> Distance {
 
 internal fn Quotient.reduced(self) -> Distance {
   proved require is_slope(@slope())
-  claim every factor: Ratio { result.is_at_most(factor) == is_at_most(@slope(), factor) } by {
-    if result is :finite(_) {
-      equal_fractions_compare_alike(result, @numerator.value(), @denominator.value(), factor)
-    }
-  }
+  claim every factor: Ratio { result.is_at_most(factor) == is_at_most(@slope(), factor) }
 
   if @denominator.is_zero() { :infinite } else { Distance.from_big(@numerator, @denominator) }
 }
@@ -117,16 +113,6 @@ internal spec fn is_at_most(slope: Pair, factor: Ratio) -> Bool {
 }
 
 internal spec fn Distance.is_at_most(self, factor: Ratio) -> Bool { is_at_most(@slope(), factor) }
-
-proof fn equal_fractions_compare_alike(
-  distance: Distance,
-  numerator: Int,
-  denominator: Int,
-  factor: Ratio,
-) {
-  require distance.is_exactly(numerator, denominator), denominator > 0
-  claim distance.is_at_most(factor) == (numerator * factor.bottom <= factor.top * denominator)
-}
 
 internal spec fn Distance.exceeds(self, other: Distance) -> Bool {
   opaque

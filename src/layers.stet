@@ -135,8 +135,6 @@ fn Stack.tidy(edit self) -> ProofOnly<List<Polygon>> {
   spec var polygons: List<Polygon> = [polygon]
   for at in 1..@layers.size {
     invariant polygons.size == at and identical(polygons[at - 1], polygon)
-    invariant @layers.size == (old @layers).size
-    invariant every later in at..@layers.size { identical(@layers[later], (old @layers)[later]) }
     invariant lead_to(@layers[..at], polygons) and are_left_by(polygons, old @layers)
 
     proof one_more_layer(old @layers, at)
@@ -249,8 +247,5 @@ proof fn layers_leave_polygons(layers: [Layer], polygons: [Polygon], count: Int)
   claim are_left_by(polygons[..count], layers)
   decreases count
 
-  if count > 0 {
-    layers_leave_polygons(layers, polygons, count - 1)
-    one_more_layer(layers, count - 1)
-  }
+  if count > 0 { layers_leave_polygons(layers, polygons, count - 1) }
 }

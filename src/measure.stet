@@ -249,6 +249,8 @@ proof fn wide_gap_decides(
 
   first_error = first.margin * (second.room - second_rough * unit)
   second_error = second.margin * (first.room - first_rough * unit)
+
+  // The exact gap is the rough one plus these two errors.
   prove first.margin * second.room - second.margin * first.room
     == gap * unit + first_error - second_error
   prove max(first_error, -first_error) <= first_size * (unit - 1)
@@ -260,10 +262,6 @@ proof fn headings_follow_reaches(ruler: Ruler, first: Mark, second: Mark) {
   spec far = ruler.reach(second)
 
   claim ruler.heading(first).precedes(ruler.heading(second)) == near.precedes(far)
-
-  turn = near.margin * far.room - far.margin * near.room
-  prove ruler.heading(first).cross(ruler.heading(second)) == turn * ruler.center.place().scale
-  scaling_keeps_sign(turn, ruler.center.place().scale)
 }
 
 proof fn mark_gives_distance(ruler: Ruler, mark: Mark, place: Place) {
@@ -302,6 +300,8 @@ internal proof fn mark_stands_for_distance(
 
   slope = ruler.reach(mark).slope(ruler.center.place(), point.place())
   mark_gives_distance(ruler, mark, point.place())
+
+  // The same factors are enough for both, so neither exceeds the other.
   factors_decide_order(slope, distance.slope())
   factors_decide_order(distance.slope(), slope)
 }
@@ -314,6 +314,7 @@ internal proof fn marks_keep_order(
   require ruler.stands_for(marks.0, distances.0), ruler.stands_for(marks.1, distances.1)
   claim distances.1.exceeds(distances.0) == ruler.heading(marks.0).precedes(ruler.heading(marks.1))
 
+  // Each heading is swapped for its distance's slope in turn, and then back.
   (near, far) = (ruler.heading(marks.0), ruler.heading(marks.1))
   headings_are_ordered(near, distances.0.slope(), far)
   headings_are_ordered(distances.0.slope(), distances.1.slope(), far)

@@ -96,10 +96,6 @@ fn is_in_order(ruler: Ruler, marks: [Mark]) -> Bool {
   claim if result { is_falling(ruler, marks) }
 
   for at in 1..marks.size {
-    invariant every late in 0..min(at, marks.size) {
-      every early in 0..late { not exceeds(ruler, marks[late], marks[early]) }
-    }
-
     if ruler.is_before(marks[at - 1], marks[at]) { return false }
     prove not exceeds(ruler, marks[at], marks[at - 1])
   }

@@ -104,15 +104,11 @@ internal proof fn enlarging_keeps_region(
   require region.includes(center), percent >= 100
   claim if region.includes(place) { region.includes(place.pulled(center, percent, 100)) }
 
-  region_has_lines(region)
-
   // Once it's pulled, the place is inside each line by a sum of two terms, and neither is negative.
   prove every line in region.lines() {
     if line.includes(place) { line.includes(place.pulled(center, percent, 100)) }
   } by {
     pulling_scales_margin(line, center, Ratio { top: percent, bottom: 100 }, place)
-    mul_nonnegative(100 * center.scale, line.margin(place))
-    mul_nonnegative((percent - 100) * place.scale, line.margin(center))
   }
 }
 

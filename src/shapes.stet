@@ -84,8 +84,6 @@ fn share(edit found: List<Shape>, take band: Band, end: Size, polygons: ProofOnl
 
   common = Frozen.of(band)
   for at in found.size..end {
-    invariant are_first_of(found, polygons) and found.size == at
-
     found.push(Shape { band: common, at, polygon: proof_only(polygons[at]) })
   }
 }
