@@ -201,10 +201,18 @@ proof fn staying_in_line(from: Point, to: Point, lowest: Point, other: Point, po
   }
 }
 
+proof fn bounds_at_level(cut: Stack, points: [Point], at: Int, place: Place) {
+  require are_bounds(cut, points), at >= 0
+  claim if is_deep(points, place, at + 1) { cut.holds(at, place) }
+  claim if cut.holds(at, place) { is_boxed(points, place, at + 1) }
+}
+
 proof fn polygon_is_level(cut: Stack, points: [Point], sites: [Site], last: Int, place: Place) {
   require are_bounds(cut, points), is_all_swept(cut, points, sites), last >= 0
   claim cut.holds(last, place) == is_deep(points, place, last + 1)
 
+  // No cut loses a place that's deep enough. Saying so first spares a slow search.
+  bounds_at_level(cut, points, last, place)
   if cut.holds(last, place) {
     prove every from in points {
       every to in points {
