@@ -1,6 +1,6 @@
 import tukey { Bagplot, FenceFactor, Point, Spot }
 import ./model { Cell, Distortion, enlarged, huge, on_grid, plain_depth, random_scatter, scatter }
-import ./plots { plot_of }
+import ./plots { plot_of, the_eleven }
 
 // The model takes cubic time.
 type Crowd = List<Cell> where it.size <= 50
@@ -36,6 +36,14 @@ fn check_against_model(points: [Point], fence_factor: FenceFactor) {
 }
 
 test "no items have no bagplot" { expect tukey.bagplot([]) is none }
+
+test "the eleven's outliers are the two items that aren't repeated" {
+  plot = plot_of(the_eleven())
+  expect plot.center == Spot(3, 9, 2) and plot.bag.level == 3 and plot.outliers == [0, 10]
+  expect "{plot.fence.corners()}" == "[(51/7, -9/7), (15, 9), (-3, 9)]"
+  expect "{plot.loop().corners()}" == "[(6, 0), (6, 6), (0, 6)]"
+  expect plot.ranking(the_eleven()) == [0, 10, 1, 2, 3, 4, 5, 6, 7, 8, 9]
+}
 
 test "an item on the fence isn't an outlier, but one just beyond it is" {
   expect tukey.bagplot(square_with_strays(300))?.outliers == []

@@ -2,6 +2,7 @@ import tukey { Depth, Point, Spot }
 import ./model {
   Cell, Distortion, Small, enlarged, huge, on_grid, plain_depth, random_scatter, scatter,
 }
+import ./plots { the_ten }
 
 fn counts(points: [Point]) -> List<Int> { tukey.depths(points).map(depth => depth.count) }
 
@@ -31,6 +32,13 @@ test "on a line, depth is the rank from the nearer end" {
 test "duplicates all count" {
   expect counts(scatter([(1, 1), (1, 1), (1, 1)])) == [3, 3, 3]
   expect counts(scatter([(0, 0), (5, 0), (0, 0), (0, 5)])) == [2, 1, 2, 1]
+}
+
+test "among the ten, the middle item, the wild one and a spot beyond it each have a witness" {
+  depths = tukey.depths(the_ten())
+  shown = [depths[9], depths[4], tukey.depth_at(the_ten(), Spot(100, 0))]
+  expect shown.map(depth => "{depth.count} by {depth.witness}")
+    == ["5 by -1x + 45y >= 88", "1 by 1x + 0y >= 90", "0 by 1x - 43y >= 100"]
 }
 
 test "with no items, every spot has depth 0" {

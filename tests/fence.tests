@@ -2,8 +2,8 @@ import big { Integer }
 import tukey { Distance, FenceFactor, Point, Spot }
 import ./model { Cell, Small, circle, on_grid, random_scatter, scatter }
 import ./plots {
-  check_outline, encloses, plot_of, the_ten, with_center_on_boundary, with_one_spot_bag,
-  with_segment_bag,
+  check_outline, encloses, plot_of, the_ten, the_ten_swapped, with_center_on_boundary,
+  with_one_spot_bag, with_segment_bag,
 }
 
 fn fence_of(points: [Point], fence_factor: FenceFactor = 3) -> Text {
@@ -17,6 +17,15 @@ test "the ten's fence grows with the factor" {
     == "[(37/8, -7/8), (5, -13/15), (5, 73/15), (37/8, 39/8), (1/2, 7/2), (0, 2), (1/2, 1/2)]"
   expect fence_of(the_ten(), 1) == "{plot_of(the_ten()).bag.corners()}"
   expect plot_of(the_ten(), 1.5).outliers == [0, 3, 4]
+}
+
+test "with x and y swapped, the corners still run counterclockwise from the lowest" {
+  plot = plot_of(the_ten_swapped())
+  expect "{plot.bag.corners()}"
+    == "[(2, 2/3), (3, 1), (47/12, 15/4), (176/45, 4), (4/45, 4), (1/12, 15/4), (1, 1)]"
+  expect "{plot.fence.corners()}"
+    == "[(2, -2), (5, -1), (31/4, 29/4), (116/15, 8), (-56/15, 8), (-15/4, 29/4), (-1, -1)]"
+  expect plot.outliers == [4]
 }
 
 test "a plot tells its fence factor, which can be printed or passed on" {

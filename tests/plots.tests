@@ -21,6 +21,15 @@ pub fn the_ten_sheared() -> List<Point> {
   the_ten().map(point => Point(2 * point.x + 3 * point.y + 10, 5 - point.y))
 }
 
+pub fn the_ten_swapped() -> List<Point> { the_ten().map(point => Point(point.y, point.x)) }
+
+// A square whose corners are repeated unevenly, and one item inside it.
+pub fn the_eleven() -> List<Point> {
+  [(0, 0, 1), (6, 0, 2), (6, 6, 3), (0, 6, 4), (3, 2, 1)].flat_map(
+    ((x, y, times)) => List.filled(times, Point(x, y))
+  )
+}
+
 pub fn with_segment_bag() -> List<Point> {
   scatter([(0, 0), (1, 0), (2, 0), (3, 0), (4, 0), (5, 0), (40, 0), (3, 1)])
 }

@@ -4,6 +4,7 @@ import ./model {
   Cell, Crossing, circle, crossings, enlarged, huge, on_grid, plain_depth, random_scatter,
   repeated_unevenly, scatter,
 }
+import ./plots { the_eleven, the_ten }
 
 fn outlines(points: [Point]) -> List<List<Spot>> {
   tukey.regions(points).map(region => region.corners())
@@ -96,25 +97,19 @@ test "one repeated point has a level for each copy" {
 }
 
 test "uneven repeats give each level an outline of its own" {
-  points = scatter([
-    (0, 0),
-    (6, 0),
-    (6, 0),
-    (6, 6),
-    (6, 6),
-    (6, 6),
-    (0, 6),
-    (0, 6),
-    (0, 6),
-    (0, 6),
-    (3, 2),
-  ])
-  expect outlines(points) == [
+  expect outlines(the_eleven()) == [
     [Spot(0, 0), Spot(6, 0), Spot(6, 6), Spot(0, 6)],
     [Spot(6, 0), Spot(6, 6), Spot(0, 6), Spot(3, 2)],
     [Spot(24, 18, 7), Spot(6, 6), Spot(0, 6)],
     [Spot(3, 3), Spot(0, 6)],
   ]
+}
+
+test "the ten have five regions, each with its own center of gravity" {
+  regions = tukey.regions(the_ten())
+  expect "{regions.map(region => region.centroid())}"
+    == "[(4238/141, 2), (13073/5028, 2), (25/9, 2), (2, 2), (2, 2)]"
+  expect "{regions[2].corners()}" == "[(3, 1), (10/3, 2), (3, 3), (2, 2)]"
 }
 
 test "no items have no regions" { expect tukey.regions([]).is_empty() }

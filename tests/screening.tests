@@ -1,6 +1,8 @@
 import tukey { Bagplot, Distance, FenceFactor, Point, Spot }
 import ./model { Cell, Small, on_grid, plain_depth }
-import ./plots { plot_of, the_ten, with_center_on_boundary, with_segment_bag }
+import ./plots {
+  plot_of, plot_with_outliers, the_eleven, the_ten, with_center_on_boundary, with_segment_bag,
+}
 
 // Returns a reading's distance, whether it's an outlier, and its depth. A point gets the same
 // answers as its spot.
@@ -23,6 +25,37 @@ test "readings are screened against the ten" {
   expect screen(plot, Spot(8, 2)) == ("3", false, 1)
   expect screen(plot, Spot(9, 2)) == ("7/2", true, 1)
   expect screen(plot, Spot(9223372036854775807, 2)) == ("9223372036854775805/2", true, 0)
+}
+
+test "readings are screened against the eleven" {
+  plot = plot_of(the_eleven())
+  expect screen(plot, Spot(3, 3)) == ("7/9", false, 4)
+  expect screen(plot, Spot(4, 2)) == ("35/27", false, 2)
+  expect screen(plot, Spot(1, 1)) == ("infinite", true, 1)
+}
+
+test "between two points of the grid, a spot on the eleven's fence is the last that's ordinary" {
+  plot = plot_of(the_eleven(), 1.5)
+  expect screen(plot, Spot(4, 27, 4)) == ("3/2", false, 0)
+  expect screen(plot, Spot(5, 34, 5)) == ("23/15", true, 0)
+}
+
+test "the factor that's found for the eleven is printed, read back and used on the ten" {
+  first = plot_with_outliers(the_eleven(), 2)
+  text = "{first.fence_factor}"
+  expect first.outliers == [0, 10] and text == "2.34"
+
+  plot = plot_of(the_ten(), FenceFactor.read(text) else panic("it was printed"))
+  expect plot.outliers == [4]
+  expect screen(plot, Spot(167, 50, 25)) == ("117/50", false, 1)
+  expect screen(plot, Spot(7, 2)) == ("5/2", true, 1)
+}
+
+test "at the largest factor, the fence still falls between the right two points" {
+  plot = plot_of(the_ten(), FenceFactor.read("92233720368547758.07") else panic("it's allowed"))
+  expect plot.outliers.is_empty()
+  expect screen(plot, Spot(184467440737095518, 2)) == ("92233720368547758", false, 0)
+  expect screen(plot, Spot(184467440737095519, 2)) == ("184467440737095517/2", true, 0)
 }
 
 test "a reading in line with a segment can be an outlier" {
