@@ -1,7 +1,6 @@
 // Sums up a scatter as a box plot sums up a list of numbers: by its center, the region that holds
 // its inner half, and the items that lie far outside that.
 
-import ./balance { Ratio }
 import ./distances { Distance }
 import ./exact { Place }
 import ./factors { FenceFactor, OutlierCount, falls_short }
@@ -12,6 +11,7 @@ import ./loops { Loop, surrounds }
 import ./measure { Ruler, mark_stands_for_distance }
 import ./plane { Inequality, Spot }
 import ./rankings
+import ./ratios { Ratio }
 import ./scaling { enlarging_keeps_region, reaches }
 import ./sites { Positions }
 

@@ -5,6 +5,7 @@ import ./edges { Edge }
 import ./exact { Place, area, sign }
 import ./outlines { following, is_outline }
 import ./plane { Inequality, Spot }
+import ./ratios { Ratio, sum_is_nonnegative }
 import ./rings { is_inside }
 
 // Whether the shape, if it were laid across any line, would tip toward the side that `center` is
@@ -47,40 +48,6 @@ internal spec fn triangle_moment(a: Place, b: Place, c: Place, half: Inequality)
 
 internal spec fn distance(place: Place, half: Inequality) -> Ratio {
   Ratio { top: half.margin(place), bottom: place.scale }
-}
-
-internal spec data Ratio { top: Int, bottom: Int } where bottom > 0
-
-internal spec fn Ratio.plus(self, other: Ratio) -> Ratio {
-  opaque
-
-  Ratio { top: @top * other.bottom + other.top * @bottom, bottom: @bottom * other.bottom }
-}
-
-internal spec fn Ratio.equals(self, other: Ratio) -> Bool {
-  opaque
-
-  @top * other.bottom == other.top * @bottom
-}
-
-internal proof fn equals_share_sign(a: Ratio, b: Ratio) {
-  require a.equals(b)
-  claim sign(a.top) == sign(b.top)
-}
-
-internal proof fn equals_is_transitive(a: Ratio, b: Ratio, c: Ratio) {
-  require a.equals(b), b.equals(c)
-  claim a.equals(c)
-}
-
-internal proof fn sums_are_equal(a: Ratio, b: Ratio, c: Ratio, d: Ratio) {
-  require a.equals(b), c.equals(d)
-  claim a.plus(c).equals(b.plus(d))
-}
-
-proof fn sum_is_nonnegative(a: Ratio, b: Ratio) {
-  require a.top >= 0, b.top >= 0
-  claim a.plus(b).top >= 0
 }
 
 // No triangle of the fan runs clockwise, so each one tips into every edge.

@@ -4,12 +4,10 @@
 part centroid_proof
 
 import big { Integer }
-import ./balance {
-  Ratio, balances_at, distance, equals_is_transitive, equals_share_sign, fan_moment, moment,
-  sums_are_equal, triangle_moment,
-}
+import ./balance { balances_at, distance, fan_moment, moment, triangle_moment }
 import ./exact { Place, area, sign }
 import ./plane { Inequality, Spot }
+import ./ratios { Ratio, equals_is_transitive, equals_share_sign, sums_are_equal }
 import ./wedges { same_place_same_side }
 
 // A mass of `mass / denominator`, at (x / mass, y / mass). Masses in this form add up like

@@ -1,9 +1,9 @@
 // How far out a spot is, as a multiple of the way from a bagplot's center to the edge of its bag.
 
 import big { Integer }
-import ./balance { Ratio }
+import ./division { divide_exactly, fraction_text, nearest_float }
 import ./exact { Pair, headings_are_ordered, scaling_keeps_sign, sign }
-import ./plane { divide_exactly, fraction_text, nearest_float }
+import ./ratios { Ratio }
 
 // The least factor by which the bag must be scaled about the center to contain a spot. It's
 // infinite if no factor is enough. A fraction can have thousands of digits, so copies share it.

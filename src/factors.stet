@@ -1,8 +1,8 @@
 // Fence factors, and how to find the one that gives a number of outliers.
 
-import ./balance { Ratio }
 import ./distances { Quotient, is_at_most, is_slope }
-import ./plane { divide_rounding_up }
+import ./division { divide_rounding_up }
+import ./ratios { Ratio }
 
 // How many times the bag is enlarged to make the fence. Below 1, the fence would be inside the bag.
 pub type FenceFactor = Decimal(2) where it >= 1

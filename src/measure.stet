@@ -8,12 +8,12 @@
 // the rooms are rounded once, and an exact one is only worked out when that's too close to call.
 
 import big { Integer, power }
-import ./balance { Ratio }
 import ./distances { Distance, Quotient, factors_decide_order, is_at_most, is_slope }
 import ./exact { Pair, Place, headings_are_ordered, scaling_keeps_sign }
 import ./grid { Point }
 import ./levels { Region }
 import ./plane { HalfPlane, Spot }
+import ./ratios { Ratio }
 import ./scaling { reaches, scaled_margin, sides_scale_with_region }
 
 internal type Ruler {

@@ -1,6 +1,9 @@
 // Spots with rational coordinates, and the half-planes that may contain them.
 
 import big { Integer }
+import ./division {
+  common_divisor, divide_exactly, divide_rounding_up, fraction_text, nearest_float, whole_quotient,
+}
 import ./exact { Pair, Place, scaling_keeps_sign, sign }
 import ./grid { Point, Vector }
 
@@ -285,13 +288,6 @@ fn HalfPlane.dot(self, spot: Spot) -> Integer {
   @a.mul(spot.x_numerator).add(@b.mul(spot.y_numerator))
 }
 
-internal fn divide_rounding_up(number: Integer, divisor: Integer) -> Integer {
-  proved require divisor.value() > 0
-  claim (result.value() - 1) * divisor.value() < number.value() <= result.value() * divisor.value()
-
-  number.div_rounded(divisor, :ceiling) else panic("the divisor is positive")
-}
-
 fn point_of(x: Integer, y: Integer, denominator: Integer) -> Point? {
   proved require denominator.value() > 0
   claim every point: Point {
@@ -300,40 +296,6 @@ fn point_of(x: Integer, y: Integer, denominator: Integer) -> Point? {
   }
 
   Point(try whole_quotient(x, denominator), try whole_quotient(y, denominator))
-}
-
-fn whole_quotient(numerator: Integer, denominator: Integer) -> Int? {
-  proved require denominator.value() > 0
-  claim every quotient: Int {
-    (result == quotient) == (denominator.value() * quotient == numerator.value())
-  }
-
-  division = numerator.div_rem_floor(denominator) else panic("a denominator isn't zero")
-  if division.remainder.is_zero() { division.quotient.to_int() } else { none }
-}
-
-fn common_divisor(a: Integer, b: Integer, c: Integer) -> Integer {
-  claim result.value() >= 0
-
-  a.magnitude.gcd(b.magnitude).gcd(c.magnitude).to_integer()
-}
-
-internal fn divide_exactly(number: Integer, divisor: Integer) -> Integer {
-  claim divisor.value() != 0 and result.value() * divisor.value() == number.value()
-
-  division = number.div_rem_floor(divisor) else panic("a common divisor isn't zero")
-  if not division.remainder.is_zero() { panic("a common divisor leaves no remainder") }
-  division.quotient
-}
-
-internal fn nearest_float(numerator: Integer, denominator: Integer) -> F64 {
-  numerator.divide_to_float(denominator) else (F64(numerator.sign()) * F64.infinity())
-}
-
-internal fn fraction_text(numerator: Integer, denominator: Integer) -> Text {
-  divisor = numerator.magnitude.gcd(denominator.magnitude).to_integer()
-  top = divide_exactly(numerator, divisor)
-  if divisor == denominator { "{top}" } else { "{top}/{divide_exactly(denominator, divisor)}" }
 }
 
 // The claims above are written in terms of these definitions, which are never compiled.

@@ -2,7 +2,6 @@
 // is distorted. None of this is compiled.
 
 import ./bagplots { Bagplot, is_left_out, items_beyond, items_within }
-import ./balance { Ratio }
 import ./deep { depth_decides_levels, is_deep }
 import ./distances { Distance, factors_decide_order }
 import ./exact { Place, scaling_keeps_sign }
@@ -10,6 +9,7 @@ import ./grid { Point }
 import ./invariance { Distortion, deep_places_move, item_is_carried }
 import ./levels { same_place_same_region }
 import ./plane { Spot }
+import ./ratios { Ratio }
 import ./scaling { larger_factor_reaches, reaches }
 import ./sweep { Depth }
 

@@ -1,9 +1,9 @@
 // What it means to scale a region about a center. None of this is compiled.
 
-import ./balance { Ratio }
 import ./exact { Place, scaling_keeps_sign }
 import ./levels { Region, region_has_lines, region_is_bounded }
 import ./plane { HalfPlane, Inequality }
+import ./ratios { Ratio }
 import ./wedges { same_place_same_side }
 
 // Whether the region includes the place, once it's scaled by `factor` about `center`.

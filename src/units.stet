@@ -4,13 +4,14 @@
 
 part units_center
 
-import ./balance { Ratio, balances_at, distance, fan_moment, moment, triangle_moment }
+import ./balance { balances_at, distance, fan_moment, moment, triangle_moment }
 import ./deep { beyond }
 import ./edges { Edge }
 import ./exact { Place, area, scaling_keeps_sign, sign }
 import ./invariance { Distortion, source_has_same_margin }
 import ./outlines { following, is_between, is_extreme, is_on_left, is_outline }
 import ./plane { Inequality, Spot }
+import ./ratios { Ratio }
 import ./rings { is_inside }
 
 // Whether the change of units turns the one polygon into the other.
