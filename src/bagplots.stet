@@ -269,7 +269,7 @@ spec fn are_beyond_fence(
   (every at in indexes { at < points.size })
     and (every at in 1..indexes.size { indexes[at - 1] < indexes[at] })
     and every at, point in points {
-      indexes.has(at) == not bag.includes(center.pull(point, factor.units))
+      indexes.has(at) == is_left_out(bag, center, factor.units, point)
     }
 }
 
@@ -313,12 +313,10 @@ pub fn bagplot(points: [Point], choice: FenceChoice) -> Bagplot? {
   fence = Fence(bag, sides, center, percent: fence_factor.units)
   outliers = beyond_fence(positions, fence, proof_only(points))
   prove every point in points {
-    fence.holds_point(point) == bag.includes(center.pull(point, fence_factor.units))
+    fence.holds_point(point) == not is_left_out(bag, center, fence_factor.units, point)
       and if bag.holds_point(point) { fence.holds_point(point) }
   } by {
     enlarging_keeps_region(bag, center.place(), fence_factor.units, point.place())
-    prove point.place().pulled(center.place(), fence_factor.units, 100)
-      == center.pull(point, fence_factor.units)
   }
 
   prove outliers.size == items_beyond(bag, center, fence_factor.units, points) by {

@@ -1,5 +1,7 @@
 // The bag, enlarged about the center. All that's beyond it is an outlier.
 
+import big { Integer }
+import ./division { divide_rounding_up }
 import ./exact { Place }
 import ./grid { Point }
 import ./levels { Region, region_has_lines }
@@ -8,22 +10,14 @@ import ./plane { HalfPlane, Spot }
 import ./scaling { enlarged, enlarging_keeps_region, enlarging_undoes_pulling }
 
 // It's convex and includes its boundary. It's a segment or one spot if the bag is.
-pub type Fence {
-  bag: Region,
-  center: Spot,
-  percent: Int,
-  bag_sides: List<HalfPlane>,
+pub type Fence { bag: Region, center: Spot, percent: Int, sides: List<Side> } where percent >= 100
+  claim @bag.holds(@center) and @bag.has_sides(@sides.map(side => side.of_bag))
+  claim every side in @sides { side.is_rounded(@center, @percent) }
 
-  // Its own sides, rounded in a way that's exact for points, but not for the spots between them.
-  grid_sides: List<HalfPlane>,
-} where percent >= 100
-  claim @bag.holds(@center) and @bag.has_sides(@bag_sides)
-  claim @grid_sides.size == @bag_sides.size
-    and every at, side in @grid_sides { side.rounds(@bag_sides[at], @center, @percent) }
-  claim every point: Point {
-    @bag.includes(@center.pull(point, @percent))
-      == every side in @grid_sides { side.inequality().holds(point) }
-  }
+// One of the bag's sides, and the fence's that's made from it. The exact one would have as many
+// digits as the center, which can be thousands, so its c is rounded up to a whole number. That's
+// exact for points, but leaves out a sliver of the spots between them.
+data Side { of_bag: HalfPlane, rounded: HalfPlane }
 
 // What `contains` and `contains_spot` return, for claims to use.
 pub spec fn Fence.holds_point(self, point: Point) -> Bool { @includes(point.place()) }
@@ -52,8 +46,15 @@ internal fn Fence.new(bag: Region, sides: [HalfPlane], center: Spot, percent: In
   proved require bag.has_sides(sides), bag.holds(center), percent >= 100
   claim result.enlarges(bag, center) and result.has_percent(percent)
 
-  grid_sides = sides.map(side => side.enlarged(center, percent))
-  Fence { bag, center, percent, bag_sides: sides, grid_sides }
+  Fence { bag, center, percent, sides: sides.map(side => Side(side, center, percent)) }
+}
+
+fn Side.new(of_bag: HalfPlane, center: Spot, percent: Int) -> Side {
+  proved require percent > 0
+  claim identical(result.of_bag, of_bag) and result.is_rounded(center, percent)
+
+  (bound, scale) = enlarged_bound(of_bag, center, percent)
+  Side { of_bag, rounded: of_bag.with_bound(divide_rounding_up(bound, scale)) }
 }
 
 pub fn Fence.contains(self, point: Point) -> Bool {
@@ -61,20 +62,46 @@ pub fn Fence.contains(self, point: Point) -> Bool {
   claim result == @holds_point(point)
 
   proof enlarging_keeps_region(@bag, @center.place(), @percent, point.place())
+  prove every side in @sides {
+    side.rounded.inequality().holds(point) == @side_includes(side, point.place())
+  } by {
+    rounding_leaves_sliver(side, @center, @percent, point.place())
+  }
 
   // The bag is inside the fence, and is much quicker to test.
-  @bag.contains(point) or @grid_sides.all(side => side.contains(point))
+  @bag.contains(point) or @sides.all(side => side.rounded.contains(point))
 }
 
 pub fn Fence.contains_spot(self, spot: Spot) -> Bool {
   claim terminates
   claim result == @holds(spot)
 
-  for at, side in @bag_sides {
-    if not side.enlarged_contains(@grid_sides[at], @center, @percent, spot) { return false }
-  }
+  @sides.all(side => @side_contains(side, spot))
+}
 
-  true
+// Only a spot in the side's sliver pays for the center's digits.
+fn Fence.side_contains(self, side: Side, spot: Spot) -> Bool {
+  proved require side.is_rounded(@center, @percent)
+  claim result == @side_includes(side, spot.place())
+
+  proof rounding_leaves_sliver(side, @center, @percent, spot.place())
+  margin = side.rounded.margin(spot)
+  if margin.sign() >= 0 { return true }
+  if margin.add(spot.denominator).sign() <= 0 { return false }
+
+  (bound, scale) = enlarged_bound(side.of_bag, @center, @percent)
+  side.of_bag.dot(spot).mul(scale).compare(bound.mul(spot.denominator)) >= 0
+}
+
+// Returns the half-plane's c once it's enlarged about the center, as a numerator and a denominator.
+fn enlarged_bound(half: HalfPlane, center: Spot, percent: Int) -> (Integer, Integer) {
+  claim result.0.value() == exact_bound(half, center, percent)
+  claim result.1.value() == 100 * center.denominator.value()
+
+  (
+    half.c.mul_int(percent).mul(center.denominator).sub(half.dot(center).mul_int(percent - 100)),
+    center.denominator.mul_int(100),
+  )
 }
 
 // Returns the outline, just as a Region's `corners` does. It may reach beyond the range of Int.
@@ -83,6 +110,47 @@ pub fn Fence.corners(self) -> List<Spot> {
   claim @has_outline(result)
 
   @bag.corners().map(corner => corner.scaled(@center, @percent, 100))
+}
+
+// The claims above are written in terms of these definitions, which are never compiled.
+
+// Whether the place is inside the side, as it would be without rounding.
+spec fn Fence.side_includes(self, side: Side, place: Place) -> Bool {
+  side.of_bag.inequality().includes(place.pulled(@center.place(), @percent, 100))
+}
+
+spec fn exact_bound(half: HalfPlane, center: Spot, percent: Int) -> Int {
+  Place { x, y, scale } = center.place()
+  half.c.value() * percent * scale - (half.a.value() * x + half.b.value() * y) * (percent - 100)
+}
+
+// Whether `rounded` is the bag's side, enlarged about the center, with its c rounded up.
+spec fn Side.is_rounded(self, center: Spot, percent: Int) -> Bool {
+  opaque
+
+  (c, scale) = (@rounded.c.value(), 100 * center.denominator.value())
+  @rounded.inequality().boundary() == @of_bag.inequality().boundary()
+    and (c - 1) * scale < exact_bound(@of_bag, center, percent) <= c * scale
+}
+
+// At a point the margin is whole and the scale is 1, so no point is in the sliver.
+proof fn rounding_leaves_sliver(side: Side, center: Spot, percent: Int, place: Place) {
+  require percent > 0, side.is_rounded(center, percent)
+
+  spec along = side.of_bag.a.value() * place.x + side.of_bag.b.value() * place.y
+  spec scale = 100 * center.place().scale
+  spec bound = exact_bound(side.of_bag, center, percent)
+  spec inside = side.of_bag.inequality().margin(place.pulled(center.place(), percent, 100))
+  spec roughly = side.rounded.inequality().margin(place)
+
+  claim inside == along * scale - bound * place.scale
+  claim if roughly >= 0 { inside >= 0 }
+  claim if roughly + place.scale <= 0 { inside < 0 }
+
+  excess = side.rounded.c.value() * scale - bound
+  prove 0 <= excess < scale
+  prove inside == along * scale - bound * place.scale
+  prove inside == roughly * scale + excess * place.scale
 }
 
 // Each of the fence's sides is a half-plane that includes the bag and the points, and so their

@@ -1,9 +1,7 @@
 // Spots with rational coordinates, and the half-planes that may contain them.
 
 import big { Integer }
-import ./division {
-  common_divisor, divide_exactly, divide_rounding_up, fraction_text, nearest_float, whole_quotient,
-}
+import ./division { common_divisor, divide_exactly, fraction_text, nearest_float, whole_quotient }
 import ./exact { Pair, Place, scaling_keeps_sign, sign }
 import ./grid { Point, Vector }
 
@@ -181,6 +179,13 @@ internal fn HalfPlane.left_of(spot: Spot, direction: Vector) -> HalfPlane {
   half.in_lowest_terms()
 }
 
+// Returns the half-plane that faces the same way, but has another c.
+internal fn HalfPlane.with_bound(self, take c: Integer) -> HalfPlane {
+  claim result.inequality() == Inequality { ..@inequality(), c: (old c).value() }
+
+  HalfPlane { ..self, c }
+}
+
 fn HalfPlane.in_lowest_terms(self) -> HalfPlane {
   claim every point: Point {
     result.inequality().holds(point) == @inequality().holds(point)
@@ -227,62 +232,8 @@ internal fn HalfPlane.margin(self, spot: Spot) -> Integer {
   @dot(spot).sub(@c.mul(spot.denominator))
 }
 
-// Moves the boundary to `percent` percent of its distance from `center`. The result is exact for
-// points, but leaves out a sliver of the spots between them.
-internal fn HalfPlane.enlarged(self, center: Spot, percent: Int) -> HalfPlane {
-  proved require percent > 0
-  claim result.rounds(self, center, percent)
-  claim every point: Point {
-    result.inequality().holds(point) == @inequality().includes(center.pull(point, percent))
-  }
-
-  // A center's numbers can have thousands of digits, and testing a point mustn't pay for them.
-  claim result.inequality().boundary() == @inequality().boundary()
-
-  (bound, scale) = @enlarged_bound(center, percent)
-  prove every point: Point {
-    @inequality().margin(center.pull(point, percent))
-      == (@a.value() * point.x + @b.value() * point.y) * scale.value() - bound.value()
-  }
-
-  // At a point, a x + b y is a whole number, so rounding the bound up leaves none out.
-  HalfPlane { ..self, c: divide_rounding_up(bound, scale) }
-}
-
-// Whether the spot is inside this half-plane once it's enlarged exactly. `rounded` is what
-// `enlarged` returned, so that only a spot in the sliver pays for the center's digits.
-internal fn HalfPlane.enlarged_contains(
-  self,
-  rounded: HalfPlane,
-  center: Spot,
-  percent: Int,
-  spot: Spot,
-) -> Bool {
-  proved require percent > 0, rounded.rounds(self, center, percent)
-  claim result == @inequality().includes(spot.place().pulled(center.place(), percent, 100))
-
-  proof rounding_leaves_sliver(self, rounded, center, percent, spot.place())
-  margin = rounded.margin(spot)
-  if margin.sign() >= 0 { return true }
-  if margin.add(spot.denominator).sign() <= 0 { return false }
-
-  (bound, scale) = @enlarged_bound(center, percent)
-  @dot(spot).mul(scale).compare(bound.mul(spot.denominator)) >= 0
-}
-
-// Returns the enlarged half-plane's c, as a numerator and a denominator.
-fn HalfPlane.enlarged_bound(self, center: Spot, percent: Int) -> (Integer, Integer) {
-  claim result.0.value() == @exact_bound(center, percent)
-  claim result.1.value() == 100 * center.denominator.value()
-
-  (
-    @c.mul_int(percent).mul(center.denominator).sub(@dot(center).mul_int(percent - 100)),
-    center.denominator.mul_int(100),
-  )
-}
-
 // Returns a x + b y at the spot, multiplied by its denominator.
-fn HalfPlane.dot(self, spot: Spot) -> Integer {
+internal fn HalfPlane.dot(self, spot: Spot) -> Integer {
   claim result.value() == @a.value() * spot.place().x + @b.value() * spot.place().y
 
   @a.mul(spot.x_numerator).add(@b.mul(spot.y_numerator))
@@ -311,17 +262,6 @@ internal spec fn Spot.is_point(self, point: Point) -> Bool {
 
 internal spec fn Spot.place(self) -> Place {
   Place { x: @x_numerator.value(), y: @y_numerator.value(), scale: @denominator.value() }
-}
-
-// The place that enlarging to `percent` percent about this spot would move to `point`.
-internal spec fn Spot.pull(self, point: Point, percent: Int) -> Place {
-  require percent > 0
-
-  Place {
-    x: percent * @x_numerator.value() + 100 * @offset(point).x,
-    y: percent * @y_numerator.value() + 100 * @offset(point).y,
-    scale: percent * @denominator.value(),
-  }
 }
 
 internal spec fn Spot.offset(self, point: Point) -> Pair {
@@ -369,46 +309,6 @@ internal spec fn Inequality.covers(self, spot: Spot) -> Bool {
 
 internal spec fn HalfPlane.inequality(self) -> Inequality {
   Inequality { a: @a.value(), b: @b.value(), c: @c.value() }
-}
-
-spec fn HalfPlane.exact_bound(self, center: Spot, percent: Int) -> Int {
-  Place { x, y, scale } = center.place()
-  @c.value() * percent * scale - (@a.value() * x + @b.value() * y) * (percent - 100)
-}
-
-// Whether this is `side`, enlarged about the center, with its c rounded up to a whole number.
-internal spec fn HalfPlane.rounds(self, side: HalfPlane, center: Spot, percent: Int) -> Bool {
-  opaque
-
-  scale = 100 * center.denominator.value()
-  @a == side.a
-    and @b == side.b
-    and (@c.value() - 1) * scale < side.exact_bound(center, percent) <= @c.value() * scale
-}
-
-proof fn rounding_leaves_sliver(
-  side: HalfPlane,
-  rounded: HalfPlane,
-  center: Spot,
-  percent: Int,
-  place: Place,
-) {
-  require percent > 0, rounded.rounds(side, center, percent)
-
-  spec along = side.a.value() * place.x + side.b.value() * place.y
-  spec scale = 100 * center.place().scale
-  spec bound = side.exact_bound(center, percent)
-  spec inside = side.inequality().margin(place.pulled(center.place(), percent, 100))
-  spec roughly = rounded.inequality().margin(place)
-
-  claim inside == along * scale - bound * place.scale
-  claim if roughly >= 0 { inside >= 0 }
-  claim if roughly + place.scale <= 0 { inside < 0 }
-
-  excess = rounded.c.value() * scale - bound
-  prove 0 <= excess < scale
-  prove inside == along * scale - bound * place.scale
-  prove inside == roughly * scale + excess * place.scale
 }
 
 proof fn offsets_turn_alike(spot: Spot, pivot: Point, first: Point, second: Point) {
