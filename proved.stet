@@ -1,11 +1,12 @@
 // Laws that compare calls of the package. This file is only here for its proofs.
 
+import ./src/factors { largest_factor }
 import ./src/invariance { Distortion, depths_agree, exact_on_grid, spot_depths_agree }
 import ./src/levels { center_is_deepest, centers_agree, regions_agree_with_depth }
 import ./src/plot_laws {
   bag_is_at_one, bags_agree, distances_agree, factor_decides_plot, factor_separates,
-  fence_goes_by_distance, fence_is_at_factor, larger_count_lowers_factor, larger_factor_is_enough,
-  larger_fence_leaves_fewer, screened_depth_is_exact,
+  fence_goes_by_distance, larger_count_lowers_factor, larger_factor_is_enough,
+  larger_fence_leaves_fewer, limit_is_a_factor, screened_depth_is_exact,
 }
 import ./tukey { Bagplot, Depth, Distance, FenceFactor, OutlierCount, Point, Spot }
 
@@ -102,7 +103,8 @@ pub fn outliers_match_distance(points: [Point], factor: FenceFactor, spot: Spot)
 
   plot = tukey.bagplot(points, factor) else return points.is_empty()
   (distance, limit, one) = (plot.distance_at(spot), Distance(factor.units, 100), Distance(1))
-  proof fence_is_at_factor(plot, factor.units, limit, spot, distance)
+  proof fence_goes_by_distance(plot, spot, distance)
+  proof limit_is_a_factor(distance, limit, factor)
   proof bag_is_at_one(plot, one, spot, distance)
 
   plot.is_outlier_at(spot) == (distance.compare(limit) > 0)
@@ -121,7 +123,8 @@ pub fn point_outliers_match_distance(
 
   plot = tukey.bagplot(points, factor) else return points.is_empty()
   (distance, limit) = (plot.distance(point), Distance(factor.units, 100))
-  proof fence_is_at_factor(plot, factor.units, limit, Spot.at(point), distance)
+  proof fence_goes_by_distance(plot, Spot.at(point), distance)
+  proof limit_is_a_factor(distance, limit, factor)
 
   plot.is_outlier(point) == (distance.compare(limit) > 0)
     and plot.is_outlier(point) == not plot.fence.contains(point)
@@ -212,8 +215,8 @@ pub fn found_factor_is_best(points: [Point], count: OutlierCount, factor: FenceF
   plot = tukey.bagplot_with_outliers(points, count) else return points.is_empty()
   other = tukey.bagplot(points, factor) else return false
   proof bags_agree(plot, other, points)
-  proof larger_fence_leaves_fewer(plot, points, plot.fence_factor.units, factor.units)
-  proof larger_fence_leaves_fewer(plot, points, factor.units, Int.max_value())
+  proof larger_fence_leaves_fewer(plot, points, plot.fence_factor, factor)
+  proof larger_fence_leaves_fewer(plot, points, factor, largest_factor)
   (found, given) = (plot.outliers.size, other.outliers.size)
 
   if factor < plot.fence_factor {
@@ -242,9 +245,9 @@ pub fn outliers_are_farthest(points: [Point], count: OutlierCount, at: Size, oth
 
   plot = tukey.bagplot_with_outliers(points, count) else return false
   (far, near) = (plot.distance(points[at]), plot.distance(points[other]))
-  proof fence_goes_by_distance(plot, points[at], far)
-  proof fence_goes_by_distance(plot, points[other], near)
-  proof factor_separates(far, near, plot.fence_factor.units)
+  proof fence_goes_by_distance(plot, Spot.at(points[at]), far)
+  proof fence_goes_by_distance(plot, Spot.at(points[other]), near)
+  proof factor_separates(far, near, plot.fence_factor)
 
   not plot.outliers.has(at) or plot.outliers.has(other) or far.compare(near) > 0
 }
@@ -259,9 +262,9 @@ pub fn outliers_stay(points: [Point], fewer: OutlierCount, more: OutlierCount, a
   distance = first.distance(points[at])
   proof bags_agree(first, second, points)
   proof larger_count_lowers_factor(first, second, points, fewer, more)
-  proof fence_goes_by_distance(first, points[at], distance)
-  proof fence_goes_by_distance(second, points[at], distance)
-  proof larger_factor_is_enough(distance, second.fence_factor.units, first.fence_factor.units)
+  proof fence_goes_by_distance(first, Spot.at(points[at]), distance)
+  proof fence_goes_by_distance(second, Spot.at(points[at]), distance)
+  proof larger_factor_is_enough(distance, second.fence_factor, first.fence_factor)
 
   not first.outliers.has(at) or second.outliers.has(at)
 }

@@ -3,7 +3,7 @@
 
 import ./distances { Distance }
 import ./exact { Place }
-import ./factors { FenceFactor, OutlierCount, falls_short }
+import ./factors { FenceFactor, OutlierCount, falls_short, largest_factor }
 import ./fences { Fence, loop_is_between }
 import ./grid { Point }
 import ./levels { Region }
@@ -11,7 +11,6 @@ import ./loops { Loop, surrounds }
 import ./measure { Ruler, mark_stands_for_distance }
 import ./plane { Inequality, Spot }
 import ./rankings
-import ./ratios { Ratio }
 import ./scaling { enlarging_keeps_region, reaches }
 import ./sites { Positions }
 
@@ -45,7 +44,7 @@ pub type Bagplot {
 }
   claim @bag.holds(@center) and @fence.enlarges(@bag, @center)
   claim identical(@ruler.bag, @bag) and @ruler.center == @center
-  claim @fence.has_percent(@fence_factor.units)
+  claim @fence.has_factor(@fence_factor)
   claim levels.are_nested(@regions)
 
 // Returns the least factor by which the bag must be scaled about the center to contain the point.
@@ -217,16 +216,16 @@ pub spec fn Bagplot.is_derived_from(self, points: [Point]) -> Bool {
     and identical(@center, @regions[@regions.size - 1].centroid())
     and identical(@ruler.sides, @bag.half_planes())
     and identical(@ruler, Ruler(@bag, @ruler.sides, @center))
-    and identical(@fence, Fence(@bag, @ruler.sides, @center, @fence_factor.units))
+    and identical(@fence, Fence(@bag, @ruler.sides, @center, @fence_factor))
     and @distinct == Positions(points).distinct
 }
 
 // Whether the outliers are exactly the items beyond the fence, in rising order.
 pub spec fn Bagplot.has_exact_outliers(self, points: [Point], factor: FenceFactor) -> Bool {
   are_beyond_fence(@outliers, @bag, @center, factor, points)
-    and @outliers.size == items_beyond(@bag, @center, factor.units, points)
+    and @outliers.size == items_beyond(@bag, @center, factor, points)
     and @fence_factor == factor
-    and @fence.has_percent(factor.units)
+    and @fence.has_factor(factor)
     and every at, point in points { @outliers.has(at) == not @fence.holds_point(point) }
 }
 
@@ -243,20 +242,25 @@ spec fn is_least_factor(
   center: Spot,
   points: [Point],
 ) -> Bool {
-  allowed = max(count, items_beyond(bag, center, Int.max_value(), points))
+  allowed = max(count, items_beyond(bag, center, largest_factor, points))
   every factor: FenceFactor {
-    (items_beyond(bag, center, factor.units, points) <= allowed) == (factor >= least)
+    (items_beyond(bag, center, factor, points) <= allowed) == (factor >= least)
   }
 }
 
-internal spec fn items_beyond(bag: Region, center: Spot, percent: Int, points: [Point]) -> Int {
-  points.count(point => is_left_out(bag, center, percent, point))
+internal spec fn items_beyond(
+  bag: Region,
+  center: Spot,
+  factor: FenceFactor,
+  points: [Point],
+) -> Int {
+  points.count(point => is_left_out(bag, center, factor, point))
 }
 
-internal spec fn is_left_out(bag: Region, center: Spot, percent: Int, point: Point) -> Bool {
+internal spec fn is_left_out(bag: Region, center: Spot, factor: FenceFactor, point: Point) -> Bool {
   opaque
 
-  not reaches(bag, center.place(), Ratio { top: percent, bottom: 100 }, point.place())
+  not reaches(bag, center.place(), factor.ratio(), point.place())
 }
 
 spec fn are_beyond_fence(
@@ -268,9 +272,7 @@ spec fn are_beyond_fence(
 ) -> Bool {
   (every at in indexes { at < points.size })
     and (every at in 1..indexes.size { indexes[at - 1] < indexes[at] })
-    and every at, point in points {
-      indexes.has(at) == is_left_out(bag, center, factor.units, point)
-    }
+    and every at, point in points { indexes.has(at) == is_left_out(bag, center, factor, point) }
 }
 
 spec fn lists_those_beyond(indexes: [Size], fence: Fence, points: [Point]) -> Bool {
@@ -310,20 +312,20 @@ pub fn bagplot(points: [Point], choice: FenceChoice) -> Bagplot? {
     :outliers(count) => factor_for(count, positions, ruler, proof_only(points))
   }
 
-  fence = Fence(bag, sides, center, percent: fence_factor.units)
+  fence = Fence(bag, sides, center, fence_factor)
   outliers = beyond_fence(positions, fence, proof_only(points))
   prove every point in points {
-    fence.holds_point(point) == not is_left_out(bag, center, fence_factor.units, point)
+    fence.holds_point(point) == not is_left_out(bag, center, fence_factor, point)
       and if bag.holds_point(point) { fence.holds_point(point) }
   } by {
-    enlarging_keeps_region(bag, center.place(), fence_factor.units, point.place())
+    enlarging_keeps_region(bag, center.place(), fence_factor.ratio(), point.place())
   }
 
-  prove outliers.size == items_beyond(bag, center, fence_factor.units, points) by {
+  prove outliers.size == items_beyond(bag, center, fence_factor, points) by {
     count_same(
       points,
       point => not fence.holds_point(point),
-      point => is_left_out(bag, center, fence_factor.units, point),
+      point => is_left_out(bag, center, fence_factor, point),
     )
   }
 
@@ -370,12 +372,12 @@ fn factor_for(
   of_items = positions.of_item.map(index => needs[index])
   prove every factor: FenceFactor {
     of_items.count(need => falls_short(factor, need))
-      == items_beyond(ruler.bag, ruler.center, factor.units, points)
+      == items_beyond(ruler.bag, ruler.center, factor, points)
   }
 
   // The items that no factor reaches are those that the largest leaves out.
-  spec largest = FenceFactor.units(Int.max_value())
-  prove of_items.count(need => need is none) == of_items.count(need => falls_short(largest, need))
+  prove of_items.count(need => need is none)
+    == of_items.count(need => falls_short(largest_factor, need))
 
   factors.least_leaving_out(of_items, count)
 }
@@ -383,7 +385,7 @@ fn factor_for(
 // Returns the least factor whose fence would contain the point, if any would.
 fn need_of(point: Point, ruler: Ruler) -> FenceFactor? {
   claim every factor: FenceFactor {
-    falls_short(factor, result) == is_left_out(ruler.bag, ruler.center, factor.units, point)
+    falls_short(factor, result) == is_left_out(ruler.bag, ruler.center, factor, point)
   }
 
   factors.least_reaching(ruler.distance(Spot.at(point)))

@@ -5,9 +5,9 @@ part centroid_proof
 
 import big { Integer }
 import ./balance { balances_at, distance, fan_moment, moment, triangle_moment }
-import ./exact { Place, area, sign }
+import ./exact { Place, area, equals_share_sign, sign }
 import ./plane { Inequality, Spot }
-import ./ratios { Ratio, equals_is_transitive, equals_share_sign, sums_are_equal }
+import ./ratios { Ratio, equals_is_transitive, sums_are_equal }
 import ./wedges { same_place_same_side }
 
 // A mass of `mass / denominator`, at (x / mass, y / mass). Masses in this form add up like

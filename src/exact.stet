@@ -1,6 +1,8 @@
 // The vectors that claims are written in. Their numbers have no limit, and none of this is
 // compiled.
 
+import ./ratios { Ratio }
+
 internal spec data Pair { x: Int, y: Int }
 
 internal spec fn Pair.cross(self, other: Pair) -> Int { @x * other.y - @y * other.x }
@@ -28,16 +30,17 @@ internal spec fn Place.moved(self, step: Pair) -> Place {
   Place { x: @x + step.x, y: @y + step.y, scale: @scale }
 }
 
-// The place that scaling by above / below about `center` would move to this one.
-internal spec fn Place.pulled(self, center: Place, above: Int, below: Int) -> Place {
+// The place that scaling by `factor` about `center` would move to this one.
+internal spec fn Place.pulled(self, center: Place, factor: Ratio) -> Place {
   opaque
 
-  require above > 0
+  require factor.top > 0
 
+  Ratio { top, bottom } = factor
   Place {
-    x: below * center.scale * @x + (above - below) * @scale * center.x,
-    y: below * center.scale * @y + (above - below) * @scale * center.y,
-    scale: above * center.scale * @scale,
+    x: bottom * center.scale * @x + (top - bottom) * @scale * center.x,
+    y: bottom * center.scale * @y + (top - bottom) * @scale * center.y,
+    scale: top * center.scale * @scale,
   }
 }
 
@@ -70,6 +73,11 @@ internal spec fn sign(number: Int) -> Int {
 internal proof fn scaling_keeps_sign(number: Int, scale: Int) {
   require scale > 0
   claim sign(number * scale) == sign(number)
+}
+
+internal proof fn equals_share_sign(a: Ratio, b: Ratio) {
+  require a.equals(b)
+  claim sign(a.top) == sign(b.top)
 }
 
 // Whether `other` is a left turn from this vector.

@@ -7,8 +7,14 @@ import ./ratios { Ratio }
 // How many times the bag is enlarged to make the fence. Below 1, the fence would be inside the bag.
 pub type FenceFactor = Decimal(2) where it >= 1
 
-// The fence and its claims both take a factor's units to be percent.
-claim every factor: FenceFactor { (factor.units == 100) == (factor == 1) }
+// A factor's value is its `units` divided by this.
+internal const units_in_one = 100
+
+claim every factor: FenceFactor { (factor.units == units_in_one) == (factor == 1) }
+
+internal spec fn FenceFactor.ratio(self) -> Ratio { Ratio { top: @units, bottom: units_in_one } }
+
+pub const largest_factor = FenceFactor.units(Int.max_value())
 
 // A factor's text, before it's known to be at least 1.
 type Hundredths = Decimal(2)
@@ -37,13 +43,12 @@ internal spec fn falls_short(factor: FenceFactor, need: FenceFactor?) -> Bool {
 internal fn least_reaching(distance: Quotient) -> FenceFactor? {
   proved require is_slope(distance.slope())
   claim every factor: FenceFactor {
-    falls_short(factor, result)
-      == not is_at_most(distance.slope(), Ratio { top: factor.units, bottom: 100 })
+    falls_short(factor, result) == not is_at_most(distance.slope(), factor.ratio())
   }
 
   if distance.denominator.is_zero() { return none }
-  percent = try divide_rounding_up(distance.numerator.mul_int(100), distance.denominator).to_int()
-  FenceFactor.units(max(percent, 100))
+  units = divide_rounding_up(distance.numerator.mul_int(units_in_one), distance.denominator)
+  FenceFactor.units(max(try units.to_int(), units_in_one))
 }
 
 // Returns the least factor that leaves out at most `count` items, given the least that reaches each

@@ -3,16 +3,18 @@
 import big { Integer }
 import ./division { divide_rounding_up }
 import ./exact { Place }
+import ./factors { FenceFactor, units_in_one }
 import ./grid { Point }
 import ./levels { Region, region_has_lines }
 import ./loops { Loop, surrounds }
 import ./plane { HalfPlane, Spot }
+import ./ratios { Ratio }
 import ./scaling { enlarged, enlarging_keeps_region, enlarging_undoes_pulling }
 
 // It's convex and includes its boundary. It's a segment or one spot if the bag is.
-pub type Fence { bag: Region, center: Spot, percent: Int, sides: List<Side> } where percent >= 100
+pub type Fence { bag: Region, center: Spot, factor: FenceFactor, sides: List<Side> }
   claim @bag.holds(@center) and @bag.has_sides(@sides.map(side => side.of_bag))
-  claim every side in @sides { side.is_rounded(@center, @percent) }
+  claim every side in @sides { side.is_rounded(@center, @factor) }
 
 // One of the bag's sides, and the fence's that's made from it. The exact one would have as many
 // digits as the center, which can be thousands, so its c is rounded up to a whole number. That's
@@ -24,36 +26,35 @@ pub spec fn Fence.holds_point(self, point: Point) -> Bool { @includes(point.plac
 pub spec fn Fence.holds(self, spot: Spot) -> Bool { @includes(spot.place()) }
 
 internal spec fn Fence.includes(self, place: Place) -> Bool {
-  @bag.includes(place.pulled(@center.place(), @percent, 100))
+  @bag.includes(place.pulled(@center.place(), @factor.ratio()))
 }
 
 internal spec fn Fence.enlarges(self, bag: Region, center: Spot) -> Bool {
   identical(@bag, bag) and @center == center
 }
 
-pub spec fn Fence.has_percent(self, percent: Int) -> Bool { @percent == percent }
+pub spec fn Fence.has_factor(self, factor: FenceFactor) -> Bool { @factor == factor }
 
 // Whether these are the bag's corners, in the same order, each moved outward.
 pub spec fn Fence.has_outline(self, corners: [Spot]) -> Bool {
   any inner: List<Spot> {
     @bag.has_outline(inner) and corners.size == inner.size and every at, corner in corners {
-      corner.place().is_at(inner[at].place().pulled(@center.place(), 100, @percent))
+      corner.place().is_at(inner[at].place().pulled(@center.place(), @factor.ratio().inverse()))
     }
   }
 }
 
-internal fn Fence.new(bag: Region, sides: [HalfPlane], center: Spot, percent: Int) -> Fence {
-  proved require bag.has_sides(sides), bag.holds(center), percent >= 100
-  claim result.enlarges(bag, center) and result.has_percent(percent)
+internal fn Fence.new(bag: Region, sides: [HalfPlane], center: Spot, factor: FenceFactor) -> Fence {
+  proved require bag.has_sides(sides), bag.holds(center)
+  claim result.enlarges(bag, center) and result.has_factor(factor)
 
-  Fence { bag, center, percent, sides: sides.map(side => Side(side, center, percent)) }
+  Fence { bag, center, factor, sides: sides.map(side => Side(side, center, factor)) }
 }
 
-fn Side.new(of_bag: HalfPlane, center: Spot, percent: Int) -> Side {
-  proved require percent > 0
-  claim identical(result.of_bag, of_bag) and result.is_rounded(center, percent)
+fn Side.new(of_bag: HalfPlane, center: Spot, factor: FenceFactor) -> Side {
+  claim identical(result.of_bag, of_bag) and result.is_rounded(center, factor)
 
-  (bound, scale) = enlarged_bound(of_bag, center, percent)
+  (bound, scale) = enlarged_bound(of_bag, center, factor)
   Side { of_bag, rounded: of_bag.with_bound(divide_rounding_up(bound, scale)) }
 }
 
@@ -61,11 +62,11 @@ pub fn Fence.contains(self, point: Point) -> Bool {
   claim terminates
   claim result == @holds_point(point)
 
-  proof enlarging_keeps_region(@bag, @center.place(), @percent, point.place())
+  proof enlarging_keeps_region(@bag, @center.place(), @factor.ratio(), point.place())
   prove every side in @sides {
     side.rounded.inequality().holds(point) == @side_includes(side, point.place())
   } by {
-    rounding_leaves_sliver(side, @center, @percent, point.place())
+    rounding_leaves_sliver(side, @center, @factor, point.place())
   }
 
   // The bag is inside the fence, and is much quicker to test.
@@ -81,26 +82,27 @@ pub fn Fence.contains_spot(self, spot: Spot) -> Bool {
 
 // Only a spot in the side's sliver pays for the center's digits.
 fn Fence.side_contains(self, side: Side, spot: Spot) -> Bool {
-  proved require side.is_rounded(@center, @percent)
+  proved require side.is_rounded(@center, @factor)
   claim result == @side_includes(side, spot.place())
 
-  proof rounding_leaves_sliver(side, @center, @percent, spot.place())
+  proof rounding_leaves_sliver(side, @center, @factor, spot.place())
   margin = side.rounded.margin(spot)
   if margin.sign() >= 0 { return true }
   if margin.add(spot.denominator).sign() <= 0 { return false }
 
-  (bound, scale) = enlarged_bound(side.of_bag, @center, @percent)
+  (bound, scale) = enlarged_bound(side.of_bag, @center, @factor)
   side.of_bag.dot(spot).mul(scale).compare(bound.mul(spot.denominator)) >= 0
 }
 
 // Returns the half-plane's c once it's enlarged about the center, as a numerator and a denominator.
-fn enlarged_bound(half: HalfPlane, center: Spot, percent: Int) -> (Integer, Integer) {
-  claim result.0.value() == exact_bound(half, center, percent)
-  claim result.1.value() == 100 * center.denominator.value()
+fn enlarged_bound(half: HalfPlane, center: Spot, factor: FenceFactor) -> (Integer, Integer) {
+  claim result.0.value() == exact_bound(half, center, factor)
+  claim result.1.value() == units_in_one * center.denominator.value()
 
+  growth = factor.units - units_in_one
   (
-    half.c.mul_int(percent).mul(center.denominator).sub(half.dot(center).mul_int(percent - 100)),
-    center.denominator.mul_int(100),
+    half.c.mul_int(factor.units).mul(center.denominator).sub(half.dot(center).mul_int(growth)),
+    center.denominator.mul_int(units_in_one),
   )
 }
 
@@ -109,38 +111,39 @@ pub fn Fence.corners(self) -> List<Spot> {
   claim terminates
   claim @has_outline(result)
 
-  @bag.corners().map(corner => corner.scaled(@center, @percent, 100))
+  @bag.corners().map(corner => corner.scaled(@center, @factor.units, units_in_one))
 }
 
 // The claims above are written in terms of these definitions, which are never compiled.
 
 // Whether the place is inside the side, as it would be without rounding.
 spec fn Fence.side_includes(self, side: Side, place: Place) -> Bool {
-  side.of_bag.inequality().includes(place.pulled(@center.place(), @percent, 100))
+  side.of_bag.inequality().includes(place.pulled(@center.place(), @factor.ratio()))
 }
 
-spec fn exact_bound(half: HalfPlane, center: Spot, percent: Int) -> Int {
+spec fn exact_bound(half: HalfPlane, center: Spot, factor: FenceFactor) -> Int {
   Place { x, y, scale } = center.place()
-  half.c.value() * percent * scale - (half.a.value() * x + half.b.value() * y) * (percent - 100)
+  Ratio { top, bottom } = factor.ratio()
+  half.c.value() * top * scale - (half.a.value() * x + half.b.value() * y) * (top - bottom)
 }
 
 // Whether `rounded` is the bag's side, enlarged about the center, with its c rounded up.
-spec fn Side.is_rounded(self, center: Spot, percent: Int) -> Bool {
+spec fn Side.is_rounded(self, center: Spot, factor: FenceFactor) -> Bool {
   opaque
 
-  (c, scale) = (@rounded.c.value(), 100 * center.denominator.value())
+  (c, scale) = (@rounded.c.value(), units_in_one * center.denominator.value())
   @rounded.inequality().boundary() == @of_bag.inequality().boundary()
-    and (c - 1) * scale < exact_bound(@of_bag, center, percent) <= c * scale
+    and (c - 1) * scale < exact_bound(@of_bag, center, factor) <= c * scale
 }
 
 // At a point the margin is whole and the scale is 1, so no point is in the sliver.
-proof fn rounding_leaves_sliver(side: Side, center: Spot, percent: Int, place: Place) {
-  require percent > 0, side.is_rounded(center, percent)
+proof fn rounding_leaves_sliver(side: Side, center: Spot, factor: FenceFactor, place: Place) {
+  require side.is_rounded(center, factor)
 
   spec along = side.of_bag.a.value() * place.x + side.of_bag.b.value() * place.y
-  spec scale = 100 * center.place().scale
-  spec bound = exact_bound(side.of_bag, center, percent)
-  spec inside = side.of_bag.inequality().margin(place.pulled(center.place(), percent, 100))
+  spec scale = units_in_one * center.place().scale
+  spec bound = exact_bound(side.of_bag, center, factor)
+  spec inside = side.of_bag.inequality().margin(place.pulled(center.place(), factor.ratio()))
   spec roughly = side.rounded.inequality().margin(place)
 
   claim inside == along * scale - bound * place.scale
@@ -167,18 +170,18 @@ internal proof fn loop_is_between(
   claim if bag.includes(place) { hull.includes(place) }
   claim if hull.includes(place) { fence.includes(place) }
 
-  (center, percent) = (fence.center.place(), fence.percent)
+  (center, factor) = (fence.center.place(), fence.factor.ratio())
   region_has_lines(bag)
   prove every inner: Place {
     if bag.includes(inner) { fence.includes(inner) }
   } by {
-    enlarging_keeps_region(bag, center, percent, inner)
+    enlarging_keeps_region(bag, center, factor, inner)
   }
 
   prove every line in bag.lines() {
-    if hull.includes(place) { line.includes(place.pulled(center, percent, 100)) }
+    if hull.includes(place) { line.includes(place.pulled(center, factor)) }
   } by {
-    enlarging_undoes_pulling(line, center, percent)
-    prove surrounds(enlarged(line, center, percent), bag, points)
+    enlarging_undoes_pulling(line, center, factor)
+    prove surrounds(enlarged(line, center, factor), bag, points)
   }
 }

@@ -4,6 +4,7 @@ import big { Integer }
 import ./division { common_divisor, divide_exactly, fraction_text, nearest_float, whole_quotient }
 import ./exact { Pair, Place, scaling_keeps_sign, sign }
 import ./grid { Point, Vector }
+import ./ratios { Ratio }
 
 // A place in the plane that needn't be on the grid, such as a region's corner. It's always in
 // lowest terms, so two spots are equal exactly when they're the same place.
@@ -100,7 +101,11 @@ internal fn Spot.vector_to(self, other: Spot) -> Vector {
 // Returns the spot that's `above / below` times as far from `center`, in the same direction.
 internal fn Spot.scaled(self, center: Spot, above: Int, below: Int) -> Spot {
   proved require above > 0, below > 0
-  claim result.place().is_at(@place().pulled(center.place(), below, above))
+
+  // Pulling by the inverse moves a place outward.
+  spec moved = @place().pulled(center.place(), Ratio { top: below, bottom: above })
+
+  claim result.place().is_at(moved)
 
   of_spot = center.denominator.mul_int(above)
   of_center = @denominator.mul_int(below - above)
@@ -108,8 +113,7 @@ internal fn Spot.scaled(self, center: Spot, above: Int, below: Int) -> Spot {
   y = @y_numerator.mul(of_spot).add(center.y_numerator.mul(of_center))
   widening = @denominator.mul_int(below)
   denominator = center.denominator.mul(widening)
-  prove @place().pulled(center.place(), below, above)
-    == Place { x: x.value(), y: y.value(), scale: denominator.value() }
+  prove moved == Place { x: x.value(), y: y.value(), scale: denominator.value() }
 
   // A gcd is slow if both numbers are as long as a center's can be. But the center is in lowest
   // terms, so any common divisor also divides this short product, which goes first.

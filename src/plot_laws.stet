@@ -5,6 +5,7 @@ import ./bagplots { Bagplot, is_left_out, items_beyond, items_within }
 import ./deep { depth_decides_levels, is_deep }
 import ./distances { Distance, factors_decide_order }
 import ./exact { Place, scaling_keeps_sign }
+import ./factors { FenceFactor, units_in_one }
 import ./grid { Point }
 import ./invariance { Distortion, deep_places_move, item_is_carried }
 import ./levels { same_place_same_region }
@@ -13,32 +14,23 @@ import ./ratios { Ratio }
 import ./scaling { larger_factor_reaches, reaches }
 import ./sweep { Depth }
 
-proof fn limit_is_a_factor(distance: Distance, limit: Distance, factor: Ratio) {
-  require limit.is_exactly(factor.top, factor.bottom)
-  claim distance.exceeds(limit) == not distance.is_at_most(factor)
+// A fence holds all that's up to some distance.
+pub proof fn fence_goes_by_distance(plot: Bagplot, spot: Spot, distance: Distance) {
+  require plot.has_distance(spot.place(), distance)
+  claim plot.fence.holds(spot) == distance.is_at_most(plot.fence_factor.ratio())
 }
 
-pub proof fn fence_is_at_factor(
-  plot: Bagplot,
-  percent: Int,
-  limit: Distance,
-  spot: Spot,
-  distance: Distance,
-) {
-  require plot.fence.has_percent(percent), limit.is_exactly(percent, 100)
-  require plot.has_distance(spot.place(), distance)
-  claim plot.fence.holds(spot) == not distance.exceeds(limit)
-
-  factor = Ratio { top: percent, bottom: 100 }
-  limit_is_a_factor(distance, limit, factor)
-  prove distance.is_at_most(factor) == reaches(plot.bag, plot.center.place(), factor, spot.place())
+pub proof fn limit_is_a_factor(distance: Distance, limit: Distance, factor: FenceFactor) {
+  require limit.is_exactly(factor.units, units_in_one)
+  claim distance.exceeds(limit) == not distance.is_at_most(factor.ratio())
 }
 
 pub proof fn bag_is_at_one(plot: Bagplot, one: Distance, spot: Spot, distance: Distance) {
   require one.is_exactly(1, 1), plot.has_distance(spot.place(), distance)
   claim plot.bag.holds(spot) == not distance.exceeds(one)
 
-  same_place_same_region(plot.bag, spot.place(), spot.place().pulled(plot.center.place(), 1, 1))
+  unmoved = spot.place().pulled(plot.center.place(), Ratio { top: 1, bottom: 1 })
+  same_place_same_region(plot.bag, spot.place(), unmoved)
 }
 
 pub proof fn screened_depth_is_exact(
@@ -107,14 +99,11 @@ proof fn pulling_is_carried(
   factor: Ratio,
 ) {
   require map.carries(center, new_center), map.carries(from, to), factor.top > 0
-  claim map.carries(
-    from.pulled(center, factor.top, factor.bottom),
-    to.pulled(new_center, factor.top, factor.bottom),
-  )
+  claim map.carries(from.pulled(center, factor), to.pulled(new_center, factor))
 
   Ratio { top, bottom } = factor
   (middle, moved) = (map.forward(center), map.forward(from))
-  gap = map.forward(from.pulled(center, top, bottom)).to(to.pulled(new_center, top, bottom))
+  gap = map.forward(from.pulled(center, factor)).to(to.pulled(new_center, factor))
   of_place = top * bottom * center.scale * new_center.scale
   of_center = top * (top - bottom) * from.scale * to.scale
   prove gap.x == of_place * moved.to(to).x + of_center * middle.to(new_center).x
@@ -153,8 +142,8 @@ pub proof fn distances_agree(
       map,
       before,
       after,
-      from.pulled(center, factor.top, factor.bottom),
-      to.pulled(new_center, factor.top, factor.bottom),
+      from.pulled(center, factor),
+      to.pulled(new_center, factor),
       first.bag.level,
     )
   }
@@ -185,13 +174,6 @@ pub proof fn factor_decides_plot(first: Bagplot, second: Bagplot, points: [Point
   same_members_sorted(first.outliers, second.outliers, (a, b) => a < b)
 }
 
-// A fence holds all that's up to some distance.
-pub proof fn fence_goes_by_distance(plot: Bagplot, point: Point, distance: Distance) {
-  require plot.has_distance(point.place(), distance)
-  claim plot.fence.holds_point(point)
-    == distance.is_at_most(Ratio { top: plot.fence_factor.units, bottom: 100 })
-}
-
 pub proof fn larger_count_lowers_factor(
   first: Bagplot,
   second: Bagplot,
@@ -206,8 +188,12 @@ pub proof fn larger_count_lowers_factor(
   claim second.fence_factor <= first.fence_factor
 }
 
-pub proof fn larger_fence_leaves_fewer(plot: Bagplot, points: [Point], low: Int, high: Int) {
-  require low > 0
+pub proof fn larger_fence_leaves_fewer(
+  plot: Bagplot,
+  points: [Point],
+  low: FenceFactor,
+  high: FenceFactor,
+) {
   claim if low <= high {
     items_beyond(plot.bag, plot.center, high, points)
       <= items_beyond(plot.bag, plot.center, low, points)
@@ -219,20 +205,18 @@ pub proof fn larger_fence_leaves_fewer(plot: Bagplot, points: [Point], low: Int,
         is_left_out(plot.bag, plot.center, low, point)
       }
     } by {
-      larger_factor_reaches(plot.bag, plot.center.place(), low, high, point.place())
+      larger_factor_reaches(plot.bag, plot.center.place(), low.ratio(), high.ratio(), point.place())
     }
   }
 }
 
-pub proof fn factor_separates(far: Distance, near: Distance, percent: Int) {
-  spec factor = Ratio { top: percent, bottom: 100 }
-
-  claim if near.is_at_most(factor) and not far.is_at_most(factor) { far.exceeds(near) }
+pub proof fn factor_separates(far: Distance, near: Distance, factor: FenceFactor) {
+  claim if near.is_at_most(factor.ratio()) and not far.is_at_most(factor.ratio()) {
+    far.exceeds(near)
+  }
 }
 
-pub proof fn larger_factor_is_enough(distance: Distance, low: Int, high: Int) {
+pub proof fn larger_factor_is_enough(distance: Distance, low: FenceFactor, high: FenceFactor) {
   require low <= high
-  claim if distance.is_at_most(Ratio { top: low, bottom: 100 }) {
-    distance.is_at_most(Ratio { top: high, bottom: 100 })
-  }
+  claim if distance.is_at_most(low.ratio()) { distance.is_at_most(high.ratio()) }
 }

@@ -1,8 +1,6 @@
 // The fractions that claims are written in. They needn't be in lowest terms, and none of this is
 // compiled.
 
-import ./exact { sign }
-
 internal spec data Ratio { top: Int, bottom: Int } where bottom > 0
 
 internal spec fn Ratio.plus(self, other: Ratio) -> Ratio {
@@ -11,15 +9,16 @@ internal spec fn Ratio.plus(self, other: Ratio) -> Ratio {
   Ratio { top: @top * other.bottom + other.top * @bottom, bottom: @bottom * other.bottom }
 }
 
+internal spec fn Ratio.inverse(self) -> Ratio {
+  require @top > 0
+
+  Ratio { top: @bottom, bottom: @top }
+}
+
 internal spec fn Ratio.equals(self, other: Ratio) -> Bool {
   opaque
 
   @top * other.bottom == other.top * @bottom
-}
-
-internal proof fn equals_share_sign(a: Ratio, b: Ratio) {
-  require a.equals(b)
-  claim sign(a.top) == sign(b.top)
 }
 
 internal proof fn equals_is_transitive(a: Ratio, b: Ratio, c: Ratio) {

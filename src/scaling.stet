@@ -9,7 +9,7 @@ import ./wedges { same_place_same_side }
 // Whether the region includes the place, once it's scaled by `factor` about `center`.
 internal spec fn reaches(region: Region, center: Place, factor: Ratio, place: Place) -> Bool {
   if factor.top > 0 {
-    region.includes(place.pulled(center, factor.top, factor.bottom))
+    region.includes(place.pulled(center, factor))
   } else {
     factor.top == 0 and place.is_at(center)
   }
@@ -35,8 +35,7 @@ internal proof fn pulling_scales_margin(
   place: Place,
 ) {
   require factor.top > 0
-  claim half.margin(place.pulled(center, factor.top, factor.bottom))
-    == scaled_margin(half, center, factor, place)
+  claim half.margin(place.pulled(center, factor)) == scaled_margin(half, center, factor, place)
 }
 
 // A region is scaled by scaling each of its sides.
@@ -54,7 +53,7 @@ internal proof fn sides_scale_with_region(
 
   if factor.top > 0 {
     prove every side in sides {
-      side.inequality().margin(place.pulled(center, factor.top, factor.bottom))
+      side.inequality().margin(place.pulled(center, factor))
         == scaled_margin(side.inequality(), center, factor, place)
     }
   } else if factor.top == 0 {
@@ -98,58 +97,54 @@ proof fn shrunk_side_faces_step(half: Inequality, center: Place, factor: Ratio, 
 internal proof fn enlarging_keeps_region(
   region: Region,
   center: Place,
-  percent: Int,
+  factor: Ratio,
   place: Place,
 ) {
-  require region.includes(center), percent >= 100
-  claim if region.includes(place) { region.includes(place.pulled(center, percent, 100)) }
+  require region.includes(center), factor.top >= factor.bottom
+  claim if region.includes(place) { reaches(region, center, factor, place) }
 
   // Once it's pulled, the place is inside each line by a sum of two terms, and neither is negative.
   prove every line in region.lines() {
-    if line.includes(place) { line.includes(place.pulled(center, percent, 100)) }
+    if line.includes(place) { line.includes(place.pulled(center, factor)) }
   } by {
-    pulling_scales_margin(line, center, Ratio { top: percent, bottom: 100 }, place)
+    pulling_scales_margin(line, center, factor, place)
   }
 }
 
 internal proof fn larger_factor_reaches(
   region: Region,
   center: Place,
-  low: Int,
-  high: Int,
+  small: Ratio,
+  large: Ratio,
   place: Place,
 ) {
-  require region.includes(center), 0 < low <= high
-
-  spec small = Ratio { top: low, bottom: 100 }
-  spec large = Ratio { top: high, bottom: 100 }
-
+  require region.includes(center), 0 < small.top <= large.top, small.bottom == large.bottom
   claim if reaches(region, center, small, place) { reaches(region, center, large, place) }
 
   prove every line in region.lines() {
-    line.margin(place.pulled(center, low, 100)) <= line.margin(place.pulled(center, high, 100))
+    line.margin(place.pulled(center, small)) <= line.margin(place.pulled(center, large))
   } by {
     pulling_scales_margin(line, center, small, place)
     pulling_scales_margin(line, center, large, place)
   }
 }
 
-// The half-plane, scaled by `percent` percent about `center`.
-internal spec fn enlarged(half: Inequality, center: Place, percent: Int) -> Inequality {
+// The half-plane, scaled by `factor` about `center`.
+internal spec fn enlarged(half: Inequality, center: Place, factor: Ratio) -> Inequality {
   opaque
 
-  scale = 100 * center.scale
+  scale = factor.bottom * center.scale
   Inequality {
     a: half.a * scale,
     b: half.b * scale,
-    c: half.c * scale - (percent - 100) * half.margin(center),
+    c: half.c * scale - (factor.top - factor.bottom) * half.margin(center),
   }
 }
 
-internal proof fn enlarging_undoes_pulling(half: Inequality, center: Place, percent: Int) {
-  require percent > 0, half.is_half_plane()
-  claim enlarged(half, center, percent).is_half_plane()
+internal proof fn enlarging_undoes_pulling(half: Inequality, center: Place, factor: Ratio) {
+  require factor.top > 0, half.is_half_plane()
+  claim enlarged(half, center, factor).is_half_plane()
   claim every place: Place {
-    enlarged(half, center, percent).margin(place) == half.margin(place.pulled(center, percent, 100))
+    enlarged(half, center, factor).margin(place) == half.margin(place.pulled(center, factor))
   }
 }
