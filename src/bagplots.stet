@@ -36,15 +36,15 @@ pub type Bagplot {
   // The indexes of the items that are beyond the fence, in rising order.
   pub readonly outliers: List<Size>,
 
-  // What distances are measured with.
-  ruler: Ruler,
-
   // The items without their repeats, for the loop.
   distinct: List<Point>,
 }
-  claim @bag.holds(@center) and @fence.enlarges(@bag, @center)
-  claim identical(@ruler.bag, @bag) and @ruler.center == @center
-  claim @fence.has_factor(@fence_factor)
+  // A fence has to work apart from its plot, so it keeps these, and the fields show them to
+  // callers.
+  claim identical(
+    (@bag, @center, @fence_factor),
+    (@fence.ruler.bag, @fence.ruler.center, @fence.factor),
+  )
   claim levels.are_nested(@regions)
 
 // Returns the least factor by which the bag must be scaled about the center to contain the point.
@@ -61,7 +61,7 @@ pub fn Bagplot.distance_at(self, spot: Spot) -> Distance {
   claim terminates
   claim @has_distance(spot.place(), result)
 
-  @ruler.distance(spot).reduced()
+  @fence.ruler.distance(spot).reduced()
 }
 
 // Returns each point's distance, in order. The points may be the plot's items or new readings.
@@ -82,21 +82,22 @@ pub fn Bagplot.ranking(self, points: [Point]) -> List<Size> {
     if @has_distances(points, distances) { rankings.is_ranking(result, distances) }
   }
 
+  ruler = @fence.ruler
   positions = Positions(points)
-  marks = positions.distinct.map(point => @ruler.mark(Spot.at(point)))
+  marks = positions.distinct.map(point => ruler.mark(Spot.at(point)))
   prove every distances: List<Distance> {
     if @has_distances(points, distances) {
-      rankings.are_marked(distances, @ruler, marks, positions.of_item)
+      rankings.are_marked(distances, ruler, marks, positions.of_item)
     }
   } by {
     prove every at, index in positions.of_item {
-      @ruler.stands_for(marks[index], distances[at])
+      ruler.stands_for(marks[index], distances[at])
     } by {
-      mark_stands_for_distance(@ruler, points[at], marks[index], distances[at])
+      mark_stands_for_distance(ruler, points[at], marks[index], distances[at])
     }
   }
 
-  rankings.farthest_first(@ruler, marks, positions.of_item)
+  rankings.farthest_first(ruler, marks, positions.of_item)
 }
 
 // Whether the point is beyond the fence, and so whether its distance exceeds the fence factor.
@@ -155,7 +156,7 @@ pub fn Bagplot.loop(self) -> Loop {
   prove every spot: Spot {
     (not @bag.holds(spot) or found.holds(spot)) and (not found.holds(spot) or @fence.holds(spot))
   } by {
-    loop_is_between(@bag, found, @fence, ordinary, spot.place())
+    loop_is_between(found, @fence, ordinary, spot.place())
   }
 
   prove every points: List<Point> {
@@ -214,9 +215,8 @@ pub spec fn Bagplot.is_derived_from(self, points: [Point]) -> Bool {
   identical(@regions, levels.regions(points))
     and @regions.size > 0
     and identical(@center, @regions[@regions.size - 1].centroid())
-    and identical(@ruler.sides, @bag.half_planes())
-    and identical(@ruler, Ruler(@bag, @ruler.sides, @center))
-    and identical(@fence, Fence(@bag, @ruler.sides, @center, @fence_factor))
+    and identical(@fence.ruler, Ruler(@bag, @center))
+    and identical(@fence, Fence(@fence.ruler, @fence_factor))
     and @distinct == Positions(points).distinct
 }
 
@@ -225,7 +225,6 @@ pub spec fn Bagplot.has_exact_outliers(self, points: [Point], factor: FenceFacto
   are_beyond_fence(@outliers, @bag, @center, factor, points)
     and @outliers.size == items_beyond(@bag, @center, factor, points)
     and @fence_factor == factor
-    and @fence.has_factor(factor)
     and every at, point in points { @outliers.has(at) == not @fence.holds_point(point) }
 }
 
@@ -305,14 +304,13 @@ pub fn bagplot(points: [Point], choice: FenceChoice) -> Bagplot? {
   center = regions[regions.size - 1].centroid()
   positions = Positions(points)
   bag = regions[bag_index(positions, regions, proof_only(points))]
-  sides = bag.half_planes()
-  ruler = Ruler(bag, sides, center)
+  ruler = Ruler(bag, center)
   fence_factor = match choice {
     :factor(given) => given
     :outliers(count) => factor_for(count, positions, ruler, proof_only(points))
   }
 
-  fence = Fence(bag, sides, center, fence_factor)
+  fence = Fence(ruler, fence_factor)
   outliers = beyond_fence(positions, fence, proof_only(points))
   prove every point in points {
     fence.holds_point(point) == not is_left_out(bag, center, fence_factor, point)
@@ -329,16 +327,7 @@ pub fn bagplot(points: [Point], choice: FenceChoice) -> Bagplot? {
     )
   }
 
-  Bagplot {
-    regions,
-    center,
-    bag,
-    fence_factor,
-    fence,
-    outliers,
-    ruler,
-    distinct: positions.distinct,
-  }
+  Bagplot { regions, center, bag, fence_factor, fence, outliers, distinct: positions.distinct }
 }
 
 // The first region is the hull, which holds every item, and each after it holds no more than the

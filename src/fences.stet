@@ -5,16 +5,22 @@ import ./division { divide_rounding_up }
 import ./exact { Place }
 import ./factors { FenceFactor, units_in_one }
 import ./grid { Point }
-import ./levels { Region, region_has_lines }
+import ./levels { region_has_lines }
 import ./loops { Loop, surrounds }
+import ./measure { Ruler }
 import ./plane { HalfPlane, Spot }
 import ./ratios { Ratio }
 import ./scaling { enlarged, enlarging_keeps_region, enlarging_undoes_pulling }
 
 // It's convex and includes its boundary. It's a segment or one spot if the bag is.
-pub type Fence { bag: Region, center: Spot, factor: FenceFactor, sides: List<Side> }
-  claim @bag.holds(@center) and @bag.has_sides(@sides.map(side => side.of_bag))
-  claim every side in @sides { side.is_rounded(@center, @factor) }
+pub type Fence {
+  // This has the bag and the center.
+  internal readonly ruler: Ruler,
+  internal readonly factor: FenceFactor,
+  sides: List<Side>,
+}
+  claim @ruler.bag.has_sides(@sides.map(side => side.of_bag))
+  claim every side in @sides { side.is_rounded(@ruler.center, @factor) }
 
 // One of the bag's sides, and the fence's that's made from it. The exact one would have as many
 // digits as the center, which can be thousands, so its c is rounded up to a whole number. That's
@@ -26,29 +32,24 @@ pub spec fn Fence.holds_point(self, point: Point) -> Bool { @includes(point.plac
 pub spec fn Fence.holds(self, spot: Spot) -> Bool { @includes(spot.place()) }
 
 internal spec fn Fence.includes(self, place: Place) -> Bool {
-  @bag.includes(place.pulled(@center.place(), @factor.ratio()))
+  @ruler.bag.includes(place.pulled(@ruler.center.place(), @factor.ratio()))
 }
-
-internal spec fn Fence.enlarges(self, bag: Region, center: Spot) -> Bool {
-  identical(@bag, bag) and @center == center
-}
-
-pub spec fn Fence.has_factor(self, factor: FenceFactor) -> Bool { @factor == factor }
 
 // Whether these are the bag's corners, in the same order, each moved outward.
 pub spec fn Fence.has_outline(self, corners: [Spot]) -> Bool {
   any inner: List<Spot> {
-    @bag.has_outline(inner) and corners.size == inner.size and every at, corner in corners {
-      corner.place().is_at(inner[at].place().pulled(@center.place(), @factor.ratio().inverse()))
+    @ruler.bag.has_outline(inner) and corners.size == inner.size and every at, corner in corners {
+      corner.place()
+        .is_at(inner[at].place().pulled(@ruler.center.place(), @factor.ratio().inverse()))
     }
   }
 }
 
-internal fn Fence.new(bag: Region, sides: [HalfPlane], center: Spot, factor: FenceFactor) -> Fence {
-  proved require bag.has_sides(sides), bag.holds(center)
-  claim result.enlarges(bag, center) and result.has_factor(factor)
+internal fn Fence.new(take ruler: Ruler, factor: FenceFactor) -> Fence {
+  claim identical(result.ruler, old ruler) and result.factor == factor
 
-  Fence { bag, center, factor, sides: sides.map(side => Side(side, center, factor)) }
+  sides = ruler.sides.map(side => Side(side, ruler.center, factor))
+  Fence { ruler, factor, sides }
 }
 
 fn Side.new(of_bag: HalfPlane, center: Spot, factor: FenceFactor) -> Side {
@@ -62,15 +63,15 @@ pub fn Fence.contains(self, point: Point) -> Bool {
   claim terminates
   claim result == @holds_point(point)
 
-  proof enlarging_keeps_region(@bag, @center.place(), @factor.ratio(), point.place())
+  proof enlarging_keeps_region(@ruler.bag, @ruler.center.place(), @factor.ratio(), point.place())
   prove every side in @sides {
     side.rounded.inequality().holds(point) == @side_includes(side, point.place())
   } by {
-    rounding_leaves_sliver(side, @center, @factor, point.place())
+    rounding_leaves_sliver(side, @ruler.center, @factor, point.place())
   }
 
   // The bag is inside the fence, and is much quicker to test.
-  @bag.contains(point) or @sides.all(side => side.rounded.contains(point))
+  @ruler.bag.contains(point) or @sides.all(side => side.rounded.contains(point))
 }
 
 pub fn Fence.contains_spot(self, spot: Spot) -> Bool {
@@ -82,15 +83,15 @@ pub fn Fence.contains_spot(self, spot: Spot) -> Bool {
 
 // Only a spot in the side's sliver pays for the center's digits.
 fn Fence.side_contains(self, side: Side, spot: Spot) -> Bool {
-  proved require side.is_rounded(@center, @factor)
+  proved require side.is_rounded(@ruler.center, @factor)
   claim result == @side_includes(side, spot.place())
 
-  proof rounding_leaves_sliver(side, @center, @factor, spot.place())
+  proof rounding_leaves_sliver(side, @ruler.center, @factor, spot.place())
   margin = side.rounded.margin(spot)
   if margin.sign() >= 0 { return true }
   if margin.add(spot.denominator).sign() <= 0 { return false }
 
-  (bound, scale) = enlarged_bound(side.of_bag, @center, @factor)
+  (bound, scale) = enlarged_bound(side.of_bag, @ruler.center, @factor)
   side.of_bag.dot(spot).mul(scale).compare(bound.mul(spot.denominator)) >= 0
 }
 
@@ -111,14 +112,14 @@ pub fn Fence.corners(self) -> List<Spot> {
   claim terminates
   claim @has_outline(result)
 
-  @bag.corners().map(corner => corner.scaled(@center, @factor.units, units_in_one))
+  @ruler.bag.corners().map(corner => corner.scaled(@ruler.center, @factor.units, units_in_one))
 }
 
 // The claims above are written in terms of these definitions, which are never compiled.
 
 // Whether the place is inside the side, as it would be without rounding.
 spec fn Fence.side_includes(self, side: Side, place: Place) -> Bool {
-  side.of_bag.inequality().includes(place.pulled(@center.place(), @factor.ratio()))
+  side.of_bag.inequality().includes(place.pulled(@ruler.center.place(), @factor.ratio()))
 }
 
 spec fn exact_bound(half: HalfPlane, center: Spot, factor: FenceFactor) -> Int {
@@ -158,19 +159,16 @@ proof fn rounding_leaves_sliver(side: Side, center: Spot, factor: FenceFactor, p
 
 // Each of the fence's sides is a half-plane that includes the bag and the points, and so their
 // hull.
-internal proof fn loop_is_between(
-  bag: Region,
-  hull: Loop,
-  fence: Fence,
-  points: [Point],
-  place: Place,
-) {
-  require identical(bag, fence.bag), hull.is_hull_of(bag, points)
+internal proof fn loop_is_between(hull: Loop, fence: Fence, points: [Point], place: Place) {
+  spec bag = fence.ruler.bag
+
+  require hull.is_hull_of(bag, points)
   require every point in points { fence.holds_point(point) }
+
   claim if bag.includes(place) { hull.includes(place) }
   claim if hull.includes(place) { fence.includes(place) }
 
-  (center, factor) = (fence.center.place(), fence.factor.ratio())
+  (center, factor) = (fence.ruler.center.place(), fence.factor.ratio())
   region_has_lines(bag)
   prove every inner: Place {
     if bag.includes(inner) { fence.includes(inner) }

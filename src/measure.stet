@@ -46,10 +46,11 @@ internal spec fn is_distance(slope: Pair, bag: Region, center: Place, place: Pla
   }
 }
 
-internal fn Ruler.new(bag: Region, sides: [HalfPlane], center: Spot) -> Ruler {
-  proved require bag.has_sides(sides), bag.holds(center)
-  claim identical(result.bag, bag) and result.sides == sides and result.center == center
+internal fn Ruler.new(bag: Region, center: Spot) -> Ruler {
+  proved require bag.holds(center)
+  claim identical(result.bag, bag) and result.center == center
 
+  sides = bag.half_planes()
   dropped_bits = max(center.denominator.magnitude.bit_length() - kept_bits, 0)
   rough_rooms =
     List.filled_by(sides.size + 1, side => exact_room(sides, side, center).shr(dropped_bits))

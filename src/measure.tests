@@ -2,7 +2,7 @@
 fn ruler_off_middle(hairs: Int) -> Ruler {
   bag = levels.regions([Point(-1, -1), Point(1, -1), Point(1, 1), Point(-1, 1)])[0]
   (x, y) = (Integer.from_int(2 * hairs), Integer.from_int(1))
-  Ruler(bag, bag.half_planes(), Spot.from_big(x, y, Integer.from_int(3).pow(300)))
+  Ruler(bag, Spot.from_big(x, y, Integer.from_int(3).pow(300)))
 }
 
 test "marks that are too close for the rough rooms are compared exactly" {
