@@ -4,14 +4,14 @@
 import ./distances { Distance }
 import ./exact { Place }
 import ./factors { FenceFactor, OutlierCount, falls_short, largest_factor }
-import ./fences { Fence, loop_is_between }
+import ./fences { Fence, is_beyond, loop_is_between }
 import ./grid { Point }
 import ./levels { Region }
 import ./loops { Loop, surrounds }
 import ./measure { Ruler, mark_stands_for_distance }
 import ./plane { Inequality, Spot }
 import ./rankings
-import ./scaling { enlarging_keeps_region, reaches }
+import ./scaling { enlarging_keeps_region }
 import ./sites { Positions }
 
 // A caller either gives the fence factor, or the number of outliers that it should leave.
@@ -220,64 +220,36 @@ pub spec fn Bagplot.is_derived_from(self, points: [Point]) -> Bool {
     and @distinct == Positions(points).distinct
 }
 
-// Whether the outliers are exactly the items beyond the fence, in rising order.
+// Whether the plot has this factor, and its outliers are exactly the items beyond its fence.
 pub spec fn Bagplot.has_exact_outliers(self, points: [Point], factor: FenceFactor) -> Bool {
-  are_beyond_fence(@outliers, @bag, @center, factor, points)
-    and @outliers.size == items_beyond(@bag, @center, factor, points)
-    and @fence_factor == factor
-    and every at, point in points { @outliers.has(at) == not @fence.holds_point(point) }
+  @fence_factor == factor and are_outliers(@outliers, @fence, points)
 }
 
 // Whether the factor is the least that leaves out at most `count` items, or if none does, the least
 // that leaves out no more than the largest factor would.
 pub spec fn Bagplot.has_least_factor(self, points: [Point], count: Int) -> Bool {
-  is_least_factor(@fence_factor, count, @bag, @center, points)
+  is_least_factor(@fence_factor, count, @fence.ruler, points)
 }
 
-spec fn is_least_factor(
-  least: FenceFactor,
-  count: Int,
-  bag: Region,
-  center: Spot,
-  points: [Point],
-) -> Bool {
-  allowed = max(count, items_beyond(bag, center, largest_factor, points))
+spec fn is_least_factor(least: FenceFactor, count: Int, ruler: Ruler, points: [Point]) -> Bool {
+  allowed = max(count, items_beyond(ruler, largest_factor, points))
   every factor: FenceFactor {
-    (items_beyond(bag, center, factor, points) <= allowed) == (factor >= least)
+    (items_beyond(ruler, factor, points) <= allowed) == (factor >= least)
   }
 }
 
-internal spec fn items_beyond(
-  bag: Region,
-  center: Spot,
-  factor: FenceFactor,
-  points: [Point],
-) -> Int {
-  points.count(point => is_left_out(bag, center, factor, point))
+internal spec fn items_beyond(ruler: Ruler, factor: FenceFactor, points: [Point]) -> Int {
+  points.count(point => is_beyond(ruler, factor, point.place()))
 }
 
-internal spec fn is_left_out(bag: Region, center: Spot, factor: FenceFactor, point: Point) -> Bool {
-  opaque
-
-  not reaches(bag, center.place(), factor.ratio(), point.place())
-}
-
-spec fn are_beyond_fence(
-  indexes: [Size],
-  bag: Region,
-  center: Spot,
-  factor: FenceFactor,
-  points: [Point],
-) -> Bool {
-  (every at in indexes { at < points.size })
+// Whether these are the indexes of the items that are beyond the fence, in rising order.
+spec fn are_outliers(indexes: [Size], fence: Fence, points: [Point]) -> Bool {
+  indexes.size == items_beyond(fence.ruler, fence.factor, points)
+    and (every at in indexes { at < points.size })
     and (every at in 1..indexes.size { indexes[at - 1] < indexes[at] })
-    and every at, point in points { indexes.has(at) == is_left_out(bag, center, factor, point) }
-}
-
-spec fn lists_those_beyond(indexes: [Size], fence: Fence, points: [Point]) -> Bool {
-  (every at in indexes { at < points.size })
-    and (every at in 1..indexes.size { indexes[at - 1] < indexes[at] })
-    and every at, point in points { indexes.has(at) == not fence.holds_point(point) }
+    and every at, point in points {
+      indexes.has(at) == is_beyond(fence.ruler, fence.factor, point.place())
+    }
 }
 
 internal spec fn items_within(region: Region, points: [Point]) -> Int {
@@ -311,20 +283,13 @@ pub fn bagplot(points: [Point], choice: FenceChoice) -> Bagplot? {
   }
 
   fence = Fence(ruler, fence_factor)
-  outliers = beyond_fence(positions, fence, proof_only(points))
-  prove every point in points {
-    fence.holds_point(point) == not is_left_out(bag, center, fence_factor, point)
-      and if bag.holds_point(point) { fence.holds_point(point) }
-  } by {
-    enlarging_keeps_region(bag, center.place(), fence_factor.ratio(), point.place())
-  }
-
-  prove outliers.size == items_beyond(bag, center, fence_factor, points) by {
-    count_same(
-      points,
-      point => not fence.holds_point(point),
-      point => is_left_out(bag, center, fence_factor, point),
-    )
+  outliers = outliers_of(positions, fence, proof_only(points))
+  prove are_outside(outliers, bag, points) by {
+    prove every point in points {
+      if bag.holds_point(point) { fence.holds_point(point) }
+    } by {
+      enlarging_keeps_region(bag, center.place(), fence_factor.ratio(), point.place())
+    }
   }
 
   Bagplot { regions, center, bag, fence_factor, fence, outliers, distinct: positions.distinct }
@@ -355,13 +320,12 @@ fn factor_for(
   points: ProofOnly<[Point]>,
 ) -> FenceFactor {
   proved require positions.are_of(points)
-  claim is_least_factor(result, count, ruler.bag, ruler.center, points)
+  claim is_least_factor(result, count, ruler, points)
 
   needs = positions.distinct.map(point => need_of(point, ruler))
   of_items = positions.of_item.map(index => needs[index])
   prove every factor: FenceFactor {
-    of_items.count(need => falls_short(factor, need))
-      == items_beyond(ruler.bag, ruler.center, factor, points)
+    of_items.count(need => falls_short(factor, need)) == items_beyond(ruler, factor, points)
   }
 
   // The items that no factor reaches are those that the largest leaves out.
@@ -374,23 +338,22 @@ fn factor_for(
 // Returns the least factor whose fence would contain the point, if any would.
 fn need_of(point: Point, ruler: Ruler) -> FenceFactor? {
   claim every factor: FenceFactor {
-    falls_short(factor, result) == is_left_out(ruler.bag, ruler.center, factor, point)
+    falls_short(factor, result) == is_beyond(ruler, factor, point.place())
   }
 
   factors.least_reaching(ruler.distance(Spot.at(point)))
 }
 
-fn beyond_fence(positions: Positions, fence: Fence, points: ProofOnly<[Point]>) -> List<Size> {
+fn outliers_of(positions: Positions, fence: Fence, points: ProofOnly<[Point]>) -> List<Size> {
   proved require positions.are_of(points)
-  claim lists_those_beyond(result, fence, points)
-  claim result.size == points.count(point => not fence.holds_point(point))
+  claim are_outliers(result, fence, points)
 
-  is_beyond = positions.distinct.map(point => not fence.contains(point))
+  is_outlier = positions.distinct.map(point => not fence.contains(point))
   var outliers = List<Size>()
   for at, index in positions.of_item {
-    invariant outliers.size == points[..at].count(point => not fence.holds_point(point))
+    invariant outliers.size == items_beyond(fence.ruler, fence.factor, points[..at])
 
-    if is_beyond[index] { outliers.push(at) }
+    if is_outlier[index] { outliers.push(at) }
   }
 
   outliers

@@ -10,7 +10,7 @@ import ./loops { Loop, surrounds }
 import ./measure { Ruler }
 import ./plane { HalfPlane, Spot }
 import ./ratios { Ratio }
-import ./scaling { enlarged, enlarging_keeps_region, enlarging_undoes_pulling }
+import ./scaling { enlarged, enlarging_keeps_region, enlarging_undoes_pulling, reaches }
 
 // It's convex and includes its boundary. It's a segment or one spot if the bag is.
 pub type Fence {
@@ -27,12 +27,17 @@ pub type Fence {
 // exact for points, but leaves out a sliver of the spots between them.
 data Side { of_bag: HalfPlane, rounded: HalfPlane }
 
+// The definition of an outlier: the bag doesn't reach it, once that's enlarged by the factor.
+internal spec fn is_beyond(ruler: Ruler, factor: FenceFactor, place: Place) -> Bool {
+  not reaches(ruler.bag, ruler.center.place(), factor.ratio(), place)
+}
+
 // What `contains` and `contains_spot` return, for claims to use.
 pub spec fn Fence.holds_point(self, point: Point) -> Bool { @includes(point.place()) }
 pub spec fn Fence.holds(self, spot: Spot) -> Bool { @includes(spot.place()) }
 
 internal spec fn Fence.includes(self, place: Place) -> Bool {
-  @ruler.bag.includes(place.pulled(@ruler.center.place(), @factor.ratio()))
+  not is_beyond(@ruler, @factor, place)
 }
 
 // Whether these are the bag's corners, in the same order, each moved outward.

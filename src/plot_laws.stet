@@ -1,11 +1,12 @@
 // Why a bagplot's answers agree with each other, and why its distances don't change when the data
 // is distorted. None of this is compiled.
 
-import ./bagplots { Bagplot, is_left_out, items_beyond, items_within }
+import ./bagplots { Bagplot, items_beyond, items_within }
 import ./deep { depth_decides_levels, is_deep }
 import ./distances { Distance, factors_decide_order }
 import ./exact { Place, scaling_keeps_sign }
 import ./factors { FenceFactor, units_in_one }
+import ./fences { is_beyond }
 import ./grid { Point }
 import ./invariance { Distortion, deep_places_move, item_is_carried }
 import ./levels { same_place_same_region }
@@ -156,7 +157,7 @@ pub proof fn bags_agree(first: Bagplot, second: Bagplot, points: [Point]) {
   require 0 < points.size <= Size.max_items(), first.is_sound(points), second.is_sound(points)
   require first.is_derived_from(points), second.is_derived_from(points)
   claim identical(first.regions, second.regions) and identical(first.center, second.center)
-  claim identical(first.bag, second.bag)
+  claim identical(first.bag, second.bag) and identical(first.fence.ruler, second.fence.ruler)
 
   (own, other) = (first.bag.level, second.bag.level)
   bag_has_middle_level(first, points, max(own + 1, other))
@@ -181,7 +182,7 @@ pub proof fn larger_count_lowers_factor(
   fewer: Int,
   more: Int,
 ) {
-  require identical(first.bag, second.bag), identical(first.center, second.center)
+  require identical(first.fence.ruler, second.fence.ruler)
   require first.has_least_factor(points, fewer),
     second.has_least_factor(points, more),
     fewer <= more
@@ -195,14 +196,13 @@ pub proof fn larger_fence_leaves_fewer(
   high: FenceFactor,
 ) {
   claim if low <= high {
-    items_beyond(plot.bag, plot.center, high, points)
-      <= items_beyond(plot.bag, plot.center, low, points)
+    items_beyond(plot.fence.ruler, high, points) <= items_beyond(plot.fence.ruler, low, points)
   }
 
   if low <= high {
     prove every point in points {
-      if is_left_out(plot.bag, plot.center, high, point) {
-        is_left_out(plot.bag, plot.center, low, point)
+      if is_beyond(plot.fence.ruler, high, point.place()) {
+        is_beyond(plot.fence.ruler, low, point.place())
       }
     } by {
       larger_factor_reaches(plot.bag, plot.center.place(), low.ratio(), high.ratio(), point.place())
