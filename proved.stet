@@ -1,7 +1,7 @@
 // Laws that compare calls of the package. This file is only here for its proofs.
 
 import ./src/factors { largest_factor }
-import ./src/invariance { Distortion, depths_agree, exact_on_grid, spot_depths_agree }
+import ./src/invariance { Distortion, depths_agree, item_is_carried }
 import ./src/levels { center_is_deepest, centers_agree, regions_agree_with_depth }
 import ./src/plot_laws {
   bag_is_at_one, bags_agree, distances_agree, factor_decides_plot, factor_separates,
@@ -21,14 +21,11 @@ pub fn both_depths(before: [Point], after: [Point], at: Size) -> (Depth, Depth) 
 
   first = tukey.depths(before)[at]
   second = tukey.depths(after)[at]
-  proof exact_on_grid(first, before, before[at], Spot.at(before[at]))
-
-  // Both depths are exact, so each one's witness limits the other.
-  proof exact_on_grid(second, after, after[at], Spot.at(after[at]))
   prove every map: Distortion {
     if map.turns(before, after) { first.count == second.count }
   } by {
-    depths_agree(map, before, after, at, first, second)
+    item_is_carried(map, before, after, at)
+    depths_agree(map, before, after, Spot.at(before[at]), Spot.at(after[at]), first, second)
   }
 
   (first, second)
@@ -46,7 +43,7 @@ pub fn both_depths_at(before: [Point], from: Spot, after: [Point], to: Spot) -> 
   prove every map: Distortion {
     if map.turns(before, after) and map.takes(from, to) { first.count == second.count }
   } by {
-    spot_depths_agree(map, before, after, from, to, first, second)
+    depths_agree(map, before, after, from, to, first, second)
   }
 
   (first, second)

@@ -24,8 +24,6 @@ internal proof fn item_is_deep(points: [Point], point: Point) {
 internal proof fn depth_decides_levels(depth: Depth, points: [Point], spot: Spot, level: Int) {
   require depth.is_exact(points, spot)
   claim is_deep(points, spot.place(), level) == (depth.count >= level)
-
-  prove every half: Inequality { half.margin(spot.place()) == half.margin_at(spot) }
 }
 
 // The half-plane that has the place on its boundary, and lies in the direction (x, y) from it.

@@ -122,7 +122,7 @@ proof fn group_divides(
   everywhere = Pair { x: 0, y: 0 }
   prove held(sites, spot, everywhere) == sites.sum(site => site.weight)
   prove rays_held(rays, spot, everywhere) == rays.sum(ray => ray.weight)
-  prove half.boundary() == line and half.margin_at(spot) == 0
+  prove half.boundary() == line and half.margin(spot.place()) == 0
   rest_is_outside(sites, spot, half)
   rest_is_outside(sites, spot, half.flipped())
   sides_add_up(rays, start)
@@ -130,7 +130,7 @@ proof fn group_divides(
 }
 
 proof fn rest_is_outside(sites: [Site], spot: Spot, half: Inequality) {
-  require half.margin_at(spot) == 0, spot.denominator.value() == 1
+  require half.margin(spot.place()) == 0, spot.denominator.value() == 1
   claim held(sites, spot, half.boundary()) + weight_outside(sites, half)
     == sites.sum(site => site.weight)
 

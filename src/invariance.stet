@@ -95,41 +95,9 @@ spec fn Distortion.image(self, half: Inequality) -> Inequality {
   }
 }
 
-spec fn margin(half: Inequality, point: Point) -> Int {
-  half.a * point.x + half.b * point.y - half.c
-}
-
-// What `Depth.is_exact` says, for a spot that's on the grid.
-pub spec fn is_depth_of(depth: Depth, points: [Point], point: Point) -> Bool {
-  witness = depth.witness.inequality()
-  witness.holds(point) and items_in(points, witness) == depth.count and every half: Inequality {
-    if half.holds(point) { items_in(points, half) >= depth.count }
-  }
-}
-
-pub proof fn exact_on_grid(depth: Depth, points: [Point], point: Point, spot: Spot) {
-  require depth.is_exact(points, spot), spot.is_point(point)
-  claim is_depth_of(depth, points, point)
-}
-
+// A spot's depth doesn't change, wherever it is, and an item is just a spot that moves with the
+// data.
 pub proof fn depths_agree(
-  map: Distortion,
-  before: [Point],
-  after: [Point],
-  at: Int,
-  first: Depth,
-  second: Depth,
-) {
-  require map.turns(before, after), 0 <= at < before.size
-  require is_depth_of(first, before, before[at]), is_depth_of(second, after, after[at])
-  claim first.count == second.count
-
-  halves_hold_the_same(map, before, after, first.witness.inequality())
-  halves_hold_the_same(map, before, after, second.witness.inequality())
-}
-
-// A spot's depth doesn't change either, wherever it is.
-pub proof fn spot_depths_agree(
   map: Distortion,
   before: [Point],
   after: [Point],
@@ -178,7 +146,7 @@ internal proof fn deep_places_move(
   }
 }
 
-internal proof fn item_is_carried(map: Distortion, before: [Point], after: [Point], at: Int) {
+pub proof fn item_is_carried(map: Distortion, before: [Point], after: [Point], at: Int) {
   require map.turns(before, after), 0 <= at < before.size
   claim map.carries(before[at].place(), after[at].place())
 }
@@ -224,7 +192,7 @@ proof fn image_holds_the_same(map: Distortion, from: Point, to: Point, half: Ine
   claim map.image(half).holds(to) == half.holds(from)
 
   scale = map.determinant() * map.determinant()
-  prove margin(map.image(half), to) == margin(half, from) * scale
+  prove map.image(half).margin(to.place()) == half.margin(from.place()) * scale
   square_is_positive(map.determinant())
 }
 

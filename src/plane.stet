@@ -158,7 +158,7 @@ pub HalfPlane is Shown {
 // Returns the half-plane on the left of a line that runs through `spot` in `direction`.
 internal fn HalfPlane.left_of(spot: Spot, direction: Vector) -> HalfPlane {
   proved require not direction.value().is_zero()
-  claim result.inequality().margin_at(spot) == 0
+  claim result.inequality().margin(spot.place()) == 0
   claim every point: Point {
     result.inequality().holds(point) == (direction.value().cross(spot.offset(point)) >= 0)
   }
@@ -196,12 +196,8 @@ fn HalfPlane.in_lowest_terms(self) -> HalfPlane {
       and result.inequality().touches(point) == @inequality().touches(point)
   }
 
-  claim every spot: Spot {
-    sign(result.inequality().margin_at(spot)) == sign(@inequality().margin_at(spot))
-  }
-
   claim every place: Place {
-    result.inequality().includes(place) == @inequality().includes(place)
+    sign(result.inequality().margin(place)) == sign(@inequality().margin(place))
   }
 
   divisor = common_divisor(@a, @b, @c)
@@ -224,7 +220,7 @@ pub fn HalfPlane.contains(self, point: Point) -> Bool {
 
 pub fn HalfPlane.contains_spot(self, spot: Spot) -> Bool {
   claim terminates
-  claim result == (@inequality().margin_at(spot) >= 0)
+  claim result == @inequality().includes(spot.place())
 
   @dot(spot).compare(@c.mul(spot.denominator)) >= 0
 }
@@ -285,11 +281,7 @@ internal spec fn Inequality.touches(self, point: Point) -> Bool {
   @a * point.x + @b * point.y == @c
 }
 
-// This is 0 for a spot on the boundary, and negative for one outside.
-internal spec fn Inequality.margin_at(self, spot: Spot) -> Int {
-  @a * spot.x_numerator.value() + @b * spot.y_numerator.value() - @c * spot.denominator.value()
-}
-
+// This is 0 for a place on the boundary, and negative for one outside.
 internal spec fn Inequality.margin(self, place: Place) -> Int {
   opaque
 
@@ -308,7 +300,7 @@ internal spec fn Inequality.flipped(self) -> Inequality { Inequality { a: -@a, b
 
 // Whether this is a half-plane that contains the spot.
 internal spec fn Inequality.covers(self, spot: Spot) -> Bool {
-  @is_half_plane() and @margin_at(spot) >= 0
+  @is_half_plane() and @includes(spot.place())
 }
 
 internal spec fn HalfPlane.inequality(self) -> Inequality {
@@ -331,9 +323,7 @@ proof fn multiples_agree(small: Inequality, large: Inequality, scale: Int) {
   claim every point: Point { small.holds(point) == large.holds(point) }
   claim every point: Point { small.touches(point) == large.touches(point) }
 
-  claim every spot: Spot { sign(small.margin_at(spot)) == sign(large.margin_at(spot)) } by {
-    scaling_keeps_sign(small.margin_at(spot), scale)
+  claim every place: Place { sign(small.margin(place)) == sign(large.margin(place)) } by {
+    scaling_keeps_sign(small.margin(place), scale)
   }
-
-  claim every place: Place { small.includes(place) == large.includes(place) }
 }

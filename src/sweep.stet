@@ -19,7 +19,7 @@ pub data Depth { count: Size, witness: HalfPlane }
 
 // The definition of depth, which is what's proved of every Depth that the package returns.
 pub spec fn Depth.is_exact(self, points: [Point], spot: Spot) -> Bool {
-  @witness.inequality().margin_at(spot) == 0
+  @witness.inequality().margin(spot.place()) == 0
     and items_in(points, @witness.inequality()) == @count
     and every half: Inequality {
       if half.covers(spot) { items_in(points, half) >= @count }
@@ -136,7 +136,7 @@ internal fn dividers(sites: [Site], pivot: Point) -> List<Divider> {
 }
 
 fn depth_among(sites: [Site], spot: Spot) -> Depth {
-  claim result.witness.inequality().margin_at(spot) == 0
+  claim result.witness.inequality().margin(spot.place()) == 0
   claim weight_in(sites, result.witness.inequality()) == result.count
   claim every half: Inequality {
     if half.covers(spot) { weight_in(sites, half) >= result.count }

@@ -167,7 +167,7 @@ proof fn line_in_gap_splits(rays: [Ray], spot: Spot, line: Pair, after: Int) {
 
 // Sliding a half-plane's boundary up to the spot can only lose weight.
 proof fn sliding_loses_weight(sites: [Site], spot: Spot, half: Inequality) {
-  require half.margin_at(spot) >= 0
+  require half.margin(spot.place()) >= 0
   claim held(sites, spot, half.boundary()) <= weight_in(sites, half)
 
   prove every site in sites {
