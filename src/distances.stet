@@ -2,7 +2,7 @@
 
 import big { Integer }
 import ./division { divide_exactly, fraction_text, nearest_float }
-import ./exact { Pair, headings_are_ordered, scaling_keeps_sign, sign }
+import ./exact { Pair, sign }
 import ./ratios { Ratio }
 
 // The least factor by which the bag must be scaled about the center to contain a spot. It's

@@ -9,7 +9,7 @@
 
 import big { Integer, power }
 import ./distances { Distance, Quotient, factors_decide_order, is_at_most, is_slope }
-import ./exact { Pair, Place, headings_are_ordered, scaling_keeps_sign }
+import ./exact { Pair, Place, headings_are_ordered }
 import ./grid { Point }
 import ./levels { Region }
 import ./plane { HalfPlane, Spot }

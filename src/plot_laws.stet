@@ -4,7 +4,7 @@
 import ./bagplots { Bagplot, items_beyond, items_within }
 import ./deep { depth_decides_levels, is_deep }
 import ./distances { Distance, factors_decide_order }
-import ./exact { Place, scaling_keeps_sign }
+import ./exact { Place }
 import ./factors { FenceFactor, units_in_one }
 import ./fences { is_beyond }
 import ./grid { Point }
@@ -12,7 +12,7 @@ import ./invariance { Distortion, deep_places_move, item_is_carried }
 import ./levels { same_place_same_region }
 import ./plane { Spot }
 import ./ratios { Ratio }
-import ./scaling { larger_factor_reaches, reaches }
+import ./scaling { larger_factor_reaches }
 import ./sweep { Depth }
 
 // A fence holds all that's up to some distance.

@@ -1,10 +1,9 @@
 // What it means to scale a region about a center. None of this is compiled.
 
-import ./exact { Place, scaling_keeps_sign }
-import ./levels { Region, region_has_lines, region_is_bounded }
+import ./exact { Place }
+import ./levels { Region, region_is_bounded }
 import ./plane { HalfPlane, Inequality }
 import ./ratios { Ratio }
-import ./wedges { same_place_same_side }
 
 // Whether the region includes the place, once it's scaled by `factor` about `center`.
 internal spec fn reaches(region: Region, center: Place, factor: Ratio, place: Place) -> Bool {

@@ -3,7 +3,7 @@
 import ./edges { Edge }
 import ./exact { Place }
 import ./grid { Point }
-import ./layers { Stack, is_cut_by, lead_to }
+import ./layers { Stack }
 import ./plane { Spot }
 import ./polygons { Polygon }
 import ./rings { corner_is_inside, is_inside }

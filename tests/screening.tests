@@ -1,4 +1,4 @@
-import tukey { Bagplot, Distance, FenceFactor, Point, Spot }
+import tukey { Bagplot, Distance, FenceFactor, Spot }
 import ./model { Cell, Small, on_grid, plain_depth }
 import ./plots {
   plot_of, plot_with_outliers, the_eleven, the_ten, with_center_on_boundary, with_segment_bag,
