@@ -19,6 +19,16 @@ internal data Partial { edges: List<Edge>, sieve: Size }
 internal type Stack { layers: List<Layer>, allowance: Int }
   claim @layers.size == 0 or @layers[0] is :whole(_)
 
+// Chooses which layers are whole, and which of those are sieves, during one pass down the stack.
+data Spacing {
+  // How many edges the layers have added since the last whole one.
+  since_whole: Int = 0,
+
+  // The latest sieve's index. The next has to be more than `sieve_gap` layers after it.
+  sieve: Size = 0,
+  sieve_gap: Size,
+}
+
 // More sieves would each fit more tightly, but wouldn't stay in the cache.
 const max_sieves = 256
 
@@ -123,45 +133,65 @@ fn Layer.clip(edit self, edge: Edge) -> Bool {
   true
 }
 
-// Drops each edge that cuts nothing from the polygon before its own, and chooses the whole layers
-// afresh. Those hold at most twice as many edges as are needed in all.
+// Shrinks the layers and renews the allowance. Returns the polygon that each layer leaves.
 fn Stack.tidy(edit self) -> ProofOnly<List<Polygon>> {
   claim lead_to(@layers, result)
   claim (old self).has_polygons(result)
   claim @has_polygons(result) by { layers_leave_polygons(@layers, result, result.size) }
 
-  [:whole(first), ..] = @layers else return proof_only([])
-  var polygon = copy first, sieve = 0, since_whole = 0, needed = 0
-  spec var polygons: List<Polygon> = [polygon]
-  for at in 1..@layers.size {
-    invariant polygons.size == at and identical(polygons[at - 1], polygon)
-    invariant lead_to(@layers[..at], polygons) and are_left_by(polygons, old @layers)
-
-    proof one_more_layer(old @layers, at)
-    edges = narrow(edit polygon, @layers[at]) else {
-      @layers.truncate(at)
-      break
-    }
-
-    since_whole += edges.size
-    needed += edges.size
-
-    // A layer's own edges count double, so that one that brings half of its outline is always
-    // whole.
-    if since_whole + edges.size >= polygon.edges.size {
-      @layers[at] = :whole(polygon)
-      since_whole = 0
-      if at - sieve > @layers.size / max_sieves { sieve = at }
-    } else {
-      @layers[at] = :partial(Partial { edges, sieve })
-    }
-
-    spec polygons = polygons + [polygon]
-  }
+  (needed, polygons) = drop_needless_edges(edit @layers)
 
   // This keeps the work of tidying in proportion to the edges that are added.
   @allowance = max(needed / 2 + @layers.size, least_allowance)
-  proof_only(polygons)
+  polygons
+}
+
+// Rebuilds each layer from just the edges that cut the polygon before its own. Returns how many
+// edges those are in all, and the polygon that each layer leaves.
+fn drop_needless_edges(edit layers: List<Layer>) -> (Int, ProofOnly<List<Polygon>>) {
+  proved require layers.size == 0 or layers[0] is :whole(_)
+  claim lead_to(layers, result.1) and are_all_left_by(result.1, old layers)
+
+  [:whole(first), ..] = layers else return (0, proof_only([]))
+  var polygon = copy first, needed = 0, spacing = Spacing { sieve_gap: layers.size / max_sieves }
+  spec var polygons: List<Polygon> = [polygon]
+  for at in 1..layers.size {
+    invariant polygons.size == at and identical(polygons[at - 1], polygon)
+    invariant lead_to(layers[..at], polygons) and are_left_by(polygons, old layers)
+
+    proof one_more_layer(old layers, at)
+    edges = narrow(edit polygon, layers[at]) else {
+      layers.truncate(at)
+      break
+    }
+
+    needed += edges.size
+    layers[at] = spacing.next_layer(at, polygon, edges)
+    spec polygons = polygons + [polygon]
+  }
+
+  (needed, proof_only(polygons))
+}
+
+// Returns the layer at index `at`, whose edges cut the polygon before it down to this one.
+fn Spacing.next_layer(edit self, at: Size, polygon: Polygon, take edges: List<Edge>) -> Layer {
+  claim match result {
+    :whole(own) => identical(own, polygon)
+    :partial(partial) => partial.edges == old edges
+  }
+
+  @since_whole += edges.size
+  if not @is_whole_due(polygon, edges) { return :partial(Partial { edges, sieve: @sieve }) }
+
+  @since_whole = 0
+  if at - @sieve > @sieve_gap { @sieve = at }
+  :whole(polygon)
+}
+
+// The whole layers hold at most twice as many edges as are needed in all. A layer's own edges count
+// double, so that one that brings half of its outline is always whole.
+fn Spacing.is_whole_due(self, polygon: Polygon, edges: [Edge]) -> Bool {
+  @since_whole + edges.size >= polygon.edges.size
 }
 
 // Intersects the polygon with a layer. Returns those of the layer's edges that cut it, or none if
@@ -175,10 +205,18 @@ fn narrow(edit polygon: Polygon, layer: Layer) -> List<Edge>? {
   claim if result is some(edges) { is_cut_by(polygon, old polygon, edges) }
 
   edges = layer.edges().filter(edge => not polygon.is_within(edge))
+  is_any_left = match layer {
+    :partial(_) => polygon.intersect(edges)
 
-  // A cut is slower than a test, and few of the outer polygon's edges cut a whole layer.
-  cuts = if layer is :whole(own) { replace(edit polygon, own).edges } else { edges }
-  if polygon.intersect(cuts) { edges } else { none }
+    // A cut is slower than a test, and few of the outer polygon's edges cut a whole layer. So the
+    // two swap roles.
+    :whole(own) => {
+      outer = replace(edit polygon, own)
+      polygon.intersect(outer.edges)
+    }
+  }
+
+  if is_any_left { edges } else { none }
 }
 
 fn Layer.edges(self) -> [Edge] {
@@ -203,11 +241,15 @@ spec fn are_all_around(layers: [Layer], last: Int, place: Place) -> Bool {
   0 <= last < layers.size and every at in 0..last + 1 { layers[at].holds(place) }
 }
 
-// Whether these are the stack's polygons, and any after them are empty.
 internal spec fn Stack.has_polygons(self, polygons: [Polygon]) -> Bool {
-  are_left_by(polygons, @layers) and every at: Int {
+  are_all_left_by(polygons, @layers)
+}
+
+// Whether these are the layers' polygons, and any after them are empty.
+spec fn are_all_left_by(polygons: [Polygon], layers: [Layer]) -> Bool {
+  are_left_by(polygons, layers) and every at: Int {
     every place: Place {
-      if @holds(at, place) { 0 <= at < polygons.size }
+      if are_all_around(layers, at, place) { 0 <= at < polygons.size }
     }
   }
 }
