@@ -33,19 +33,17 @@ import ./wedges
 pub type Region { pub readonly level: Size, shape: Shape }
 
 // What `contains` and `contains_spot` return, for claims to use.
-pub spec fn Region.holds_point(self, point: Point) -> Bool { @shape.polygon.holds(point.place()) }
-pub spec fn Region.holds(self, spot: Spot) -> Bool { @shape.polygon.holds(spot.place()) }
+pub spec fn Region.holds_point(self, point: Point) -> Bool { @includes(point.place()) }
+pub spec fn Region.holds(self, spot: Spot) -> Bool { @includes(spot.place()) }
 
 internal spec fn Region.includes(self, place: Place) -> Bool { @shape.polygon.holds(place) }
 
-internal spec fn Region.lines(self) -> [Inequality] {
-  @shape.polygon.edges.map(edge => edge.line())
-}
+spec fn Region.edges(self) -> [Edge] { @shape.polygon.edges }
+
+internal spec fn Region.lines(self) -> [Inequality] { @edges().map(edge => edge.line()) }
 
 // Whether the region is exactly the convex hull of these corners, and they're in order.
-pub spec fn Region.has_outline(self, corners: [Spot]) -> Bool {
-  is_outline(corners, @shape.polygon.edges)
-}
+pub spec fn Region.has_outline(self, corners: [Spot]) -> Bool { is_outline(corners, @edges()) }
 
 // Whether the spot is the region's center of gravity.
 pub spec fn Region.has_center(self, spot: Spot) -> Bool {
@@ -70,9 +68,7 @@ pub spec fn are_exact(regions: [Region], points: [Point]) -> Bool {
 }
 
 pub spec fn Region.is_exact(self, points: [Point]) -> Bool {
-  every place: Place {
-    @shape.polygon.holds(place) == is_deep(points, place, @level)
-  }
+  every place: Place { @includes(place) == is_deep(points, place, @level) }
 }
 
 // Whether the spot is in the deepest region, at its center of gravity.
@@ -111,7 +107,7 @@ pub fn Region.corners(self) -> List<Spot> {
 
   polygon = @shape.to_polygon()
   corners = polygon.corners()
-  proof same_polygon_same_outline(corners, polygon.edges, @shape.polygon.edges)
+  proof same_polygon_same_outline(corners, polygon.edges, @edges())
   corners
 }
 
@@ -123,7 +119,7 @@ pub fn Region.centroid(self) -> Spot {
 
   corners = @corners()
   center = centroid.of(corners)
-  proof center_is_inside(corners, @shape.polygon.edges, center.place())
+  proof center_is_inside(corners, @edges(), center.place())
   center
 }
 

@@ -259,10 +259,7 @@ proof fn any_item_makes_a_region(regions: [Region], points: [Point]) {
   claim regions.is_empty() == points.is_empty()
 
   if points.size > 0 { item_is_deep(points, points[0]) }
-  if regions.size > 0 {
-    edges = regions[0].shape.polygon.edges
-    rings.corner_is_inside(edges, 0)
-  }
+  if regions.size > 0 { rings.corner_is_inside(regions[0].edges(), 0) }
 }
 
 pub proof fn center_is_deepest(
@@ -320,10 +317,10 @@ pub proof fn centers_agree(
       units.center_of_gravity_moves(
         map,
         corners,
-        region.shape.polygon.edges,
+        region.edges(),
         center.place(),
         new_corners,
-        moved.shape.polygon.edges,
+        moved.edges(),
         new_center.place(),
       )
     }
@@ -341,14 +338,13 @@ proof fn deepest_regions_are_alike(
     map.turns(before, after),
     region.is_deepest(before),
     moved.is_deepest(after)
-  claim units.are_alike(map, region.shape.polygon.edges, moved.shape.polygon.edges)
+  claim units.are_alike(map, region.edges(), moved.edges())
 
-  (first, second) =
-    (rings.corner(region.shape.polygon.edges, 0), rings.corner(moved.shape.polygon.edges, 0))
+  (first, second) = (rings.corner(region.edges(), 0), rings.corner(moved.edges(), 0))
 
   // Neither region is empty, so each scatter has a place that's as deep as the other's deepest.
-  rings.corner_is_inside(region.shape.polygon.edges, 0)
-  rings.corner_is_inside(moved.shape.polygon.edges, 0)
+  rings.corner_is_inside(region.edges(), 0)
+  rings.corner_is_inside(moved.edges(), 0)
   units.carries_both_ways(map, first)
   units.carries_both_ways(map, second)
   deep_places_move(map, before, after, first, map.forward(first), region.level)
@@ -372,7 +368,7 @@ internal proof fn region_is_bounded(region: Region, step: Pair) {
     region.includes(last) and not region.includes(last.moved(step))
   }
 
-  edges = region.shape.polygon.edges
+  edges = region.edges()
   facing = Inequality { a: -step.x, b: -step.y, c: 0 }
   index = edges.find_where(edge => not wedges.heads_before(edge.line(), facing)) else edges.size
   rings.fitting_heads_between(edges, index, facing)
@@ -410,7 +406,7 @@ internal proof fn same_place_same_region(region: Region, place: Place, other: Pl
   require place.is_at(other)
   claim region.includes(place) == region.includes(other)
 
-  prove every edge in region.shape.polygon.edges { edge.holds(place) == edge.holds(other) } by {
+  prove every edge in region.edges() { edge.holds(place) == edge.holds(other) } by {
     wedges.same_place_same_side(edge.line(), place, other)
   }
 }
