@@ -70,14 +70,14 @@ internal fn Ruler.distance(self, spot: Spot) -> Quotient {
 // Returns the side that's the last to reach the spot.
 internal fn Ruler.mark(self, spot: Spot) -> Mark {
   claim @is_mark(result, spot.place())
-  claim if spot.denominator.value() == 1 { @heading(result).is_up() }
+  claim if spot.denominator.value() == 1 { @slope(result).is_up() }
 
   var last = Mark { side: @sides.size, margin: spot.denominator }
   for side, half in @sides {
-    invariant @reach(last).is_last_of(@sides[..side], @center.place(), spot.place())
+    invariant @bound(last).is_last_of(@sides[..side], @center.place(), spot.place())
 
     mark = Mark { side, margin: half.margin(spot) }
-    proof one_more_side(@reach(last), @reach(mark), @sides, side, @center.place(), spot.place())
+    proof one_more_side(@bound(last), @bound(mark), @sides, side, @center.place(), spot.place())
     if @is_before(last, mark) { last = mark }
   }
 
@@ -86,16 +86,16 @@ internal fn Ruler.mark(self, spot: Spot) -> Mark {
 
 // Whether the first is reached at a lower factor. Their spots have to have the same denominator.
 internal fn Ruler.is_before(self, first: Mark, second: Mark) -> Bool {
-  claim result == @reach(first).precedes(@reach(second))
-  claim result == @heading(first).precedes(@heading(second)) by {
-    headings_follow_reaches(self, first, second)
+  claim result == @bound(first).precedes(@bound(second))
+  claim result == @slope(first).precedes(@slope(second)) by {
+    slopes_follow_bounds(self, first, second)
   }
 
   first_rough = @rough_rooms[first.side]
   second_rough = @rough_rooms[second.side]
   proof wide_gap_decides(
-    @reach(first),
-    @reach(second),
+    @bound(first),
+    @bound(second),
     first_rough.value(),
     second_rough.value(),
     power(2, @dropped_bits),
@@ -117,8 +117,9 @@ fn exact_room(sides: [HalfPlane], side: Size, center: Spot) -> Integer {
 
 // The claims above are written in terms of these definitions, which are never compiled.
 
-// How far inside one side the spot and the center are, each multiplied by its own denominator.
-spec data Reach { margin: Int, room: Int }
+// The lower bound that one side puts on the factor. It's given by how far inside that side the spot
+// and the center are, each multiplied by its own denominator.
+spec data Bound { margin: Int, room: Int }
 
 spec fn room_in(sides: [HalfPlane], side: Int, center: Spot) -> Int {
   opaque
@@ -136,57 +137,57 @@ spec fn is_rough(rough: Int, exact: Int, unit: Int) -> Bool {
   rough * unit <= exact < (rough + 1) * unit
 }
 
-spec fn Ruler.reach(self, mark: Mark) -> Reach {
-  Reach { margin: mark.margin.value(), room: room_in(@sides, mark.side, @center) }
+spec fn Ruler.bound(self, mark: Mark) -> Bound {
+  Bound { margin: mark.margin.value(), room: room_in(@sides, mark.side, @center) }
 }
 
 // Whether the mark decides the place's distance.
 internal spec fn Ruler.is_mark(self, mark: Mark, place: Place) -> Bool {
   opaque
 
-  @reach(mark).is_last_of(@sides, @center.place(), place)
+  @bound(mark).is_last_of(@sides, @center.place(), place)
 }
 
 // If the mark is a point's, this is a vector whose slope is its distance.
-internal spec fn Ruler.heading(self, mark: Mark) -> Pair {
+internal spec fn Ruler.slope(self, mark: Mark) -> Pair {
   opaque
 
-  @reach(mark).slope(@center.place(), Place { x: 0, y: 0, scale: 1 })
+  @bound(mark).slope(@center.place(), Place { x: 0, y: 0, scale: 1 })
 }
 
-spec fn Reach.precedes(self, other: Reach) -> Bool { other.margin * @room < @margin * other.room }
+spec fn Bound.precedes(self, other: Bound) -> Bool { other.margin * @room < @margin * other.room }
 
 // A vector whose slope is the least factor that this allows.
-spec fn Reach.slope(self, center: Place, place: Place) -> Pair {
+spec fn Bound.slope(self, center: Place, place: Place) -> Pair {
   Pair { x: @room * place.scale, y: @room * place.scale - @margin * center.scale }
 }
 
-// A side that runs through the center sets no limit for a spot that's inside it.
-spec fn Reach.is_limit(self) -> Bool { @room > 0 or (@room == 0 and @margin < 0) }
+// A side that runs through the center doesn't bind a spot that's inside it.
+spec fn Bound.is_binding(self) -> Bool { @room > 0 or (@room == 0 and @margin < 0) }
 
-spec fn Reach.allows(self, factor: Ratio, center: Place, place: Place) -> Bool {
+spec fn Bound.allows(self, factor: Ratio, center: Place, place: Place) -> Bool {
   opaque
 
   factor.bottom * center.scale * @margin + (factor.top - factor.bottom) * place.scale * @room >= 0
 }
 
 // Whether this allows just the factors that all of these sides do.
-spec fn Reach.is_last_of(self, sides: [HalfPlane], center: Place, place: Place) -> Bool {
-  @is_limit() and @margin * center.scale <= @room * place.scale and every factor: Ratio {
+spec fn Bound.is_last_of(self, sides: [HalfPlane], center: Place, place: Place) -> Bool {
+  @is_binding() and @margin * center.scale <= @room * place.scale and every factor: Ratio {
     @allows(factor, center, place)
       == (factor.top >= 0
         and every side in sides { scaled_margin(side.inequality(), center, factor, place) >= 0 })
   }
 }
 
-proof fn later_reach_decides(
-  early: Reach,
-  late: Reach,
+proof fn later_bound_decides(
+  early: Bound,
+  late: Bound,
   factor: Ratio,
   center: Place,
   place: Place,
 ) {
-  require late.is_limit(), early.room >= 0, not late.precedes(early)
+  require late.is_binding(), early.room >= 0, not late.precedes(early)
   require late.allows(factor, center, place)
   claim early.allows(factor, center, place)
 
@@ -201,41 +202,41 @@ proof fn later_reach_decides(
 }
 
 proof fn one_more_side(
-  last: Reach,
-  reach: Reach,
+  last: Bound,
+  bound: Bound,
   sides: [HalfPlane],
   at: Int,
   center: Place,
   place: Place,
 ) {
   require 0 <= at < sides.size, last.is_last_of(sides[..at], center, place)
-  require reach.margin == sides[at].inequality().margin(place)
-  require reach.room == sides[at].inequality().margin(center), reach.room >= 0
+  require bound.margin == sides[at].inequality().margin(place)
+  require bound.room == sides[at].inequality().margin(center), bound.room >= 0
 
-  spec later = if last.precedes(reach) { reach } else { last }
+  spec later = if last.precedes(bound) { bound } else { last }
 
   claim later.is_last_of(sides[..at + 1], center, place)
 
-  prove later.is_limit()
+  prove later.is_binding()
   prove every factor: Ratio {
     later.allows(factor, center, place)
-      == (last.allows(factor, center, place) and reach.allows(factor, center, place))
+      == (last.allows(factor, center, place) and bound.allows(factor, center, place))
   } by {
     if later.allows(factor, center, place) {
-      later_reach_decides(last, later, factor, center, place)
+      later_bound_decides(last, later, factor, center, place)
     }
   }
 
   prove every factor: Ratio {
-    reach.allows(factor, center, place)
+    bound.allows(factor, center, place)
       == (scaled_margin(sides[at].inequality(), center, factor, place) >= 0)
   }
 }
 
 // Rounding takes less than one unit from each room.
 proof fn wide_gap_decides(
-  first: Reach,
-  second: Reach,
+  first: Bound,
+  second: Bound,
   first_rough: Int,
   second_rough: Int,
   unit: Int,
@@ -258,25 +259,25 @@ proof fn wide_gap_decides(
   prove max(second_error, -second_error) <= second_size * (unit - 1)
 }
 
-proof fn headings_follow_reaches(ruler: Ruler, first: Mark, second: Mark) {
-  spec near = ruler.reach(first)
-  spec far = ruler.reach(second)
+proof fn slopes_follow_bounds(ruler: Ruler, first: Mark, second: Mark) {
+  spec near = ruler.bound(first)
+  spec far = ruler.bound(second)
 
-  claim ruler.heading(first).precedes(ruler.heading(second)) == near.precedes(far)
+  claim ruler.slope(first).precedes(ruler.slope(second)) == near.precedes(far)
 }
 
 proof fn mark_gives_distance(ruler: Ruler, mark: Mark, place: Place) {
   require ruler.is_mark(mark, place)
 
   spec center = ruler.center.place()
-  spec slope = ruler.reach(mark).slope(center, place)
+  spec slope = ruler.bound(mark).slope(center, place)
 
   claim is_slope(slope) and is_distance(slope, ruler.bag, center, place)
 
   prove every factor: Ratio {
     is_at_most(slope, factor) == reaches(ruler.bag, center, factor, place)
   } by {
-    prove is_at_most(slope, factor) == ruler.reach(mark).allows(factor, center, place)
+    prove is_at_most(slope, factor) == ruler.bound(mark).allows(factor, center, place)
     sides_scale_with_region(ruler.bag, ruler.sides, center, factor, place)
   }
 }
@@ -285,7 +286,7 @@ proof fn mark_gives_distance(ruler: Ruler, mark: Mark, place: Place) {
 internal spec fn Ruler.stands_for(self, mark: Mark, distance: Distance) -> Bool {
   opaque
 
-  slope = @heading(mark)
+  slope = @slope(mark)
   is_slope(slope) and not slope.precedes(distance.slope()) and not distance.slope().precedes(slope)
 }
 
@@ -299,7 +300,7 @@ internal proof fn mark_stands_for_distance(
   require is_distance(distance.slope(), ruler.bag, ruler.center.place(), point.place())
   claim ruler.stands_for(mark, distance)
 
-  slope = ruler.reach(mark).slope(ruler.center.place(), point.place())
+  slope = ruler.bound(mark).slope(ruler.center.place(), point.place())
   mark_gives_distance(ruler, mark, point.place())
 
   // The same factors are enough for both, so neither exceeds the other.
@@ -313,10 +314,10 @@ internal proof fn marks_keep_order(
   distances: (Distance, Distance),
 ) {
   require ruler.stands_for(marks.0, distances.0), ruler.stands_for(marks.1, distances.1)
-  claim distances.1.exceeds(distances.0) == ruler.heading(marks.0).precedes(ruler.heading(marks.1))
+  claim distances.1.exceeds(distances.0) == ruler.slope(marks.0).precedes(ruler.slope(marks.1))
 
-  // Each heading is swapped for its distance's slope in turn, and then back.
-  (near, far) = (ruler.heading(marks.0), ruler.heading(marks.1))
+  // Each mark's slope is swapped for its distance's in turn, and then back.
+  (near, far) = (ruler.slope(marks.0), ruler.slope(marks.1))
   headings_are_ordered(near, distances.0.slope(), far)
   headings_are_ordered(distances.0.slope(), distances.1.slope(), far)
   headings_are_ordered(distances.0.slope(), near, distances.1.slope())

@@ -106,7 +106,7 @@ fn is_in_order(ruler: Ruler, marks: [Mark]) -> Bool {
 fn count_exceeding(ruler: Ruler, falling: [Mark], own: Mark) -> Int {
   proved require is_falling(ruler, falling),
     are_comparable(ruler, falling),
-    ruler.heading(own).is_up()
+    ruler.slope(own).is_up()
   claim splits_at(ruler, falling, own, result)
 
   count = falling.partition_point(other => ruler.is_before(own, other))
@@ -118,11 +118,11 @@ fn count_exceeding(ruler: Ruler, falling: [Mark], own: Mark) -> Int {
 spec fn exceeds(ruler: Ruler, first: Mark, second: Mark) -> Bool {
   opaque
 
-  ruler.heading(second).precedes(ruler.heading(first))
+  ruler.slope(second).precedes(ruler.slope(first))
 }
 
 internal spec fn are_comparable(ruler: Ruler, marks: [Mark]) -> Bool {
-  every mark in marks { ruler.heading(mark).is_up() }
+  every mark in marks { ruler.slope(mark).is_up() }
 }
 
 spec fn is_falling(ruler: Ruler, marks: [Mark]) -> Bool {
@@ -140,13 +140,13 @@ spec fn splits_at(ruler: Ruler, falling: [Mark], own: Mark, count: Int) -> Bool 
 proof fn marks_are_ordered(ruler: Ruler, a: Mark, b: Mark, c: Mark) {
   about exceeds(ruler, a, c), exceeds(ruler, b, c)
   claim not (exceeds(ruler, a, c) and exceeds(ruler, c, a))
-  claim if ruler.heading(a).is_up()
-      and ruler.heading(b).is_up()
-      and ruler.heading(c).is_up()
+  claim if ruler.slope(a).is_up()
+      and ruler.slope(b).is_up()
+      and ruler.slope(c).is_up()
       and exceeds(ruler, a, c) {
     exceeds(ruler, a, b) or exceeds(ruler, b, c)
   } by {
-    headings_are_ordered(ruler.heading(c), ruler.heading(b), ruler.heading(a))
+    headings_are_ordered(ruler.slope(c), ruler.slope(b), ruler.slope(a))
   }
 }
 
