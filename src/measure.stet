@@ -21,18 +21,24 @@ internal type Ruler {
   internal readonly sides: List<HalfPlane>,
   internal readonly center: Spot,
 
-  // Each side's room, without its lowest `dropped_bits`. There's one more at the end, for a side
-  // that's infinitely far away and stands for a factor of 0.
+  // Each side's room and the center's denominator, without their lowest `dropped_bits`.
   rough_rooms: List<Integer>,
+  rough_denominator: Integer,
   dropped_bits: Size,
 }
   claim @bag.has_sides(@sides) and @bag.holds(@center)
-  claim every side, rough in @rough_rooms {
-    is_rough(rough.value(), room_in(@sides, side, @center), power(2, @dropped_bits))
+  claim every at, rough in @rough_rooms {
+    at < @sides.size
+      and is_rough(rough.value(), room_of(@sides[at], @center), power(2, @dropped_bits))
   }
 
+  claim is_rough(@rough_denominator.value(), @center.place().scale, power(2, @dropped_bits))
+
 // The index of a side, and how far inside it a spot is, multiplied by the spot's denominator.
-internal data Mark { side: Size, margin: Integer }
+//
+// A mark with no side is at a factor of 0. Its margin is the spot's denominator and its room is the
+// center's, so that margin / room is 1.
+internal data Mark { side: Size?, margin: Integer }
 
 // Points on a circle can have distances that agree to 64 bits, so a room keeps twice that.
 const kept_bits = 128
@@ -52,9 +58,9 @@ internal fn Ruler.new(bag: Region, center: Spot) -> Ruler {
 
   sides = bag.half_planes()
   dropped_bits = max(center.denominator.magnitude.bit_length() - kept_bits, 0)
-  rough_rooms =
-    List.filled_by(sides.size + 1, side => exact_room(sides, side, center).shr(dropped_bits))
-  Ruler { bag, sides, center, rough_rooms, dropped_bits }
+  rough_rooms = sides.map(side => side.margin(center).shr(dropped_bits))
+  rough_denominator = center.denominator.shr(dropped_bits)
+  Ruler { bag, sides, center, rough_rooms, rough_denominator, dropped_bits }
 }
 
 internal fn Ruler.distance(self, spot: Spot) -> Quotient {
@@ -67,12 +73,12 @@ internal fn Ruler.distance(self, spot: Spot) -> Quotient {
   Quotient { numerator: room.sub(mark.margin.mul(@center.denominator)), denominator: room }
 }
 
-// Returns the side that's the last to reach the spot.
+// Returns the mark of the side that's the last to reach the spot, if any needs a factor above 0.
 internal fn Ruler.mark(self, spot: Spot) -> Mark {
   claim @is_mark(result, spot.place())
   claim if spot.denominator.value() == 1 { @slope(result).is_up() }
 
-  var last = Mark { side: @sides.size, margin: spot.denominator }
+  var last = Mark { side: none, margin: spot.denominator }
   for side, half in @sides {
     invariant @bound(last).is_last_of(@sides[..side], @center.place(), spot.place())
 
@@ -91,8 +97,8 @@ internal fn Ruler.is_before(self, first: Mark, second: Mark) -> Bool {
     slopes_follow_bounds(self, first, second)
   }
 
-  first_rough = @rough_rooms[first.side]
-  second_rough = @rough_rooms[second.side]
+  first_rough = @rough_room(first)
+  second_rough = @rough_room(second)
   proof wide_gap_decides(
     @bound(first),
     @bound(second),
@@ -107,12 +113,16 @@ internal fn Ruler.is_before(self, first: Mark, second: Mark) -> Bool {
   first.margin.mul(@room(second)).compare(second.margin.mul(@room(first))) > 0
 }
 
-fn Ruler.room(self, mark: Mark) -> Integer { exact_room(@sides, mark.side, @center) }
+fn Ruler.room(self, mark: Mark) -> Integer {
+  claim result.value() == @bound(mark).room
 
-fn exact_room(sides: [HalfPlane], side: Size, center: Spot) -> Integer {
-  claim result.value() == room_in(sides, side, center)
+  if mark.side is some(at) { @sides[at].margin(@center) } else { @center.denominator }
+}
 
-  if sides.get(side) is some(half) { half.margin(center) } else { center.denominator }
+fn Ruler.rough_room(self, mark: Mark) -> read Integer {
+  claim is_rough(result.value(), @bound(mark).room, power(2, @dropped_bits))
+
+  if mark.side is some(at) { @rough_rooms[at] } else { @rough_denominator }
 }
 
 // The claims above are written in terms of these definitions, which are never compiled.
@@ -121,15 +131,7 @@ fn exact_room(sides: [HalfPlane], side: Size, center: Spot) -> Integer {
 // and the center are, each multiplied by its own denominator.
 spec data Bound { margin: Int, room: Int }
 
-spec fn room_in(sides: [HalfPlane], side: Int, center: Spot) -> Int {
-  opaque
-
-  if sides.get(side) is some(half) {
-    half.inequality().margin(center.place())
-  } else {
-    center.place().scale
-  }
-}
+spec fn room_of(side: HalfPlane, center: Spot) -> Int { side.inequality().margin(center.place()) }
 
 spec fn is_rough(rough: Int, exact: Int, unit: Int) -> Bool {
   opaque
@@ -138,7 +140,18 @@ spec fn is_rough(rough: Int, exact: Int, unit: Int) -> Bool {
 }
 
 spec fn Ruler.bound(self, mark: Mark) -> Bound {
-  Bound { margin: mark.margin.value(), room: room_in(@sides, mark.side, @center) }
+  Bound { margin: mark.margin.value(), room: @exact_room(mark) }
+}
+
+// A claim needs an answer for any index, but the code would panic on one that's out of range.
+spec fn Ruler.exact_room(self, mark: Mark) -> Int {
+  opaque
+
+  if mark.side is some(at) and @sides.get(at) is some(side) {
+    room_of(side, @center)
+  } else {
+    @center.place().scale
+  }
 }
 
 // Whether the mark decides the place's distance.

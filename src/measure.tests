@@ -8,7 +8,7 @@ fn ruler_off_middle(hairs: Int) -> Ruler {
 test "marks that are too close for the rough rooms are compared exactly" {
   (hairs, x) = (each(-1, 0, 1), each(2, 1000, Int.max_value()))
   ruler = ruler_off_middle(hairs)
-  expect ruler.rough_rooms.all(room => room == ruler.rough_rooms[0])
+  expect ruler.rough_rooms.all(room => room == ruler.rough_denominator)
 
   // The side that's nearer the center moves more slowly.
   (left, right) = (ruler.mark(Spot(-x, 0)), ruler.mark(Spot(x, 0)))
