@@ -2,5 +2,5 @@
 # A million readings that repeat unevenly are plotted in 500 MB.
 set -e
 
-stet build bench/million.stet -o tmp/million
+stet build checks/million.stet -o tmp/million
 tmp/million

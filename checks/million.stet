@@ -1,7 +1,9 @@
-// A million readings that repeat unevenly are plotted in 500 MB, on a grid or along a curve.
+// Checks that a million readings that repeat unevenly are plotted in 500 MB, on a grid or along a
+// curve.
 
 import tukey { Point }
-import ./common { circle, peak_bytes }
+import /support/memory { peak_bytes }
+import /support/samples { circle, grid }
 
 fn repeated(distinct: [Point], least: Size, spread: Size) -> List<Point> {
   var points = List<Point>()
@@ -22,10 +24,9 @@ fn is_plotted_as(points: [Point], expected: Str) -> Bool {
 }
 
 fn main() -> u8 {
-  grid = List.filled_by(10_000, at => Point(at / 100, at % 100))
   passes = [
     is_plotted_as(
-      repeated(grid, 80, 41),
+      repeated(grid(10_000), 80, 41),
       "498111 regions about (99/2, 99/2), 498689 of 997375 items at level 93144, outliers []",
     ),
     is_plotted_as(

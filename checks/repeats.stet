@@ -1,22 +1,13 @@
-// Checks that repeats cost no more memory than the README says, as in `repeats grid random 100 1`.
-// A process only has one peak, so each run plots a scatter's distinct points, and then their
-// repeats.
+// Checks that repeats cost no more memory than the README says, as in
+// `repeats grid 1600 random 100 1`. A process only has one peak, so each run takes one scatter. It
+// plots the distinct points, and then their repeats.
 
 import random
 import tukey { Point }
-import ./common { circle, peak_bytes }
+import /support/memory { peak_bytes }
+import /support/samples { Shape, scatter }
 
-type Shape = cloud | grid | circle | parabola
 type Pattern = even | nearly_even | random | long_tailed | few_stuck | one_stuck
-
-fn distinct_points(shape: Shape, edit rng: random.Rng) -> List<Point> {
-  match shape {
-    :cloud => List.filled_by(1600, _ => Point(rng.below(1_000_000), rng.below(1_000_000)))
-    :grid => List.filled_by(1600, at => Point(at / 40, at % 40))
-    :circle => circle(500, 1e6)
-    :parabola => List.filled_by(500, x => Point(x, x * x))
-  }
-}
 
 // Returns how often the point at `rank` among `size` is repeated. The mean is roughly `mean`.
 fn repeats(pattern: Pattern, mean: Size, rank: Size, size: Size, edit rng: random.Rng) -> Size {
@@ -36,20 +27,23 @@ fn peak_after_plotting(points: [Point]) -> Int {
 }
 
 fn usage() -> u8 {
-  Log.line("usage: repeats SHAPE PATTERN MEAN SEED, with one each of {Shape.all} and {Pattern.all}")
+  Log.line(
+    "usage: repeats SHAPE SIZE PATTERN MEAN SEED, with one each of {Shape.all} and {Pattern.all}"
+  )
   2
 }
 
 fn main() -> u8 {
-  [shape_name, pattern_name, mean_text, seed] = Env.args() else return usage()
+  [shape_name, size_text, pattern_name, mean_text, seed] = Env.args() else return usage()
   shape = Shape.from_name(shape_name) else return usage()
+  size = Size.of(size_text.to_int() else return usage()) else return usage()
   pattern = Pattern.from_name(pattern_name) else return usage()
   mean = Size.of(mean_text.to_int() else return usage()) else return usage()
   var rng = random.new(seed.to_u64() else return usage())
 
-  var points = distinct_points(shape, edit rng)
+  var points = scatter(shape, size, radius: 1e6, edit rng)
   rng.shuffle(edit points)
-  (size, alone) = (points.size, peak_after_plotting(points))
+  alone = peak_after_plotting(points)
   for rank in 0..size {
     points.grow_by(repeats(pattern, mean, rank, size, edit rng), points[rank])
   }

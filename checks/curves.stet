@@ -1,27 +1,28 @@
-// Checks that a plot of points along a curve answers as quickly as the README says, as in
-// `curves rings 501 1e18 1`. It goes by the clock, since reducing a fraction allocates little.
+// Checks that a plot of points along a curve answers as quickly as the README says. It goes by
+// the clock, since reducing a fraction allocates little.
 
 import big { Integer }
-import math { tau }
 import random
-import tukey { Point, Spot }
-import ./common { circle, on_circle }
+import tukey { Spot }
+import /support/samples { Shape, scatter }
 
-type Shape = circle | rings | uneven_rings | sheared_rings | filled_circle
+// `answer` is what asking for 10 outliers has to give, where that's known.
+data Case { shape: Shape, size: Size, radius: F64, answer: Text? = none }
 
-fn scatter(shape: Shape, size: Size, radius: F64, edit rng: random.Rng) -> List<Point> {
-  rings = circle(size, radius) + circle(size, 0.6 * radius)
-  match shape {
-    :circle => circle(size, radius)
-    :rings => rings
-    :uneven_rings => circle(size, radius) + List.filled_by(
-      size,
-      at => on_circle(tau * (F64(at) + rng.float() / 9.0) / F64(size), 0.3 * radius),
-    )
-    :sheared_rings => rings.map(point => Point(point.x + point.y, point.y + 12_345))
-    :filled_circle => circle(size, radius)
-      + List.filled_by(size, _ => on_circle(tau * rng.float(), radius * rng.float()))
+fn cases() -> List<Case> {
+  var found: List<Case> = [
+    Case { shape: :rings, size: 1002, radius: 1e18, answer: "0 outliers at 1.67" },
+  ]
+  shapes: List<Shape> = [:circle, :rings, :uneven_rings, :sheared_rings, :filled_circle]
+  for shape in shapes {
+    // A circle's center is much longer if it has an odd number of items.
+    for on_each_circle in [200, 201] {
+      size = if shape == :circle { on_each_circle } else { 2 * on_each_circle }
+      for radius in [1e4, 1e9, 1e18] { found.push(Case { shape, size, radius }) }
+    }
   }
+
+  found
 }
 
 // Returns the quickest of three tries, but stops as soon as one is within the limit.
@@ -57,26 +58,18 @@ fn millionths(numerator: Integer, spot: Spot) -> Integer {
     else panic("a denominator isn't zero")
 }
 
-fn usage() -> u8 {
-  Log.line("usage: curves SHAPE SIZE RADIUS SEED, where SHAPE is one of {Shape.all}")
-  2
-}
-
-fn main() -> u8 {
-  [shape_name, count, radius, seed] = Env.args() else return usage()
-  shape = Shape.from_name(shape_name) else return usage()
-  size = Size.of(count.to_int() else return usage()) else return usage()
-  var rng = random.new(seed.to_u64() else return usage())
-  points = scatter(shape, size, radius.to_float() else return usage(), edit rng)
-
+fn passes(case: Case, seed: u64) -> Bool {
+  var rng = random.new(seed)
+  points = scatter(case.shape, case.size, case.radius, edit rng)
   plotting = time_of(0s, () => tukey.bagplot(points)?.outliers.size else 0)
-  plot = tukey.bagplot_with_outliers(points, 10) else return usage()
-  Console.print("{shape} {size} {radius}: {plot.outliers.size} outliers at {plot.fence_factor}")
+  plot = tukey.bagplot_with_outliers(points, 10) else panic("there are items")
+  answer = "{plot.outliers.size} outliers at {plot.fence_factor}"
+  Console.print("{case.shape} {case.size} {case.radius}: {answer}")
 
   on_grid = points.map(Spot.at)
   off_grid = points.map(point => Spot(3 * point.x + 1, 3 * point.y, 3))
-  by_fence = plot.fence.corners().first_items(size / 2).map(next_to)
-  passes = [
+  by_fence = plot.fence.corners().first_items(case.size / 2).map(next_to)
+  are_quick = [
     is_within("ranking", plotting * 10, () => plot.ranking(points).size),
     is_within(
       "asking for 10",
@@ -97,5 +90,16 @@ fn main() -> u8 {
     ),
   ]
 
-  if passes.has(false) { 1 } else { 0 }
+  not are_quick.has(false) and (case.answer is none or case.answer == answer)
+}
+
+fn main() -> u8 {
+  all = cases()
+  var failures = 0
+  for seed, case in all {
+    if not passes(case, u64(seed)) { failures += 1 }
+  }
+
+  Console.print("{failures} of {all.size} scatters failed")
+  if failures == 0 { 0 } else { 1 }
 }
