@@ -27,7 +27,7 @@ pub type Shape =
 pub fn scatter(shape: Shape, size: Size, radius: F64, edit rng: random.Rng) -> List<Point> {
   (outer, inner) = halves(size)
   match shape {
-    :cloud => List.filled_by(size, _ => Point(bell(edit rng, 1_000_000), bell(edit rng, 1_000_000)))
+    :cloud => cloud(size, edit rng)
     :timestamps => List.filled_by(
       size,
       _ => Point(1_800_000_000_000_000_000 + bell(edit rng, 1 << 55), bell(edit rng, 10_000)),
@@ -57,6 +57,10 @@ pub fn scatter(shape: Shape, size: Size, radius: F64, edit rng: random.Rng) -> L
     )
     :sheared_rings => rings(size, radius).map(point => Point(point.x + point.y, point.y + 12_345))
   }
+}
+
+pub fn cloud(size: Size, edit rng: random.Rng) -> List<Point> {
+  List.filled_by(size, _ => Point(bell(edit rng, 1_000_000), bell(edit rng, 1_000_000)))
 }
 
 // Fills a square from (0, 0), one column at a time.
