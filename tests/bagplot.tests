@@ -1,6 +1,7 @@
 import tukey { Bagplot, FenceFactor, Point, Spot }
-import ./model { Cell, Distortion, enlarged, huge, on_grid, plain_depth, random_scatter, scatter }
-import ./plots { plot_of, the_eleven }
+import ./model { plain_depth }
+import ./plots { plot_of }
+import ./scatters { Cell, Distortion, enlarged, huge, on_grid, random_scatter, scatter, the_eleven }
 
 // The model takes cubic time.
 type Crowd = List<Cell> where it.size <= 50

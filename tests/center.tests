@@ -1,8 +1,7 @@
 import tukey { Point, Spot }
-import ./model {
-  Cell, Distortion, circle, crossings, on_grid, plain_depth, random_scatter, scatter,
-}
-import ./plots { distorted }
+import ./model { crossings, plain_depth }
+import ./scatters { Cell, Distortion, distorted, on_grid, random_scatter, scatter }
+import /support/samples { circle }
 
 fn center_of(points: [Point]) -> Spot { tukey.center(points) else panic("there are items") }
 

@@ -3,8 +3,9 @@
 
 import sim
 import tukey { Point, Spot }
-import ./model { Cell, circle, enlarged, huge, on_grid, random_scatter }
 import ./plots { plot_of, plot_with_outliers }
+import ./scatters { Cell, enlarged, huge, on_grid, random_scatter }
+import /support/samples { circle }
 
 type Call = depth_at | depths | regions | center | bagplot | bagplot_with_outliers
 type Few = List<Cell> where it.size <= 12

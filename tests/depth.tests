@@ -1,8 +1,8 @@
 import tukey { Depth, Point, Spot }
-import ./model {
-  Cell, Distortion, Small, enlarged, huge, on_grid, plain_depth, random_scatter, scatter,
+import ./model { plain_depth }
+import ./scatters {
+  Cell, Distortion, Small, enlarged, huge, on_grid, random_scatter, scatter, the_ten,
 }
-import ./plots { the_ten }
 
 fn counts(points: [Point]) -> List<Int> { tukey.depths(points).map(depth => depth.count) }
 

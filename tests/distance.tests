@@ -1,10 +1,11 @@
 import big { Integer }
 import tukey { Bagplot, Distance, Point, Spot }
-import ./model { Cell, Distortion, Small, circle, enlarged, huge, on_grid, random_scatter }
-import ./plots {
-  distorted, plot_of, scaled_bag_contains, the_ten, the_ten_sheared, with_center_on_boundary,
-  with_one_spot_bag, with_segment_bag,
+import ./plots { plot_of, scaled_bag_contains }
+import ./scatters {
+  Cell, Distortion, Small, distorted, enlarged, huge, on_grid, random_scatter, the_ten,
+  the_ten_sheared, with_center_on_boundary, with_one_spot_bag, with_segment_bag,
 }
+import /support/samples { circle }
 
 fn distances_of(points: [Point]) -> List<Distance> { plot_of(points).distances(points) }
 

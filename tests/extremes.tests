@@ -1,7 +1,7 @@
 // The proofs only cover calls that return, so these tests look for one that panics instead.
 
 import tukey { Distance, FenceFactor, Point, Spot }
-import ./model { Cell, extreme, on_grid }
+import ./scatters { Cell, extreme, on_grid }
 
 type Scatter = List<Point> where 1 <= it.size <= 12
 

@@ -1,10 +1,12 @@
 import big { Integer }
 import tukey { Distance, FenceFactor, Point, Spot }
-import ./model { Cell, Small, circle, on_grid, random_scatter, scatter }
-import ./plots {
-  check_outline, encloses, plot_of, the_ten, the_ten_swapped, with_center_on_boundary,
+import ./geometry { check_outline, encloses }
+import ./plots { plot_of }
+import ./scatters {
+  Cell, Small, on_grid, random_scatter, scatter, the_ten, the_ten_swapped, with_center_on_boundary,
   with_one_spot_bag, with_segment_bag,
 }
+import /support/samples { circle }
 
 fn fence_of(points: [Point], fence_factor: FenceFactor = 3) -> Text {
   "{plot_of(points, fence_factor).fence.corners()}"

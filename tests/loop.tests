@@ -1,8 +1,11 @@
 import tukey { FenceFactor, Point, Spot }
-import ./model { Cell, Small, circle, on_grid, random_scatter }
-import ./plots {
-  check_outline, encloses, plot_of, the_ten, the_ten_sheared, with_one_spot_bag, with_segment_bag,
+import ./geometry { check_outline, encloses }
+import ./plots { plot_of }
+import ./scatters {
+  Cell, Small, on_grid, random_scatter, the_ten, the_ten_sheared, with_one_spot_bag,
+  with_segment_bag,
 }
+import /support/samples { circle }
 
 fn loop_of(points: [Point], fence_factor: FenceFactor = 3) -> Text {
   "{plot_of(points, fence_factor).loop().corners()}"

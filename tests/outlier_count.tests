@@ -1,9 +1,9 @@
 import big { Integer }
 import tukey { Bagplot, FenceFactor, OutlierCount, Point, Spot }
-import ./model { Cell, Distortion, extreme, on_grid, random_scatter, scatter }
-import ./plots {
-  plot_of, plot_with_outliers, scaled_bag_contains, the_ten, the_ten_sheared, with_one_spot_bag,
-  with_segment_bag,
+import ./plots { plot_of, plot_with_outliers, scaled_bag_contains }
+import ./scatters {
+  Cell, Distortion, extreme, on_grid, random_scatter, scatter, the_ten, the_ten_sheared,
+  with_one_spot_bag, with_segment_bag,
 }
 
 type Few = List<Cell> where it.size <= 14

@@ -1,6 +1,10 @@
 import tukey { Bagplot, Point }
-import ./model { Cell, circle, on_grid, random_scatter, scatter }
-import ./plots { plot_of, the_ten, the_ten_sheared, with_one_spot_bag, with_segment_bag }
+import ./plots { plot_of }
+import ./scatters {
+  Cell, on_grid, random_scatter, scatter, the_ten, the_ten_sheared, with_one_spot_bag,
+  with_segment_bag,
+}
+import /support/samples { circle }
 
 fn ranking_of(points: [Point]) -> List<Size> { plot_of(points).ranking(points) }
 

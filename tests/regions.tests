@@ -1,10 +1,10 @@
 import big
 import tukey { Point, Spot }
-import ./model {
-  Cell, Crossing, circle, crossings, enlarged, huge, on_grid, plain_depth, random_scatter,
-  repeated_unevenly, scatter,
+import ./model { Crossing, crossings, plain_depth }
+import ./scatters {
+  Cell, enlarged, huge, on_grid, random_scatter, repeated_unevenly, scatter, the_eleven, the_ten,
 }
-import ./plots { the_eleven, the_ten }
+import /support/samples { circle }
 
 fn outlines(points: [Point]) -> List<List<Spot>> {
   tukey.regions(points).map(region => region.corners())

@@ -1,7 +1,8 @@
 import tukey { Bagplot, Distance, FenceFactor, Spot }
-import ./model { Cell, Small, on_grid, plain_depth }
-import ./plots {
-  plot_of, plot_with_outliers, the_eleven, the_ten, with_center_on_boundary, with_segment_bag,
+import ./model { plain_depth }
+import ./plots { plot_of, plot_with_outliers }
+import ./scatters {
+  Cell, Small, on_grid, the_eleven, the_ten, with_center_on_boundary, with_segment_bag,
 }
 
 // Returns a reading's distance, whether it's an outlier, and its depth. A point gets the same

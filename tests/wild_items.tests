@@ -1,8 +1,8 @@
 // The ways to lose a wild item that the README warns of, and the signs that it gives for each.
 
 import tukey { Bagplot, Point }
-import ./model { Cell, on_grid, repeated_unevenly, scatter }
 import ./plots { plot_of, plot_with_outliers }
+import ./scatters { Cell, on_grid, repeated_unevenly, scatter }
 
 fn the_hundred() -> List<Point> { List.filled_by(100, at => Point(at / 10, at % 10)) }
 
