@@ -1,6 +1,6 @@
-import tukey { Bagplot, FenceFactor, Point, Spot }
+import tukey { FenceFactor, Point, Spot }
 import ./model { plain_depth }
-import ./plots { plot_of }
+import ./plots { plot_of, would_hold }
 import ./scatters { Cell, Distortion, enlarged, huge, on_grid, random_scatter, scatter, the_eleven }
 
 // The model takes cubic time.
@@ -13,14 +13,6 @@ fn square_with_strays(reach: Int) -> List<Point> {
   square + square + scatter([(-reach, 0), (reach, 0)])
 }
 
-// Where the package moves the bag outward, this moves the item inward.
-fn is_outlier(plot: Bagplot, point: Point, percent: Int) -> Bool {
-  center = plot.center
-  x = center.denominator.mul_int(100 * point.x).add(center.x_numerator.mul_int(percent - 100))
-  y = center.denominator.mul_int(100 * point.y).add(center.y_numerator.mul_int(percent - 100))
-  not plot.bag.contains_spot(Spot.from_big(x, y, center.denominator.mul_int(percent)))
-}
-
 fn check_against_model(points: [Point], fence_factor: FenceFactor) {
   plot = plot_of(points, fence_factor)
   depths = points.map(point => plain_depth(points, point.x, point.y))
@@ -30,7 +22,7 @@ fn check_against_model(points: [Point], fence_factor: FenceFactor) {
   var outliers = List<Size>()
   for at, point in points {
     expect plot.bag.contains(point) == (depths[at] >= plot.bag.level)
-    if is_outlier(plot, point, fence_factor.units) { outliers.push(at) }
+    if not would_hold(plot, fence_factor.units, point) { outliers.push(at) }
   }
 
   expect plot.outliers == outliers

@@ -4,11 +4,10 @@
 import sim
 import tukey { Point, Spot }
 import ./plots { plot_of, plot_with_outliers }
-import ./scatters { Cell, enlarged, huge, on_grid, random_scatter }
-import /support/samples { circle }
+import ./scatters { Cell, Few, enlarged, huge, on_grid, random_scatter, repeated }
+import /support/samples { circle, rings }
 
 type Call = depth_at | depths | regions | center | bagplot | bagplot_with_outliers
-type Few = List<Cell> where it.size <= 12
 type RingSize = Int where 1 <= it <= 30
 
 fn cost_of(call: Call, points: [Point]) -> Int {
@@ -24,10 +23,6 @@ fn cost_of(call: Call, points: [Point]) -> Int {
   })
 }
 
-fn repeated(points: [Point], times: Size) -> List<Point> {
-  points.flat_map(point => List.filled(times, point))
-}
-
 // What each further repeat costs, once every item has been repeated a few times.
 fn cost_per_repeat(call: Call, points: [Point]) -> Int {
   (fewer, more) = (repeated(points, 16), repeated(points, 64))
@@ -35,14 +30,14 @@ fn cost_per_repeat(call: Call, points: [Point]) -> Int {
 }
 
 test "a bagplot costs little more than its center, even if that has thousands of digits" {
-  points = circle(101, 1e9) + circle(101, 6e8)
+  points = rings(202, 1e9)
   expect cost_of(:bagplot, points) <= 2 * cost_of(:center, points)
 }
 
 test "asking by number costs about as much as a bagplot and a ranking, at most" {
   points = each(
     random_scatter(1, 200, 1_000_000),
-    circle(31, 1e17) + circle(31, 3e16),
+    rings(62, 1e17, inner_scale: 0.3),
     repeated(random_scatter(2, 30, 1000), 100),
   )
   plot = plot_of(points)
@@ -70,7 +65,7 @@ test "the bag and the fence don't test an item's repeats" (first: Cell, rest: Fe
 }
 
 test "a repeat's distance and rank cost a few entries in lists, even if the center is very long" {
-  points = circle(31, 1e17) + circle(31, 3e16)
+  points = rings(62, 1e17, inner_scale: 0.3)
   plot = plot_of(points)
   costs = [16, 64].map(times => {
     items = repeated(points, times)
@@ -95,7 +90,7 @@ test "the cost of screening a reading grows more slowly than the items do" {
 }
 
 test "against two circles of large points, a ranking or a number costs at most ten bagplots" {
-  points = circle(101, 1e18) + circle(101, 6e17)
+  points = rings(202, 1e18)
   (plot, limit) = (plot_with_outliers(points, 10), 10 * cost_of(:bagplot, points))
   expect plot.outliers.is_empty() and plot.fence_factor == 1.67
   expect sim.bytes_allocated(() => _ = plot.ranking(points)) <= limit
@@ -103,7 +98,7 @@ test "against two circles of large points, a ranking or a number costs at most t
 }
 
 test "against two circles of large points, screening a spot for each item costs at most a bagplot" {
-  points = circle(101, 1e18) + circle(101, 6e17)
+  points = rings(202, 1e18)
   (plot, nudge) = (plot_of(points), each(0, 1))
   spots = points.map(point => Spot(2 * point.x + nudge, 2 * point.y, 2))
   expect sim.bytes_allocated(() => _ = spots.count(spot => plot.is_outlier_at(spot)))

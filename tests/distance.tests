@@ -2,10 +2,9 @@ import big { Integer }
 import tukey { Bagplot, Distance, Point, Spot }
 import ./plots { plot_of, scaled_bag_contains }
 import ./scatters {
-  Cell, Distortion, Small, distorted, enlarged, huge, on_grid, random_scatter, the_ten,
+  Cell, Distortion, Small, distorted, enlarged, huge, larger_scatters, on_grid, the_ten,
   the_ten_sheared, with_center_on_boundary, with_one_spot_bag, with_segment_bag,
 }
-import /support/samples { circle }
 
 fn distances_of(points: [Point]) -> List<Distance> { plot_of(points).distances(points) }
 
@@ -68,11 +67,7 @@ test "a distance is the least factor that's enough" (
 }
 
 test "distances are exact in larger scatters, and around a very long center" {
-  points = each(
-    random_scatter(1, 60, 100),
-    random_scatter(2, 40, 1 << 61),
-    circle(15, 1e17) + circle(15, 3e16),
-  )
+  points = each(larger_scatters())
   plot = plot_of(points)
   for spot in points.map(Spot.at) + plot.regions[1].corners() { check_is_least(plot, spot) }
 }

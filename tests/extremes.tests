@@ -1,9 +1,7 @@
 // The proofs only cover calls that return, so these tests look for one that panics instead.
 
 import tukey { Distance, FenceFactor, Point, Spot }
-import ./scatters { Cell, extreme, on_grid }
-
-type Scatter = List<Point> where 1 <= it.size <= 12
+import ./scatters { Cell, Scatter, at_extremes }
 
 // Makes every call, and compares the regions with the depths, which are found in another way.
 fn check_every_call(points: [Point], fence_factor: FenceFactor) {
@@ -36,8 +34,7 @@ test "no call panics, whatever the items and the fence are" (points: Scatter, fa
 }
 
 test "no call panics on items that crowd the very ends of Int" (first: Cell, rest: List<Cell>) {
-  points = on_grid([first] + rest.first_items(15))
-  check_every_call(points.map(point => Point(extreme(point.x), extreme(point.y))), 3)
+  check_every_call(at_extremes([first] + rest.first_items(15)), 3)
 }
 
 test "any spot has a depth, which the regions agree with" (

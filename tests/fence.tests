@@ -6,7 +6,7 @@ import ./scatters {
   Cell, Small, on_grid, random_scatter, scatter, the_ten, the_ten_swapped, with_center_on_boundary,
   with_one_spot_bag, with_segment_bag,
 }
-import /support/samples { circle }
+import /support/samples { rings }
 
 fn fence_of(points: [Point], fence_factor: FenceFactor = 3) -> Text {
   "{plot_of(points, fence_factor).fence.corners()}"
@@ -79,7 +79,7 @@ test "a fence contains just what its corners enclose" (
 }
 
 test "a fence's corners are in lowest terms, and a hair beyond one is outside" {
-  points = each(circle(15, 1e18) + circle(15, 6e17), random_scatter(1, 30, 12), the_ten())
+  points = each(rings(30, 1e18), random_scatter(1, 30, 12), the_ten())
   plot = plot_of(points, FenceFactor.units(each(100, 101, 150, 200, 1100, Int.max_value())))
   corners = plot.fence.corners()
   for corner in corners {

@@ -2,10 +2,9 @@ import tukey { FenceFactor, Point, Spot }
 import ./geometry { check_outline, encloses }
 import ./plots { plot_of }
 import ./scatters {
-  Cell, Small, on_grid, random_scatter, the_ten, the_ten_sheared, with_one_spot_bag,
+  Cell, Small, larger_scatters, on_grid, the_ten, the_ten_sheared, with_one_spot_bag,
   with_segment_bag,
 }
-import /support/samples { circle }
 
 fn loop_of(points: [Point], fence_factor: FenceFactor = 3) -> Text {
   "{plot_of(points, fence_factor).loop().corners()}"
@@ -65,11 +64,7 @@ test "the loop is the hull of the bag and the ordinary items, on a crowded grid"
 }
 
 test "the loop is that hull in larger scatters too" {
-  points = each(
-    random_scatter(1, 60, 100),
-    random_scatter(2, 40, 1 << 61),
-    circle(15, 1e17) + circle(15, 3e16),
-  )
+  points = each(larger_scatters())
   factors: List<FenceFactor> = [1, 1.2, 3]
   for factor in factors { check_loop(points, factor, []) }
 }

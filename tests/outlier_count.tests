@@ -1,13 +1,9 @@
-import big { Integer }
-import tukey { Bagplot, FenceFactor, OutlierCount, Point, Spot }
-import ./plots { plot_of, plot_with_outliers, scaled_bag_contains }
+import tukey { Bagplot, FenceFactor, OutlierCount, Point }
+import ./plots { plot_of, plot_with_outliers, would_hold }
 import ./scatters {
-  Cell, Distortion, extreme, on_grid, random_scatter, scatter, the_ten, the_ten_sheared,
-  with_one_spot_bag, with_segment_bag,
+  Cell, Distortion, Few, Scatter, at_extremes, on_grid, random_scatter, scatter, the_ten,
+  the_ten_sheared, with_one_spot_bag, with_segment_bag,
 }
-
-type Few = List<Cell> where it.size <= 14
-type Scatter = List<Point> where 1 <= it.size <= 10
 
 // Returns the outliers and the fence factor.
 fn answer(points: [Point], count: OutlierCount) -> Text {
@@ -16,10 +12,6 @@ fn answer(points: [Point], count: OutlierCount) -> Text {
 }
 
 fn on_a_line(xs: [Int]) -> List<Point> { xs.map(x => Point(x, 0)) }
-
-fn would_hold(plot: Bagplot, percent: Int, point: Point) -> Bool {
-  scaled_bag_contains(plot, Integer.from_int(percent), Integer.from_int(100), Spot.at(point))
-}
 
 // Sets aside the farthest items and any that no fence holds, and searches all the factors for the
 // least that holds the others.
@@ -144,7 +136,7 @@ test "every number matches the model on a crowded grid" (first: Cell, rest: Few)
 }
 
 test "every number matches the model at the very ends of Int" (first: Cell, rest: Few) {
-  check_every_count(on_grid([first] + rest).map(point => Point(extreme(point.x), extreme(point.y))))
+  check_every_count(at_extremes([first] + rest))
 }
 
 test "every number matches the model, whatever the items are" (points: Scatter) {

@@ -26,3 +26,8 @@ pub fn scaled_bag_contains(plot: Bagplot, above: Integer, below: Integer, spot: 
     )
   )
 }
+
+// Whether the fence would hold the point, if its factor were this many hundredths.
+pub fn would_hold(plot: Bagplot, hundredths: Int, point: Point) -> Bool {
+  scaled_bag_contains(plot, Integer.from_int(hundredths), Integer.from_int(100), Spot.at(point))
+}

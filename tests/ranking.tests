@@ -4,7 +4,7 @@ import ./scatters {
   Cell, on_grid, random_scatter, scatter, the_ten, the_ten_sheared, with_one_spot_bag,
   with_segment_bag,
 }
-import /support/samples { circle }
+import /support/samples { circle, rings }
 
 fn ranking_of(points: [Point]) -> List<Size> { plot_of(points).ranking(points) }
 
@@ -51,7 +51,7 @@ test "a ranking lists each index once, from farthest to nearest" (first: Cell, r
 }
 
 test "a ranking follows the distances when the center is very long" {
-  points = circle(each(21, 30), 1e18) + circle(21, 6e17)
+  points = each(rings(42, 1e18), circle(30, 1e18) + circle(21, 6e17))
   plot = plot_of(points)
   expect plot.center.denominator.magnitude.bit_length() > 256
   check_ranking(

@@ -1,10 +1,11 @@
-import big
+import big { Integer }
 import tukey { Point, Spot }
+import ./geometry { check_outline, encloses }
 import ./model { Crossing, crossings, plain_depth }
 import ./scatters {
   Cell, enlarged, huge, on_grid, random_scatter, repeated_unevenly, scatter, the_eleven, the_ten,
 }
-import /support/samples { circle }
+import /support/samples { circle, parabola }
 
 fn outlines(points: [Point]) -> List<List<Spot>> {
   tukey.regions(points).map(region => region.corners())
@@ -18,42 +19,16 @@ fn crossing_at(spot: Spot) -> Crossing {
   }
 }
 
-fn small(number: big.Integer) -> Int { number.to_int() else panic("the scatter is small") }
-
-// Positive if `c` is on the left of the line from `a` to `b`.
-fn side(a: Crossing, b: Crossing, c: Crossing) -> Int {
-  a.denominator * (b.x * c.y - b.y * c.x)
-    + b.denominator * (c.x * a.y - c.y * a.x)
-    + c.denominator * (a.x * b.y - a.y * b.x)
-}
-
-fn is_lower(a: Crossing, b: Crossing) -> Bool {
-  (a.y * b.denominator, a.x * b.denominator) < (b.y * a.denominator, b.x * a.denominator)
-}
-
-fn encloses(outline: [Crossing], spot: Crossing) -> Bool {
-  for at, corner in outline {
-    if side(corner, outline[(at + 1) % outline.size], spot) < 0 { return false }
-  }
-
-  not is_lower(spot, outline[0]) and not outline.all(corner => is_lower(corner, spot))
-}
+fn small(number: Integer) -> Int { number.to_int() else panic("the scatter is small") }
 
 fn check_against_model(points: [Point]) {
   regions = tukey.regions(points)
-  drawn = regions.map(region => region.corners().map(crossing_at))
+  drawn = regions.map(region => region.corners())
   for at, outline in drawn {
     expect regions[at].level == at + 1
-    expect Set.of(outline).size == outline.size
-    for index, corner in outline {
+    check_outline(outline)
+    for corner in outline.map(crossing_at) {
       expect plain_depth(points, corner.x, corner.y, corner.denominator) > at
-      if outline.size > 2 {
-        expect side(
-          corner,
-          outline[(index + 1) % outline.size],
-          outline[(index + 2) % outline.size],
-        ) > 0
-      }
     }
   }
 
@@ -63,7 +38,7 @@ fn check_against_model(points: [Point]) {
     expect depth <= regions.size
     for at, region in regions {
       expect region.contains_spot(spot) == (depth > at)
-      expect encloses(drawn[at], crossing) == (depth > at)
+      expect encloses(drawn[at], spot) == (depth > at)
     }
   }
 }
@@ -135,7 +110,7 @@ test "regions match the model on random scatters" {
 }
 
 test "regions match the model when every item is a corner of the hull" {
-  check_against_model(List.filled_by(each(5, 8, 11), x => Point(x, x * x)))
+  check_against_model(parabola(each(5, 8, 11)))
 }
 
 test "regions match the model when items repeat unevenly" (cells: List<Cell>, seed: u64) {

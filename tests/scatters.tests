@@ -1,12 +1,17 @@
-// The scatters that the tests share, and ways to distort them. Circles and grids are in
+// The scatters that the tests share, and ways to distort them. Curves and grids are in
 // support/samples.stet, since the bench and the checks use them too.
 
 import random
 import tukey { Point, Spot }
+import /support/samples { rings }
 
 // A grid this small makes duplicates and points in line common.
 pub type Small = Int where -3 <= it <= 3
 pub data Cell { x: Small, y: Small }
+pub type Few = List<Cell> where it.size <= 14
+
+// A few items, anywhere in the range of Int.
+pub type Scatter = List<Point> where 1 <= it.size <= 12
 
 pub fn on_grid(cells: [Cell]) -> List<Point> { cells.map(cell => Point(cell.x, cell.y)) }
 
@@ -19,10 +24,19 @@ pub fn random_scatter(seed: u64, size: Size, reach: Int) -> List<Point> {
   List.filled_by(size, _ => Point(rng.below(width) - reach, rng.below(width) - reach))
 }
 
+pub fn repeated(points: [Point], times: Size) -> List<Point> {
+  points.flat_map(point => List.filled(times, point))
+}
+
 // Returns each point from 1 to `most` times.
 pub fn repeated_unevenly(points: [Point], seed: u64, most: Size) -> List<Point> {
   var rng = random.new(seed)
   points.flat_map(point => List.filled(1 + rng.below(most), point))
+}
+
+// Small coordinates, large ones, and two circles whose center is very long.
+pub fn larger_scatters() -> List<List<Point>> {
+  [random_scatter(1, 60, 100), random_scatter(2, 40, 1 << 61), rings(30, 1e17, inner_scale: 0.3)]
 }
 
 // The README's items.
@@ -78,7 +92,8 @@ pub fn enlarged(points: [Point], scale: Int) -> List<Point> {
 }
 
 // Each of the small grid's seven coordinates stands for one that's next to 0 or to an end of Int.
-pub fn extreme(small: Int) -> Int {
+pub fn at_extremes(cells: [Cell]) -> List<Point> {
   (low, high) = (Int.min_value(), Int.max_value())
-  [low, low + 1, -1, 0, 1, high - 1, high][small + 3]
+  coordinates = [low, low + 1, -1, 0, 1, high - 1, high]
+  cells.map(cell => Point(coordinates[cell.x + 3], coordinates[cell.y + 3]))
 }

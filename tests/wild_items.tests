@@ -2,9 +2,10 @@
 
 import tukey { Bagplot, Point }
 import ./plots { plot_of, plot_with_outliers }
-import ./scatters { Cell, on_grid, repeated_unevenly, scatter }
+import ./scatters { Cell, on_grid, repeated, repeated_unevenly, scatter }
+import /support/samples { grid }
 
-fn the_hundred() -> List<Point> { List.filled_by(100, at => Point(at / 10, at % 10)) }
+fn the_hundred() -> List<Point> { grid(100) }
 
 fn with_stuck(readings: Size) -> List<Point> {
   the_hundred() + List.filled(readings, Point(9999, 9999))
@@ -48,7 +49,7 @@ test "a tie among wild items gives no outliers and a huge factor" {
 test "no number finds a wild item when the bag is the hull, whatever its level" {
   times = each(1, 2)
   six = scatter([(0, 0), (4, 0), (4, 4), (0, 4), (2, 2), (9000, 2)])
-  plot = plot_with_outliers(six.flat_map(point => List.filled(times, point)), times)
+  plot = plot_with_outliers(repeated(six, times), times)
   expect plot.outliers.is_empty() and plot.fence_factor == 1
   expect has_hull_for_bag(plot) and plot.bag.level == times
 }
