@@ -4,7 +4,7 @@
 import random
 import tukey { Bagplot, Point, Spot }
 import /support/memory { peak_bytes }
-import /support/samples { Shape, readings_near, scatter }
+import /support/samples { Shape, readings_near }
 
 fn timed(name: Str, work: fn() -> Int) {
   start = Clock.monotonic()
@@ -44,7 +44,7 @@ fn main() -> u8 {
   radius = if args.get(3) is some(text) { text.to_float() else return usage() } else { 1e9 }
 
   var rng = random.new(1)
-  points = scatter(shape, size, radius, edit rng)
+  points = shape.scatter(size, radius, edit rng)
   var plot: Bagplot? = none
   timed("level of the bag", () => {
     plot = tukey.bagplot(points)

@@ -4,7 +4,7 @@
 import big { Integer }
 import random
 import tukey { Spot }
-import /support/samples { Shape, scatter }
+import /support/samples { Shape }
 
 // `answer` is what asking for 10 outliers has to give, where that's known.
 data Case { shape: Shape, size: Size, radius: F64, answer: Text? = none }
@@ -60,7 +60,7 @@ fn millionths(numerator: Integer, spot: Spot) -> Integer {
 
 fn passes(case: Case, seed: u64) -> Bool {
   var rng = random.new(seed)
-  points = scatter(case.shape, case.size, case.radius, edit rng)
+  points = case.shape.scatter(case.size, case.radius, edit rng)
   plotting = time_of(0s, () => tukey.bagplot(points)?.outliers.size else 0)
   plot = tukey.bagplot_with_outliers(points, 10) else panic("there are items")
   answer = "{plot.outliers.size} outliers at {plot.fence_factor}"

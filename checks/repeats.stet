@@ -5,7 +5,7 @@
 import random
 import tukey { Point }
 import /support/memory { peak_bytes }
-import /support/samples { Shape, scatter }
+import /support/samples { Shape }
 
 type Pattern = even | nearly_even | random | long_tailed | few_stuck | one_stuck
 
@@ -41,7 +41,7 @@ fn main() -> u8 {
   mean = Size.of(mean_text.to_int() else return usage()) else return usage()
   var rng = random.new(seed.to_u64() else return usage())
 
-  var points = scatter(shape, size, radius: 1e6, edit rng)
+  var points = shape.scatter(size, radius: 1e6, edit rng)
   rng.shuffle(edit points)
   alone = peak_after_plotting(points)
   for rank in 0..size {

@@ -24,9 +24,9 @@ pub type Shape =
   | sheared_rings
 
 // Only the shapes that are made of circles use the radius.
-pub fn scatter(shape: Shape, size: Size, radius: F64, edit rng: random.Rng) -> List<Point> {
+pub fn Shape.scatter(self, size: Size, radius: F64, edit rng: random.Rng) -> List<Point> {
   (outer, inner) = halves(size)
-  match shape {
+  match self {
     :cloud => cloud(size, edit rng)
     :timestamps => List.filled_by(
       size,
