@@ -323,7 +323,5 @@ proof fn multiples_agree(small: Inequality, large: Inequality, scale: Int) {
   claim every point: Point { small.holds(point) == large.holds(point) }
   claim every point: Point { small.touches(point) == large.touches(point) }
 
-  claim every place: Place { sign(small.margin(place)) == sign(large.margin(place)) } by {
-    scaling_keeps_sign(small.margin(place), scale)
-  }
+  claim every place: Place { sign(small.margin(place)) == sign(large.margin(place)) }
 }
